@@ -1,0 +1,106 @@
+// The field is a grid of plots. A plot is known by its index, counted row by row from the top left.
+import json { Json }
+import ./plot { Brush, Entry, Plot }
+
+pub const max_side = 30
+
+pub type Side = Int where 1 <= it <= max_side, "Enter a number from 1 to 30."
+
+pub data Field { rows: Side, columns: Side, plots: List<Plot> } where plots.size == rows * columns
+
+pub Field is Json
+
+pub fn Field.new(rows: Side, columns: Side) -> Field {
+  Field { rows, columns, plots: List.filled(rows * columns, Plot {}) }
+}
+
+pub fn Field.row_of(self, at: Int) -> Int { at / @columns }
+
+pub fn Field.column_of(self, at: Int) -> Int { at % @columns }
+
+// It's none outside the grid.
+pub fn Field.index_of(self, row: Int, column: Int) -> Int? {
+  if 0 <= row < @rows and 0 <= column < @columns { row * @columns + column } else { none }
+}
+
+// Where a plot is, in the words that the map, the swaps and the labels all use.
+pub fn Field.address(self, at: Int) -> Text { "row {@row_of(at) + 1}, plot {@column_of(at) + 1}" }
+
+pub fn Field.plot_count(self, entry: Entry) -> Int { @plots.count(plot => plot.entry() == entry) }
+
+pub fn Field.indexes_where(self, is_wanted: fn(Plot) -> Bool) -> List<Int> {
+  var found = List<Int>()
+  for at, plot in @plots {
+    if is_wanted(plot) { found.push(at) }
+  }
+
+  found
+}
+
+// The usable plots that share a side with this one.
+pub fn Field.neighbors(self, at: Int) -> List<Int> {
+  var found = List<Int>()
+  for (down, across) in [(-1, 0), (0, -1), (0, 1), (1, 0)] {
+    beside = @index_of(@row_of(at) + down, @column_of(at) + across) else continue
+    if @plots[beside].ground != :unusable { found.push(beside) }
+  }
+
+  found
+}
+
+// An edge plot has an open side, so it gets more light and wind than the others do.
+pub fn Field.is_edge(self, at: Int) -> Bool {
+  @plots[at].ground != :unusable and @neighbors(at).size < 4
+}
+
+// Every plant that was established is still in its plot, and still established.
+pub spec fn keeps_established(before: Field, after: Field) -> Bool {
+  after.columns == before.columns
+    and after.plots.size == before.plots.size
+    and every at, plot in before.plots {
+      if plot.plant is some(plant) and plant.is_established { after.plots[at].plant == plant }
+    }
+}
+
+pub spec fn keeps_counts(before: Field, after: Field) -> Bool {
+  every entry: Entry { after.plot_count(entry) == before.plot_count(entry) }
+}
+
+pub fn Field.paint(edit self, at: Int, brush: Brush) {
+  require 0 <= at < @plots.size
+  claim if brush != :established(false) { keeps_established(old self, self) }
+
+  @plots[at] = @plots[at].painted(brush)
+}
+
+// Two plots that are to trade plants. One of them may be empty.
+pub data Swap { from: Int, to: Int }
+
+pub fn Field.allows(self, swap: Swap) -> Bool {
+  from = @plots.get(swap.from) else return false
+  to = @plots.get(swap.to) else return false
+  from.is_free() and to.is_free() and from.entry() != to.entry()
+}
+
+// Makes the swap if it's allowed, and otherwise does nothing.
+pub fn Field.swap(edit self, swap: Swap) {
+  claim keeps_counts(old self, self)
+  claim keeps_established(old self, self)
+
+  // The two plants do trade places, and nothing else changes.
+  spec was = old @plots
+  claim if old @allows(swap) {
+    @plots[swap.from].plant == was[swap.to].plant and @plots[swap.to].plant == was[swap.from].plant
+  }
+
+  claim every at, plot in @plots {
+    plot.ground == was[at].ground and plot.block == was[at].block
+  }
+
+  claim every at, plot in @plots { at == swap.from or at == swap.to or plot == was[at] }
+
+  if not @allows(swap) { return }
+  (from, to) = (@plots[swap.from], @plots[swap.to])
+  @plots[swap.from] = Plot { ..from, plant: to.plant }
+  @plots[swap.to] = Plot { ..to, plant: from.plant }
+}
