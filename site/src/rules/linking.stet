@@ -1,0 +1,109 @@
+// Which varieties can be compared. Yields can only be set side by side within a block, so two
+// varieties are comparable just when a chain of shared blocks links them.
+import ./chains { Chain, are_linked, grows_in, is_chain, share_a_block }
+import ./plot { Entry, Plot, max_blocks, max_varieties }
+
+// Each entry has the number of its group, which it shares with those that it's linked to.
+pub type Groups { numbers: List<Int> } where numbers.size == max_varieties + 1
+
+pub fn Groups.are_comparable(self, a: Entry, b: Entry) -> Bool { @numbers[a] == @numbers[b] }
+
+pub fn find_groups(plots: [Plot]) -> Groups {
+  claim every a: Entry {
+    every b: Entry { result.are_comparable(a, b) == are_linked(plots, a, b) }
+  }
+
+  var numbers = List.filled_by(max_varieties + 1, entry => entry)
+  var first_in_block = List<Entry?>.filled(max_blocks, none)
+  prove every a in 0..numbers.size { are_linked(plots, a, a) } by {
+    chains.linked_to_itself(plots, a)
+  }
+
+  for at, plot in plots {
+    invariant numbers.size == max_varieties + 1 and groups_are_linked(plots, numbers)
+    invariant every block in 0..max_blocks {
+      if first_in_block[block] is some(first) { grows_in(plots, first, block) }
+    }
+
+    invariant every seen in plots[..at] {
+      if seen.plant is some(plant) and seen.block is some(block) {
+        first_in_block[block] is some(first) and numbers[first] == numbers[plant.entry]
+      }
+    }
+
+    entry = plot.entry() else continue
+    block = plot.block else continue
+    first = first_in_block[block] else entry
+    first_in_block[block] = first
+    proof chains.linked_by_block(plots, first, entry, block)
+    proof merging_keeps_links(plots, numbers, first, entry)
+
+    (kept, dropped) = (numbers[first], numbers[entry])
+    if kept != dropped {
+      numbers = numbers.map(it => if it == dropped { kept } else { it })
+    }
+  }
+
+  proof chains_stay_in_groups(plots, numbers)
+  Groups { numbers }
+}
+
+// Sorts the entries into their groups, with the largest first.
+pub fn Groups.split(self, entries: [Entry]) -> List<List<Entry>> {
+  entries.group_by(entry => @numbers[entry]).values().sorted_by(group => -group.size)
+}
+
+pub fn pair_count(size: Int) -> Int { size * (size - 1) / 2 }
+
+pub fn Groups.comparable_pairs(self, entries: [Entry]) -> Int {
+  @split(entries).sum(group => pair_count(group.size))
+}
+
+spec fn groups_are_linked(plots: [Plot], numbers: [Int]) -> Bool {
+  every a in 0..numbers.size {
+    every b in 0..numbers.size {
+      if numbers[a] == numbers[b] { are_linked(plots, a, b) }
+    }
+  }
+}
+
+// A link between two varieties links all of one's group to all of the other's.
+proof fn merging_keeps_links(plots: [Plot], numbers: [Int], one: Entry, other: Entry) {
+  require numbers.size == max_varieties + 1 and groups_are_linked(plots, numbers)
+  require are_linked(plots, one, other) and are_linked(plots, other, one)
+  claim every a in 0..numbers.size {
+    every b in 0..numbers.size {
+      if numbers[a] == numbers[one] and numbers[b] == numbers[other] {
+        are_linked(plots, a, b) and are_linked(plots, b, a)
+      }
+    }
+  } by {
+    chains.chains_join(plots, a, one, other)
+    chains.chains_join(plots, a, other, b)
+    chains.chains_join(plots, b, other, one)
+    chains.chains_join(plots, b, one, a)
+  }
+}
+
+// If no block has varieties from two groups, then no chain leaves its group.
+proof fn chains_stay_in_groups(plots: [Plot], numbers: [Int]) {
+  require numbers.size == max_varieties + 1
+  require every a: Int {
+    every b: Int {
+      if share_a_block(plots, a, b) { numbers.get(a) == numbers.get(b) }
+    }
+  }
+
+  claim every a: Entry {
+    every b: Entry {
+      if are_linked(plots, a, b) { numbers[a] == numbers[b] }
+    }
+  }
+
+  prove every chain: Chain {
+    entries = chain.entries
+    if every i in 1..entries.size { share_a_block(plots, entries[i - 1], entries[i]) } {
+      every i in 0..entries.size { numbers.get(entries[i]) == numbers.get(entries[0]) }
+    }
+  }
+}
