@@ -104,3 +104,17 @@ pub fn Field.swap(edit self, swap: Swap) {
   @plots[swap.from] = Plot { ..from, plant: to.plant }
   @plots[swap.to] = Plot { ..to, plant: from.plant }
 }
+
+// Adds or cuts off plots at the right and the bottom. It's none if that would cut off an
+// established plant.
+pub fn Field.resized(self, rows: Side, columns: Side) -> Field? {
+  var resized = Field(rows, columns)
+  for at, plot in @plots {
+    match resized.index_of(@row_of(at), @column_of(at)) {
+      some(index) => resized.plots[index] = plot
+      none => if plot.is_established() { return none }
+    }
+  }
+
+  resized
+}

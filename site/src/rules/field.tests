@@ -49,3 +49,15 @@ test "a swap with an established plant, unusable ground or no plot does nothing"
   field.swap(Swap { from: 0, to: each(-1, 0, 1, 2, 3) })
   expect field == sketch(["A1 A2! #"])
 }
+
+test "resizing keeps each plot at its address" {
+  field = sketch(["A1! A2 A3", "B4 ~B5 #"])
+  expect field.resized(3, 2) == sketch(["A1! A2", "B4 ~B5", ". ."])
+  expect field.resized(1, 4) == sketch(["A1! A2 A3 ."])
+}
+
+test "resizing never cuts off an established plant" {
+  field = sketch(["A1 A2", "A3 A4!"])
+  expect field.resized(1, 4) is none
+  expect field.resized(4, 1) is none
+}

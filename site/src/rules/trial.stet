@@ -1,0 +1,107 @@
+// A trial is everything that's saved: a list of varieties, and the field that they grow in.
+import json { Json }
+import unicode
+import ./field { Field }
+import ./plot { Entry, max_varieties }
+
+pub type Name = Text where 1 <= it.char_count() <= 40
+pub type Stock = Int where 1 <= it <= 900, "Enter a number from 1 to 900."
+
+// `plants` is how many the breeder has, whether or not they're on the map.
+pub data Variety { key entry: Entry, name: Name, plants: Stock }
+
+pub data Trial { name: Name, varieties: List<Variety>, field: Field }
+  where are_in_order(varieties) and lists_every_plant(varieties, field)
+
+pub Trial is Json
+
+fn are_in_order(varieties: [Variety]) -> Bool {
+  for i in 1..varieties.size {
+    if varieties[i - 1].entry >= varieties[i].entry { return false }
+  }
+
+  true
+}
+
+fn lists_every_plant(varieties: [Variety], field: Field) -> Bool {
+  listed = Set.of(varieties.map(variety => variety.entry))
+  field.plots.filter_map(plot => plot.entry()).all(entry => listed.has(entry))
+}
+
+pub type Refusal = bad_name | name_taken(Text) | bad_stock(Text) | too_many | established(Text)
+
+pub fn Refusal.message(self) -> Text {
+  match self {
+    :bad_name => "A name needs 1 to 40 characters."
+    :name_taken(name) => "There's already a variety called {name}."
+    :bad_stock(name) => "{name} needs from 1 to 900 plants."
+    :too_many => "A trial can have up to {max_varieties} varieties."
+    :established(name) => "{name} has an established plant. Unmark that first."
+  }
+}
+
+pub fn Trial.entries(self) -> List<Entry> { @varieties.map(variety => variety.entry) }
+
+pub fn Trial.variety(self, entry: Entry) -> Variety? {
+  @varieties.first_where(variety => variety.entry == entry)
+}
+
+pub fn Trial.name_of(self, entry: Entry) -> Text {
+  @variety(entry)?.name else panic("no variety has this entry")
+}
+
+// Trims a typed name, and checks that no variety but `entry` has it.
+fn Trial.free_name(self, typed: Str, entry: Entry) -> Name {
+  name = Name.of(unicode.trim(typed)) else fail Refusal.bad_name
+  for other in @varieties {
+    if other.entry != entry and unicode.name_key(other.name) == unicode.name_key(name) {
+      fail Refusal.name_taken(other.name)
+    }
+  }
+
+  name
+}
+
+// The variety gets the lowest number that's free.
+fn Trial.add_variety(edit self, name: Str, plants: Stock) {
+  var at = 0
+  while at < @varieties.size and @varieties[at].entry == at + 1 { at += 1 }
+  entry = Entry.of(at + 1) else fail Refusal.too_many
+  variety = Variety { entry, name: @free_name(name, entry), plants }
+  @varieties.insert(at, variety)
+}
+
+// Adds a variety for each line, or none at all if one is refused. A line may end with its own
+// number of plants, after a comma or a tab, so that two columns can be pasted from a spreadsheet.
+pub fn Trial.add_varieties(edit self, list: Str, usual_plants: Stock) {
+  var extended = self
+  for line in list.lines() {
+    if line.is_blank() { continue }
+    cells = line.trim().replace("\t", ",")
+    (name, last) = cells.cut_last(',')
+    if last?.trim().to_int() is some(plants) {
+      extended.add_variety(name, Stock.of(plants) else fail Refusal.bad_stock(name))
+    } else {
+      extended.add_variety(cells, usual_plants)
+    }
+  }
+
+  self = extended
+}
+
+// allow(slow-guard): One pass over the trial is cheap for an edit that's made by hand.
+pub fn Trial.edit_variety(edit self, entry: Entry, name: Str, plants: Stock) {
+  at = @entries().find(entry) else return
+  @varieties[at] = Variety { entry, name: @free_name(name, entry), plants }
+}
+
+// Its plots are left empty, and the other varieties keep their numbers.
+pub fn Trial.remove_variety(edit self, entry: Entry) {
+  plots = @field.indexes_where(plot => plot.entry() == entry)
+  if plots.any(at => @field.plots[at].is_established()) {
+    fail Refusal.established(@name_of(entry))
+  }
+
+  for at in plots { @field.paint(at, :variety(none)) }
+  @varieties.retain(variety => variety.entry != entry)
+}
