@@ -23,6 +23,11 @@ pub fn Field.index_of(self, row: Int, column: Int) -> Int? {
   if 0 <= row < @rows and 0 <= column < @columns { row * @columns + column } else { none }
 }
 
+// How many steps it is from one plot to another, along the rows and across them.
+pub fn Field.distance(self, from: Int, to: Int) -> Int {
+  (@row_of(from) - @row_of(to)).abs() + (@column_of(from) - @column_of(to)).abs()
+}
+
 // Where a plot is, in the words that the map, the swaps and the labels all use.
 pub fn Field.address(self, at: Int) -> Text { "row {@row_of(at) + 1}, plot {@column_of(at) + 1}" }
 

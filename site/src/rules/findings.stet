@@ -66,7 +66,7 @@ fn mixed_blocks(survey: Survey) -> List<Finding> {
 fn crowded(survey: Survey, hazard: Hazard) -> List<Finding> {
   var found = List<Finding>()
   for entry, tally in survey.tallies {
-    if tally.exposure(hazard).excess == 0 { continue }
+    if tally.exposure(hazard).excess() == 0 { continue }
     plots = tally.plots.filter(at => survey.is_exposed(at, hazard))
     found.push(Finding { problem: :crowded(entry, hazard), plots })
   }

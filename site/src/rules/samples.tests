@@ -1,3 +1,4 @@
+import random
 import ./field { Field }
 import ./sketch { sketch }
 import ./trial { Trial, Variety }
@@ -14,3 +15,19 @@ pub fn trial_on(field: Field) -> Trial {
 }
 
 pub fn trial_of(lines: [Str]) -> Trial { trial_on(sketch(lines)) }
+
+// A small field with a bit of everything, which is the same for the same seed.
+pub fn random_trial(seed: u32) -> Trial {
+  var rng = random.new(seed)
+  var field = Field(rng.between(1, 6), rng.between(1, 6))
+  (varieties, blocks) = (rng.between(1, 12), rng.between(1, 9))
+  for at in 0..field.plots.size {
+    if rng.chance(0.8) { field.paint(at, :variety(rng.between(1, varieties))) }
+    if rng.chance(0.9) { field.paint(at, :block(rng.below(blocks))) }
+    if rng.chance(0.2) { field.paint(at, :ground(:wet)) }
+    if rng.chance(0.05) { field.paint(at, :ground(:unusable)) }
+    if rng.chance(0.2) { field.paint(at, :established(true)) }
+  }
+
+  trial_on(field)
+}

@@ -8,8 +8,10 @@ import ./trial { Trial }
 // Something about a plot that changes the yield of whatever grows there.
 pub type Hazard = wet | edge
 
-// How many of a variety's plots have a hazard, and how many of those are more than its fair share.
-pub data Exposure { count: Int, excess: Int }
+// How many of a variety's plots have a hazard, and the most that would be fair.
+pub data Exposure { count: Int, fair: Int }
+
+pub fn Exposure.excess(self) -> Int { max(0, @count - @fair) }
 
 pub data Tally {
   entry: Entry,
@@ -99,11 +101,10 @@ data Share { exposed: Size, plots: Size } where exposed <= plots
 fn exposure(variety: Share, field: Share) -> Exposure {
   spec is_most = variety.exposed * 2 > variety.plots
   spec is_over_share = variety.exposed * field.plots > field.exposed * variety.plots
-  claim if field.plots > 0 { (result.excess > 0) == (is_most and is_over_share) }
+  claim if field.plots > 0 { (result.excess() > 0) == (is_most and is_over_share) }
 
   in_proportion = if field.plots == 0 { 0 } else { variety.plots * field.exposed / field.plots }
-  fair = max(variety.plots / 2, in_proportion)
-  Exposure { count: variety.exposed, excess: max(0, variety.exposed - fair) }
+  Exposure { count: variety.exposed, fair: max(variety.plots / 2, in_proportion) }
 }
 
 // A lone plot is always beside its neighbors, so it takes two plots to have a constant one.

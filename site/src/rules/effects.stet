@@ -1,0 +1,56 @@
+// Judges a swap, by comparing the surveys from before it and after it.
+import ./findings { Problem }
+import ./plot { Entry }
+import ./survey { Hazard, Survey, Tally }
+
+pub type Gain =
+  | links(pairs: Int)
+  | into_block(Entry)
+  | less_crowded(Entry, Hazard)
+  | parted(entry: Entry, neighbor: Entry)
+
+pub fn gains_between(before: Survey, after: Survey) -> List<Gain> {
+  var gains = List<Gain>()
+  new_pairs = after.comparable_pairs - before.comparable_pairs
+  if new_pairs > 0 { gains.push(:links(new_pairs)) }
+
+  for entry, was in before.tallies {
+    now = after.tally(entry)
+    if now.unblocked_count() < was.unblocked_count() { gains.push(:into_block(entry)) }
+    for hazard in Hazard.all {
+      if now.exposure(hazard).excess() < was.exposure(hazard).excess() {
+        gains.push(:less_crowded(entry, hazard))
+      }
+    }
+
+    for neighbor in was.constant_neighbors {
+      if now.constant_neighbors.has(neighbor) or gains.has(:parted(neighbor, entry)) { continue }
+      gains.push(:parted(entry, neighbor))
+    }
+  }
+
+  gains
+}
+
+pub fn Gain.eases(self, problem: Problem) -> Bool {
+  match self {
+    :links(_) => problem is :cut_off(_)
+    :into_block(_) => problem is :unblocked
+    :less_crowded(entry, hazard) => problem == :crowded(entry, hazard)
+    :parted(a, b) => problem == :same_neighbor(a, b) or problem == :same_neighbor(b, a)
+  }
+}
+
+// Whether any variety is worse off in any way, however much another has gained.
+pub fn does_harm(before: Survey, after: Survey) -> Bool {
+  before.tallies.any((entry, was) => is_worse(was, after.tally(entry)))
+    or before.groups.split(before.tallies.keys()).any(group => after.groups.split(group).size > 1)
+}
+
+fn is_worse(was: Tally, now: Tally) -> Bool {
+  now.wet.excess() > was.wet.excess()
+    or now.edge.excess() > was.edge.excess()
+    or now.unblocked_count() > was.unblocked_count()
+    or now.distinct_blocks().size < was.distinct_blocks().size
+    or now.constant_neighbors.any(neighbor => not was.constant_neighbors.has(neighbor))
+}

@@ -1,0 +1,69 @@
+// Suggests swaps. Each one eases a problem, and leaves no variety worse off.
+import ./effects { Gain, does_harm, gains_between }
+import ./field { Field, Swap, keeps_counts, keeps_established }
+import ./findings { Finding, Problem, find_problems }
+import ./shortlist { likely_swaps }
+import ./survey { Survey }
+import ./trial { Trial }
+
+pub data Suggestion { swap: Swap, gains: List<Gain> }
+
+// Up to `most` different ways to ease one problem.
+pub fn suggest(trial: Trial, survey: Survey, finding: Finding, most: Size) -> List<Suggestion> {
+  claim every suggestion in result { trial.field.allows(suggestion.swap) }
+
+  // Nobody is told to dig up an established plant, even if they make the swap with a spade.
+  claim every suggestion in result {
+    every at in [suggestion.swap.from, suggestion.swap.to] {
+      if trial.field.plots[at].plant is some(plant) { not plant.is_established }
+    }
+  }
+
+  var found = List<Suggestion>()
+  for swap in likely_swaps(survey, finding) {
+    if found.size == most { break }
+    if not trial.field.allows(swap) { continue }
+    gains = harmless_gains(trial, survey, swap)
+    if gains.any(gain => gain.eases(finding.problem)) { found.push(Suggestion { swap, gains }) }
+  }
+
+  found
+}
+
+// A swap that does any harm counts as having no gains.
+fn harmless_gains(trial: Trial, before: Survey, swap: Swap) -> List<Gain> {
+  after = Survey(Trial { ..trial, field: after_swaps(trial.field, [swap]) })
+  if does_harm(before, after) { [] } else { gains_between(before, after) }
+}
+
+pub fn after_swaps(field: Field, swaps: [Swap]) -> Field {
+  claim keeps_counts(field, result)
+  claim keeps_established(field, result)
+
+  var swapped = field
+  for swap in swaps { swapped.swap(swap) }
+  swapped
+}
+
+// Takes the first suggestion for each problem in turn, until there are no more. That has to end,
+// since each swap makes something better and nothing worse.
+pub fn plan_swaps(trial: Trial) -> List<Suggestion> {
+  var planned = copy trial, survey = Survey(trial)
+  var steps = List<Suggestion>()
+  loop {
+    steps_before = steps.size
+    var tried = List<Problem>(), findings = find_problems(planned, survey)
+    while findings.first_where(it => not tried.has(it.problem)) is some(finding) {
+      tried.push(finding.problem)
+      step = suggest(planned, survey, finding, 1).pop() else continue
+
+      // allow(slow-guard): The survey below goes over every plot anyway.
+      planned.field.swap(step.swap)
+      steps.push(step)
+      survey = Survey(planned)
+      findings = find_problems(planned, survey)
+    }
+
+    if steps.size == steps_before { return steps }
+  }
+}

@@ -1,0 +1,81 @@
+import ./samples { random_trial, trial_of }
+
+fn suggestions_for(problem: Problem, lines: [Str]) -> List<Suggestion> {
+  trial = trial_of(lines)
+  survey = Survey(trial)
+  findings = find_problems(trial, survey)
+  finding =
+    findings.first_where(it => it.problem == problem) else panic("that isn't a problem here")
+  suggest(trial, survey, finding, 9)
+}
+
+fn moves(suggestions: [Suggestion]) -> List<(Int, Int)> {
+  suggestions.map(it => (it.swap.from, it.swap.to))
+}
+
+test "one swap links two groups, and leaves established plants alone" {
+  found = suggestions_for(:cut_off([3, 4]), ["A1! A2! A1 # B4 B3! B4!"])
+  expect moves(found) == [(4, 2)]
+  expect found[0].gains == [:links(4), :parted(1, 2), :parted(4, 3)]
+}
+
+test "a link isn't suggested if it would put two varieties always side by side" {
+  expect suggestions_for(:cut_off([3, 4]), ["A1! A1 A2! # B3! B4 B4!"]).is_empty()
+}
+
+test "there's no suggestion if every plant concerned is established" {
+  expect suggestions_for(:cut_off([3, 4]), ["A1 A1 A2 # B3! B4! B4!"]).is_empty()
+}
+
+test "varieties that have one plant each can't link two blocks" {
+  expect suggestions_for(:cut_off([3, 4]), ["A1 A2 B3 B4"]).is_empty()
+}
+
+test "a plant may move to an empty plot, but not out of the blocks" {
+  found = suggestions_for(:crowded(1, :edge), ["A1 . . .", ". . A .", ". . . ."])
+  expect moves(found) == [(0, 6)]
+  expect found[0].gains == [:less_crowded(1, :edge)]
+}
+
+test "a problem isn't just handed to another variety" {
+  expect moves(suggestions_for(:crowded(1, :wet), ["~A1 . A2 . A3 . A3!"])) == [(0, 4)]
+}
+
+test "a variety isn't left in fewer blocks" {
+  expect moves(suggestions_for(:crowded(1, :wet), ["~A1 ~B1! C1! C D ."])) == [(0, 4)]
+}
+
+test "constant neighbors are parted" {
+  found = suggestions_for(:same_neighbor(1, 2), ["A1! A2! # A A1! A2 A"])
+  expect found == [Suggestion { swap: Swap { from: 5, to: 6 }, gains: [:parted(1, 2)] }]
+}
+
+test "a plant outside the blocks is brought in" {
+  expect suggestions_for(:unblocked, ["1 A A2"])[0].gains == [:links(1), :into_block(1)]
+}
+
+test "no step of a plan loses a comparison, or gives a variety a new problem" (seed: u32) {
+  var trial = random_trial(seed)
+  for step in plan_swaps(trial) {
+    before = Survey(trial)
+    old_problems = find_problems(trial, before).map(it => it.problem)
+    expect trial.field.allows(step.swap)
+    trial.field.swap(step.swap)
+    after = Survey(trial)
+
+    for a in trial.entries() {
+      for b in trial.entries() {
+        expect after.groups.are_comparable(a, b) or not before.groups.are_comparable(a, b)
+      }
+    }
+
+    for finding in find_problems(trial, after) {
+      if finding.problem is :crowded(_, _) { expect old_problems.has(finding.problem) }
+      if finding.problem is :same_neighbor(a, b) {
+        expect before.tally(a).constant_neighbors.has(b)
+      }
+    }
+  }
+
+  expect plan_swaps(trial).is_empty()
+}
