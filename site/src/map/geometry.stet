@@ -1,0 +1,44 @@
+// Where things go on the map, in the units of its drawing.
+import ../rules/field { Field }
+
+pub const plot_size = 40
+
+// The grass round the field, which has the numbers of its rows and plots.
+pub const margin = 26
+
+pub data Point { x: Int, y: Int }
+
+pub fn map_width(field: Field) -> Int { field.columns * plot_size + 2 * margin }
+
+pub fn map_height(field: Field) -> Int { field.rows * plot_size + 2 * margin }
+
+// The middle of a row or a column.
+pub fn middle_of(line: Int) -> Int { margin + line * plot_size + plot_size / 2 }
+
+pub fn center(field: Field, at: Int) -> Point {
+  Point { x: middle_of(field.column_of(at)), y: middle_of(field.row_of(at)) }
+}
+
+// A path along each side of these plots that doesn't have another of them beyond it.
+pub fn outline(field: Field, plots: [Int]) -> Text {
+  inside = Set.of(plots)
+  half = plot_size / 2
+  var path = ""
+  for at in plots {
+    Point { x, y } = center(field, at)
+    for (down, across) in [(-1, 0), (1, 0), (0, -1), (0, 1)] {
+      beyond = field.index_of(field.row_of(at) + down, field.column_of(at) + across)
+      if beyond is some(other) and inside.has(other) { continue }
+      if across == 0 {
+        path.add("M{x - half} {y + down * half}h{plot_size}")
+      } else {
+        path.add("M{x + across * half} {y - half}v{plot_size}")
+      }
+    }
+  }
+
+  path
+}
+
+// Steps of the golden angle keep numbers that are close together far apart in color.
+pub fn hue_of(number: Int) -> Int { (number * 1375 / 10 + 330) % 360 }
