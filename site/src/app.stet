@@ -1,15 +1,21 @@
-import ./map/map { FieldMap, Legend }
-import ./rules/example { example_trial }
-
-const trial = example_trial()
+import widgets/toasts
+import widgets/tooltips
+import ./header { Header }
+import ./map/legend { Legend }
+import ./map/map { FieldMap }
+import ./toolbox { Toolbox }
 
 view Page() {
   <div class="app">
+    <Header/>
     <main>
+      <Toolbox/>
       <section class="field" aria-label="Field">
-        <FieldMap field={trial.field}/>
+        <FieldMap/>
         <Legend/>
       </section>
     </main>
+    <toasts.ToastList/>
+    <tooltips.Tooltips/>
   </div>
 }

@@ -1,5 +1,6 @@
 // Where things go on the map, in the units of its drawing.
-import ../rules/field { Field }
+import ../rules/field { Field, max_side }
+import ../rules/stroke { Cell }
 
 pub const plot_size = 40
 
@@ -17,6 +18,30 @@ pub fn middle_of(line: Int) -> Int { margin + line * plot_size + plot_size / 2 }
 
 pub fn center(field: Field, at: Int) -> Point {
   Point { x: middle_of(field.column_of(at)), y: middle_of(field.row_of(at)) }
+}
+
+// The cell under the pointer, given how far across and down the map that is, from 0 to 1.
+pub fn cell_at(field: Field, across: F64, down: F64) -> Cell {
+  Cell {
+    row: line_at(down * F64(map_height(field))),
+    column: line_at(across * F64(map_width(field))),
+  }
+}
+
+fn line_at(position: F64) -> Int {
+  ((position - F64(margin)) / F64(plot_size)).floor().to_int_clamped(-max_side, 2 * max_side)
+}
+
+// A path that covers these plots.
+pub fn patches(field: Field, plots: [Int]) -> Text {
+  half = plot_size / 2
+  var path = ""
+  for at in plots {
+    Point { x, y } = center(field, at)
+    path.add("M{x - half} {y - half}h{plot_size}v{plot_size}h-{plot_size}z")
+  }
+
+  path
 }
 
 // A path along each side of these plots that doesn't have another of them beyond it.

@@ -5,7 +5,7 @@ text { text-anchor: middle; dominant-baseline: central; font-weight: 700 }
 /* The field keeps its daylight colors in dark mode, as a photograph would. */
 .ground { stroke: #5b462922; stroke-width: 1 }
 .ground-dry { fill: #d3bd98 }
-.ground-dry.in-block { fill: color-mix(in oklab, #f3e7cd 72%, oklch(0.86 0.11 var(--hue))) }
+.ground-dry.in-block { fill: color-mix(in oklab, #f5e4bd 79%, oklch(0.88 0.11 var(--hue))) }
 .ground-wet { fill: #8fb9cf }
 .ground-wet.in-block { fill: #a9d3e8 }
 .ground-unusable { fill: transparent; stroke: none }

@@ -16,18 +16,20 @@
   outline: none;
 }
 
-.legend {
-  display: flex;
-  flex-wrap: wrap;
-  gap: 0.25rem 1rem;
-  margin: 0;
-  padding: 0;
-  font-size: 0.8rem;
-  color: var(--muted-foreground);
-}
+/* A touch would be lost if it began on a plant that its own stroke then removed. */
+#map :global(*) { pointer-events: none }
 
-.legend li { display: flex; align-items: center; gap: 0.4rem; margin: 0 }
-.legend svg { width: 1.5rem; border-radius: 4px; background: var(--grass); print-color-adjust: exact }
+.meadow:has(:focus-visible) { outline: 3px solid var(--ring); outline-offset: 2px }
+
+/* With the Look tool, a finger scrolls the map as usual. */
+#map.painting { cursor: crosshair; touch-action: none }
+
+.readout { margin: 0; overflow: hidden; text-overflow: ellipsis; white-space: nowrap }
+
+@media print {
+  #map { width: min(100%, 200mm * var(--width) / var(--height)) }
+  .readout { display: none }
+}
 
 @media screen and (min-width: 1100px) {
   .meadow { flex: 1; container-type: size }

@@ -1,42 +1,91 @@
-// The map of the field, and its legend.
-import ../rules/field { Field }
-import ../rules/plot { Plant, Plot }
-import ./geometry { map_height, map_width }
-import ./layers { Blocks, PlotPicture, Plots, Rulers }
+// The map of the field, which is painted with a pointer or the keyboard.
+import ../rules/plot { block_name }
+import ../rules/trial { Trial }
+import ../state/gesture
+import ../state/saved
+import ../state/tools
+import ./geometry { cell_at, map_height, map_width }
+import ./layers { Blocks, Plots, Rulers }
+import ./marks { Outline, Spotlight }
 
-pub view FieldMap(field: Field) {
-  live width = map_width(field)
-  live height = map_height(field)
+pub view FieldMap() {
+  live field = gesture.preview
+
+  fn follow(pointer: PointerEvent) {
+    gesture.point_at(cell_at(@field, pointer.x / pointer.width, pointer.y / pointer.height))
+  }
 
   <div class="meadow">
     <svg
       id="map"
-      viewBox="0 0 {@width} {@height}"
-      style.--width={@width}
-      style.--height={@height}
-      role="img"
+      class.painting={tools.tool != :look}
+      viewBox="0 0 {map_width(@field)} {map_height(@field)}"
+      style.--width={map_width(@field)}
+      style.--height={map_height(@field)}
+      role="application"
       aria-label="Field map"
+      aria-describedby="readout"
+      tabindex="0"
+      on.pointerdown={
+        follow(event)
+        if event.button == 0 { gesture.press() }
+      }
+      on.pointermove={follow(event)}
+      on.pointerup={gesture.release()}
+      on.pointercancel={gesture.cancel()}
+      on.pointerleave={if not event.touch { gesture.point_away() }}
+      on.keydown={press_key(event)}
+      on.keyup={if event.key is " " | "Enter" { gesture.release() }}
+      on.blur={
+        gesture.cancel()
+        gesture.point_away()
+      }
     >
-      <Rulers field={field}/>
-      <Plots field={field}/>
-      <Blocks field={field}/>
+      <Rulers field={@field}/>
+      <Plots field={@field}/>
+      <Blocks field={@field}/>
+      if tools.entry is some(entry) {
+        plots = @field.indexes_where(plot => plot.entry() == entry)
+        if tools.tool == :look { <Spotlight field={@field} plots={plots}/> }
+        <Outline field={@field} plots={plots} tone={:chosen}/>
+      }
+      if gesture.cursor_plot is some(at) { <Outline field={@field} plots={[at]} tone={:cursor}/> }
     </svg>
   </div>
+  <p id="readout" class="readout" aria-live="polite">
+    if gesture.cursor_plot is some(at) {
+      {describe(saved.trial, at)}
+    } else {
+      <span class="muted">"Point at a plot to read it, or use the arrow keys and Space."</span>
+    }
+  </p>
 }
 
-pub view Legend() {
-  <ul class="legend" aria-label="Legend">
-    <Key plot={Plot { block: 1, plant: Plant { entry: 1 } }} meaning="To plant"/>
-    <Key
-      plot={Plot { block: 1, plant: Plant { entry: 1, is_established: true } }}
-      meaning="Established"
-    />
-    <Key plot={Plot { block: 1, ground: :wet }} meaning="Wet ground"/>
-    <Key plot={Plot {}} meaning="In no block"/>
-    <Key plot={Plot { ground: :unusable }} meaning="Unusable"/>
-  </ul>
+// Space stands in for the pointer's button, so holding it down while moving makes a drag.
+fn press_key(event: KeyEvent) {
+  match event.key {
+    "ArrowUp" => gesture.step_cursor(-1, 0)
+    "ArrowDown" => gesture.step_cursor(1, 0)
+    "ArrowLeft" => gesture.step_cursor(0, -1)
+    "ArrowRight" => gesture.step_cursor(0, 1)
+    " " | "Enter" => if not event.repeat { gesture.press() }
+    "Escape" => gesture.cancel()
+    else => return
+  }
+
+  event.prevent_default()
 }
 
-view Key(plot: Plot, meaning: Str) {
-  <li><svg viewBox="-20 -20 40 40" aria-hidden="true"><PlotPicture plot={plot}/></svg>{meaning}</li>
+fn describe(trial: Trial, at: Int) -> Text {
+  plot = trial.field.plots[at]
+  address = trial.field.address(at)
+  if plot.ground == :unusable { return "Unusable ground · {address}" }
+
+  what = if plot.entry() is some(entry) { trial.name_of(entry) } else { "Empty" }
+  block = if plot.block is some(it) { "block {block_name(it)}" } else { "no block" }
+  var facts: List<Text> = [what, address, block]
+  if plot.ground == :wet { facts.push("wet") }
+  if trial.field.is_edge(at) { facts.push("edge") }
+  if plot.is_established() { facts.push("established") }
+  facts.join(" · ")
 }

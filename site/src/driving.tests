@@ -1,0 +1,38 @@
+// Helpers for the page tests.
+import json
+import test_tabs { BrowserTab, css, open_tab }
+import ./rules/field { Field }
+import ./rules/samples { trial_of }
+import ./rules/trial { Trial }
+
+pub fn open_trial(trial: Trial) -> BrowserTab {
+  tab = open_tab("/")
+  tab.store(:unsent, "trial", json.encode(trial))
+  tab
+}
+
+pub fn open_field(lines: [Str]) -> BrowserTab { open_trial(trial_of(lines)) }
+
+pub fn saved_trial(tab: BrowserTab) -> Trial {
+  json.try_decode<Trial>(tab.stored(:unsent, "trial") else "") else panic("no trial is saved")
+}
+
+pub fn saved_field(tab: BrowserTab) -> Field { saved_trial(tab).field }
+
+// Goes to the map from elsewhere, puts its cursor on the first plot, and then presses each key.
+pub fn press_on_map(tab: BrowserTab, keys: Str) {
+  tab.focus("Look")
+  tab.focus(css("#map"))
+  tab.press("left")
+  for key in keys.words() { tab.press(key) }
+}
+
+// Puts the pointer near the far corner of a plot, where a wrong scale or margin would miss it.
+pub fn point_at_plot(tab: BrowserTab, row: Int, column: Int) {
+  (x, y) = plot_position(row, column)
+  tab.point_at(css("#map"), x, y)
+}
+
+pub fn plot_position(row: Int, column: Int) -> (F64, F64) {
+  (F64(26 + column * 40 + 37), F64(26 + row * 40 + 37))
+}

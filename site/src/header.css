@@ -1,0 +1,10 @@
+header { display: flex; align-items: center; gap: 0.6rem; padding: 0.7rem 1rem 0 }
+img { width: 2.5rem }
+hgroup { display: block; flex: 1; min-width: 0 }
+hgroup > * { margin: 0; overflow: hidden; text-overflow: ellipsis; white-space: nowrap }
+hgroup p { font-size: 0.7rem; letter-spacing: 0.06em; text-transform: uppercase }
+h1 { font-size: 1.5rem; line-height: 1.2 }
+.buttons { display: flex; gap: 2px }
+.alert { margin: 0.7rem 1rem 0 }
+
+@media print { .buttons { display: none } }

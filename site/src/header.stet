@@ -1,0 +1,37 @@
+import icons { Icon }
+import ./state/saved
+
+pub view Header() {
+  <header>
+    <img src="/icon.svg" alt=""/>
+    <hgroup>
+      <p>"Hop Trial Field Layout"</p>
+      <h1>{saved.trial.name}</h1>
+    </hgroup>
+    <div class="buttons">
+      <button
+        class="ghost icon"
+        aria-label="Undo"
+        data-tip="Undo"
+        disabled={not saved.can_undo}
+        on.click={saved.step_back()}
+      >
+        <Icon name={icons.undo_2}/>
+      </button>
+      <button
+        class="ghost icon"
+        aria-label="Redo"
+        data-tip="Redo"
+        disabled={not saved.can_redo}
+        on.click={saved.step_forward()}
+      >
+        <Icon name={icons.redo_2}/>
+      </button>
+    </div>
+  </header>
+  if saved.is_unreadable {
+    <p class="alert warning" role="alert">
+      "The trial that was saved in this browser can't be read, so this is the example."
+    </p>
+  }
+}

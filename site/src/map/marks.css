@@ -1,0 +1,13 @@
+.casing, .line { fill: none; stroke-linecap: round; stroke-linejoin: round }
+.casing { stroke: white; stroke-width: 6 }
+.line { stroke: var(--tone); stroke-width: 3 }
+
+.outline-trouble { --tone: #d62f1f }
+.outline-chosen { --tone: #22301a }
+.outline-cursor { --tone: #22301a }
+.outline-cursor .casing { stroke-width: 4 }
+.outline-cursor .line { stroke-width: 1.5 }
+
+.veil { fill: #f6efdd; opacity: 0.68 }
+
+@media print { .outline, .veil { display: none } }

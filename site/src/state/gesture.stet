@@ -1,0 +1,79 @@
+// What the pointer or the keyboard is doing on the map. Nothing is saved until it lets go.
+import widgets/toasts
+import ../rules/stroke { Cell, Stroke }
+import ../rules/trial { Trial }
+import ./saved
+import ./tools
+
+type Gesture = idle | painting(Stroke)
+
+var begun = Gesture.idle
+var begun_on: Trial? = none
+var cursor: Cell? = none
+
+// A gesture is void if the trial changes under it, as it does by Undo or from another tab.
+live gesture: Gesture = if @begun_on == saved.trial { @begun } else { :idle }
+
+// The field as it would be if the gesture ended now.
+pub live preview = match @gesture {
+  :painting(stroke) => stroke.painted_on(saved.trial.field)
+  else => saved.trial.field
+}
+
+pub live cursor_plot: Int? = @cursor?.plot_in(saved.trial.field)
+
+pub fn point_at(cell: Cell) {
+  if @cursor == cell { return }
+  @cursor = cell
+  if edit @begun is :painting(stroke) { stroke.extend(cell) }
+}
+
+pub fn point_away() { @cursor = none }
+
+pub fn step_cursor(down: Int, across: Int) {
+  field = saved.trial.field
+  from = @cursor else return point_at(Cell { row: 0, column: 0 })
+  point_at(Cell {
+    row: (from.row + down).clamp(0, field.rows - 1),
+    column: (from.column + across).clamp(0, field.columns - 1),
+  })
+}
+
+pub fn press() {
+  // A press in the middle of a stroke is a second finger, which is trying to pinch or scroll.
+  if @gesture is :painting(_) { return cancel() }
+
+  cell = @cursor else return
+  plot = saved.trial.field.plots[@cursor_plot else return]
+  if tools.tool == :look { return tools.choose_variety(plot.entry()) }
+
+  brush = tools.brush_from(plot) else return toasts.show("Pick a variety to plant first.")
+  begin(:painting(Stroke(brush, cell)))
+}
+
+pub fn release() {
+  if copy @gesture is :painting(stroke) { finish_stroke(stroke) }
+  cancel()
+}
+
+pub fn cancel() { @begun = :idle }
+
+fn begin(take started: Gesture) {
+  @begun = started
+  @begun_on = saved.trial
+}
+
+fn finish_stroke(stroke: Stroke) {
+  field = saved.trial.field
+  would_uproot = stroke.brush is :variety(_) | :ground(:unusable)
+  if would_uproot and stroke.plots_in(field).any(at => field.plots[at].is_established()) {
+    explain_established()
+  }
+
+  expected = copy @begun_on
+  saved.change(trial => if expected == trial { trial.field = stroke.painted_on(trial.field) })
+}
+
+fn explain_established() {
+  toasts.show("Established plants stay put. Unmark one with the Establish tool to change it.")
+}
