@@ -1,12 +1,13 @@
 import widgets/toasts
 import widgets/tooltips
 import ./header { Header }
+import ./keys
 import ./map/legend { Legend }
 import ./map/map { FieldMap }
 import ./toolbox { Toolbox }
 
 view Page() {
-  <div class="app">
+  <div class="app" on.keydown={keys.press(event)}>
     <Header/>
     <main>
       <Toolbox/>

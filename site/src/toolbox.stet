@@ -2,6 +2,7 @@
 import icons { Icon }
 import ./chip { EntryChip }
 import ./rules/plot { block_name, max_blocks }
+import ./state/gesture
 import ./state/saved
 import ./state/tools { Tool }
 
@@ -9,7 +10,7 @@ pub view Toolbox() {
   <section class="toolbox" aria-label="Tools">
     <div class="tools">
       for tool in Tool.all {
-        <button aria-pressed={tools.tool == tool} on.click={tools.choose_tool(tool)}>
+        <button aria-pressed={tools.tool == tool} on.click={gesture.change_tool(tool)}>
           <ToolIcon tool={tool}/>
           {tool.label}
         </button>
@@ -25,6 +26,7 @@ view ToolIcon(tool: Tool) {
     :look => <Icon name={icons.eye}/>
     :plant => <Icon name={icons.hop}/>
     :clear => <Icon name={icons.eraser}/>
+    :move => <Icon name={icons.arrow_left_right}/>
     :establish => <Icon name={icons.lock}/>
     :block => <Icon name={icons.layout_dashboard}/>
     :wet => <Icon name={icons.droplets}/>

@@ -65,5 +65,28 @@ pub fn outline(field: Field, plots: [Int]) -> Text {
   path
 }
 
+const ring_radius = 18
+
+pub fn ring(middle: Point) -> Text {
+  half_turn = "a{ring_radius} {ring_radius} 0 0 0"
+  "M{middle.x - ring_radius} {middle.y}{half_turn} {2 * ring_radius} 0{half_turn} {-2 * ring_radius} 0"
+}
+
+// A gentle curve from the ring round one point to the ring round another.
+pub fn bow(from: Point, to: Point) -> Text {
+  bend = 0.3
+  (across, down) = (F64(to.x - from.x), F64(to.y - from.y))
+  heading = down.atan2(across)
+  start = from.toward(heading - bend, F64(ring_radius))
+  control = from.toward(heading - bend, across.hypot(down) / 2.0 / bend.cos())
+  end = to.toward(heading + bend, -F64(ring_radius))
+  "M{start}Q{control} {end}"
+}
+
+fn Point.toward(self, heading: F64, distance: F64) -> Text {
+  (x, y) = (F64(@x) + distance * heading.cos(), F64(@y) + distance * heading.sin())
+  "{x.to_fixed(1)} {y.to_fixed(1)}"
+}
+
 // Steps of the golden angle keep numbers that are close together far apart in color.
 pub fn hue_of(number: Int) -> Int { (number * 1375 / 10 + 330) % 360 }

@@ -6,7 +6,7 @@ import ../state/saved
 import ../state/tools
 import ./geometry { cell_at, map_height, map_width }
 import ./layers { Blocks, Plots, Rulers }
-import ./marks { Outline, Spotlight }
+import ./marks { Outline, Spotlight, Tie }
 
 pub view FieldMap() {
   live field = gesture.preview
@@ -48,6 +48,12 @@ pub view FieldMap() {
         plots = @field.indexes_where(plot => plot.entry() == entry)
         if tools.tool == :look { <Spotlight field={@field} plots={plots}/> }
         <Outline field={@field} plots={plots} tone={:chosen}/>
+      }
+      if gesture.carried_from is some(from) {
+        <Outline field={@field} plots={[from]} tone={:chosen}/>
+        if gesture.cursor_plot is some(to) and to != from {
+          <Tie field={@field} from={from} to={to}/>
+        }
       }
       if gesture.cursor_plot is some(at) { <Outline field={@field} plots={[at]} tone={:cursor}/> }
     </svg>

@@ -8,6 +8,8 @@
 .outline-cursor .casing { stroke-width: 4 }
 .outline-cursor .line { stroke-width: 1.5 }
 
+.tie { --tone: #1743c4 }
+
 .veil { fill: #f6efdd; opacity: 0.68 }
 
-@media print { .outline, .veil { display: none } }
+@media print { .outline, .tie, .veil { display: none } }

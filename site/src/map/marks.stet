@@ -1,6 +1,6 @@
 // Things that are drawn over the field, to point something out.
 import ../rules/field { Field }
-import ./geometry { outline, patches }
+import ./geometry { bow, center, outline, patches, ring }
 
 pub type Tone = trouble | chosen | cursor
 
@@ -19,4 +19,16 @@ pub view Spotlight(field: Field, plots: [Int]) {
     field.indexes_where(plot => plot.ground != :unusable).filter(at => not plots.has(at))
 
   <path class="veil" d={patches(field, @others)}/>
+}
+
+// A ring round each of two plots, and a bowed line between them.
+pub view Tie(field: Field, from: Int, to: Int) {
+  live path = ring(center(field, from))
+    + ring(center(field, to))
+    + bow(center(field, from), center(field, to))
+
+  <g class="tie">
+    <path class="casing" d={@path}/>
+    <path class="line" d={@path}/>
+  </g>
 }

@@ -1,11 +1,12 @@
 // What the pointer or the keyboard is doing on the map. Nothing is saved until it lets go.
 import widgets/toasts
+import ../rules/field { Field, Swap }
 import ../rules/stroke { Cell, Stroke }
 import ../rules/trial { Trial }
 import ./saved
 import ./tools
 
-type Gesture = idle | painting(Stroke)
+type Gesture = idle | painting(Stroke) | carrying(from: Int)
 
 var begun = Gesture.idle
 var begun_on: Trial? = none
@@ -21,6 +22,17 @@ pub live preview = match @gesture {
 }
 
 pub live cursor_plot: Int? = @cursor?.plot_in(saved.trial.field)
+
+pub live carried_from: Int? = if @gesture is :carrying(from) and tools.tool == :move {
+  from
+} else {
+  none
+}
+
+pub fn change_tool(tool: tools.Tool) {
+  cancel()
+  tools.choose_tool(tool)
+}
 
 pub fn point_at(cell: Cell) {
   if @cursor == cell { return }
@@ -44,8 +56,10 @@ pub fn press() {
   if @gesture is :painting(_) { return cancel() }
 
   cell = @cursor else return
-  plot = saved.trial.field.plots[@cursor_plot else return]
+  at = @cursor_plot else return
+  plot = saved.trial.field.plots[at]
   if tools.tool == :look { return tools.choose_variety(plot.entry()) }
+  if tools.tool == :move { return pick_up(at) }
 
   brush = tools.brush_from(plot) else return toasts.show("Pick a variety to plant first.")
   begin(:painting(Stroke(brush, cell)))
@@ -53,6 +67,12 @@ pub fn press() {
 
 pub fn release() {
   if copy @gesture is :painting(stroke) { finish_stroke(stroke) }
+  if @carried_from is some(from) and @cursor_plot is some(to) {
+    // After a click, the plant stays in hand until the next one.
+    if to == from { return }
+    put_down(Swap { from, to })
+  }
+
   cancel()
 }
 
@@ -70,8 +90,28 @@ fn finish_stroke(stroke: Stroke) {
     explain_established()
   }
 
+  save(latest => latest = stroke.painted_on(latest))
+}
+
+fn pick_up(at: Int) {
+  if @carried_from == at { return cancel() }
+  if @carried_from is not none { return }
+
+  plot = saved.trial.field.plots[at]
+  if plot.is_established() { return explain_established() }
+  if plot.is_planted() { begin(:carrying(at)) }
+}
+
+fn put_down(swap: Swap) {
+  target = saved.trial.field.plots[swap.to]
+  if target.is_established() { return explain_established() }
+  if target.ground == :unusable { return toasts.show("Nothing can grow on unusable ground.") }
+  save(latest => latest.swap(swap))
+}
+
+fn save(change: fn(edit Field)) {
   expected = copy @begun_on
-  saved.change(trial => if expected == trial { trial.field = stroke.painted_on(trial.field) })
+  saved.change(trial => if expected == trial { change(edit trial.field) })
 }
 
 fn explain_established() {

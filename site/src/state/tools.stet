@@ -6,6 +6,7 @@ pub table Tool | label: Str  | hint: Str {
   look         | "Look"      | "Pick a plant or a name to see where that variety grows."
   plant        | "Plant"     | "Pick a variety, then click or drag over plots."
   clear        | "Clear"     | "Click or drag to take plants off the map."
+  move         | "Move"      | "Drag a plant to another plot, or click one and then the other."
   establish    | "Establish" | "Mark the plants that are already rooted, or unmark them."
   block        | "Block"     | "Drag a rectangle over plots that have similar soil."
   wet          | "Wet"       | "Paint the ground that stays wet."
@@ -50,7 +51,7 @@ pub fn choose_variety(chosen: Entry?) {
 // The brush for a stroke that starts on this plot, if the tool paints.
 pub fn brush_from(start: Plot) -> Brush? {
   match @tool {
-    :look => none
+    :look | :move => none
     :plant => :variety(try @entry)
     :clear => :variety(none)
     :establish => :established(not start.is_established())
