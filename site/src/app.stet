@@ -4,6 +4,7 @@ import ./header { Header }
 import ./keys
 import ./map/legend { Legend }
 import ./map/map { FieldMap }
+import ./panels/panels { PanelMarks, Panels }
 import ./toolbox { Toolbox }
 
 view Page() {
@@ -12,9 +13,10 @@ view Page() {
     <main>
       <Toolbox/>
       <section class="field" aria-label="Field">
-        <FieldMap/>
+        <FieldMap><PanelMarks/></FieldMap>
         <Legend/>
       </section>
+      <Panels/>
     </main>
     <toasts.ToastList/>
     <tooltips.Tooltips/>

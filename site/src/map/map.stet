@@ -8,7 +8,8 @@ import ./geometry { cell_at, map_height, map_width }
 import ./layers { Blocks, Plots, Rulers }
 import ./marks { Outline, Spotlight, Tie }
 
-pub view FieldMap() {
+// The children are marks to draw over the field.
+pub view FieldMap(children: view()) {
   live field = gesture.preview
 
   fn follow(pointer: PointerEvent) {
@@ -44,6 +45,7 @@ pub view FieldMap() {
       <Rulers field={@field}/>
       <Plots field={@field}/>
       <Blocks field={@field}/>
+      children()
       if tools.entry is some(entry) {
         plots = @field.indexes_where(plot => plot.entry() == entry)
         if tools.tool == :look { <Spotlight field={@field} plots={plots}/> }
