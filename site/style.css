@@ -5,5 +5,6 @@
 :root {
   --font-heading: "Iowan Old Style", "Palatino Linotype", Georgia, "Liberation Serif", serif;
   --trouble: light-dark(#b8281a, #ff9585);
+  --swap: light-dark(#1743c4, #9db5ff);
   --grass: #446633;
 }

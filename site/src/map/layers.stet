@@ -57,14 +57,15 @@ view Cone(plant: Plant) {
   </g>
 }
 
-// The letters come after all the borders, so that no border crosses one.
-pub view Blocks(field: Field) {
+// The children are drawn over the borders and under the letters, so that nothing crosses a letter.
+pub view Blocks(field: Field, children: view()) {
   live blocks =
     List.filled_by(max_blocks, block => field.indexes_where(plot => plot.block == block))
 
   for block, plots in @blocks key block {
     if not plots.is_empty() { <path class="block-border" d={outline(field, plots)}/> }
   }
+  children()
   for block, plots in @blocks key block {
     middle = center(field, plots.first() else continue)
     <g class="block-tag" transform="translate({middle.x - 15} {middle.y - 15})">

@@ -44,8 +44,7 @@ pub view FieldMap(children: view()) {
     >
       <Rulers field={@field}/>
       <Plots field={@field}/>
-      <Blocks field={@field}/>
-      children()
+      <Blocks field={@field}>children()</Blocks>
       if tools.entry is some(entry) {
         plots = @field.indexes_where(plot => plot.entry() == entry)
         if tools.tool == :look { <Spotlight field={@field} plots={plots}/> }

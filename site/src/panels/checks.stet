@@ -1,13 +1,18 @@
 // The list of problems. One is open at a time, and the map points it out.
 import icons { Icon }
-import ../map/marks { Outline }
+import ../map/marks { Outline, Tie }
+import ../rules/field { Swap }
 import ../rules/findings { Finding, Problem, find_problems }
+import ../rules/swaps { Suggestion, after_swaps, suggest }
 import ../state/saved
+import ./plan { PlanButton }
+import ./suggestions { SwapSummary }
 import ./verdict { Verdict }
 import ./wording { explanation, headline }
 
 var chosen: Problem? = none
 var is_folded = false
+var pointed_at: Swap? = none
 
 live findings = find_problems(saved.trial, saved.survey)
 
@@ -16,6 +21,20 @@ live open_finding: Finding? = if @is_folded {
   none
 } else {
   @findings.first_where(it => it.problem == @chosen) else @findings.first()
+}
+
+live suggestions: List<Suggestion> = if @open_finding is some(finding) {
+  suggest(saved.trial, saved.survey, finding, 2)
+} else {
+  []
+}
+
+live drawn_swap: Swap? =
+  (@suggestions.first_where(it => it.swap == @pointed_at) else @suggestions.first())?.swap
+
+fn make_swap(swap: Swap) {
+  seen = copy saved.trial
+  saved.replace_field(seen, after_swaps(seen.field, [swap]))
 }
 
 fn toggle(problem: Problem) {
@@ -31,6 +50,7 @@ pub view Checks() {
       "No variety is crowded onto the edge or wet ground, or always beside the same neighbor."
     </p>
   }
+  if @findings.any(it => it.problem.calls_for_swap()) { <PlanButton/> }
   <ul class="findings" aria-label="Problems" tabindex="-1">
     for finding in @findings key finding.problem { <FindingItem finding={finding}/> }
   </ul>
@@ -47,9 +67,29 @@ view FindingItem(finding: Finding) {
     if @is_open {
       <div class="details">
         <p class="explanation">{explanation(saved.trial, finding)}</p>
+        if finding.problem.calls_for_swap() { <Suggestions/> }
       </div>
     }
   </li>
+}
+
+view Suggestions() {
+  if @suggestions.is_empty() {
+    <p class="no-swap">"No harmless swap was found. Try adding plants, or redrawing the blocks."</p>
+  }
+  for i, suggestion in @suggestions key suggestion.swap {
+    <div
+      class="suggestion"
+      class.drawn={suggestion.swap == @drawn_swap}
+      on.pointerenter={@pointed_at = suggestion.swap}
+      on.focusin={@pointed_at = suggestion.swap}
+    >
+      <SwapSummary trial={saved.trial} suggestion={suggestion}/>
+      <button class="small" aria-label="Make swap {i + 1}" on.click={make_swap(suggestion.swap)}>
+        "Swap"
+      </button>
+    </div>
+  }
 }
 
 view ProblemIcon(problem: Problem) {
@@ -66,5 +106,8 @@ view ProblemIcon(problem: Problem) {
 pub view ChecksMarks() {
   if @open_finding is some(finding) {
     <Outline field={saved.trial.field} plots={finding.plots} tone={:trouble}/>
+  }
+  if @drawn_swap is some(swap) {
+    <Tie field={saved.trial.field} from={swap.from} to={swap.to}/>
   }
 }

@@ -16,6 +16,10 @@ pub type Problem =
   // The variety has more plots than there are plants of it.
   | overplanted(Entry)
 
+pub fn Problem.calls_for_swap(self) -> Bool {
+  self is :cut_off(_) | :unblocked | :crowded(_, _) | :same_neighbor(_, _)
+}
+
 // `plots` are those that hold the plants concerned.
 pub data Finding { problem: Problem, plots: List<Int> }
 

@@ -2,6 +2,7 @@
 import widgets/toasts
 import ../rules/field { Field, Swap }
 import ../rules/stroke { Cell, Stroke }
+import ../rules/swaps { after_swaps }
 import ../rules/trial { Trial }
 import ./saved
 import ./tools
@@ -90,7 +91,7 @@ fn finish_stroke(stroke: Stroke) {
     explain_established()
   }
 
-  save(latest => latest = stroke.painted_on(latest))
+  save(stroke.painted_on(field))
 }
 
 fn pick_up(at: Int) {
@@ -106,12 +107,11 @@ fn put_down(swap: Swap) {
   target = saved.trial.field.plots[swap.to]
   if target.is_established() { return explain_established() }
   if target.ground == :unusable { return toasts.show("Nothing can grow on unusable ground.") }
-  save(latest => latest.swap(swap))
+  save(after_swaps(saved.trial.field, [swap]))
 }
 
-fn save(change: fn(edit Field)) {
-  expected = copy @begun_on
-  saved.change(trial => if expected == trial { change(edit trial.field) })
+fn save(field: Field) {
+  if copy @begun_on is some(seen) { saved.replace_field(seen, field) }
 }
 
 fn explain_established() {

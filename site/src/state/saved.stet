@@ -2,6 +2,7 @@
 import storage
 import extra/undo { History }
 import ../rules/example { example_trial }
+import ../rules/field { Field }
 import ../rules/survey { Survey }
 import ../rules/trial { Trial }
 
@@ -22,6 +23,12 @@ pub fn change<E>(make_change: fn(edit Trial) fails E) fails E {
   var changed = copy @trial
   @history.change(edit changed, make_change)
   if changed != @trial { @store.set(changed) }
+}
+
+// The new field was worked out from `seen`, so it's dropped if the trial has changed since.
+pub fn replace_field(seen: Trial, field: Field) {
+  // allow(slow-guard): Saving goes over the whole trial anyway.
+  change(latest => if latest == seen { latest.field = field })
 }
 
 pub fn step_back() {

@@ -1,0 +1,74 @@
+// A whole list of swaps, to read through before any of them is made.
+import icons { Icon }
+import worker
+import widgets/dialog
+import ../rules/swaps { Suggestion, after_swaps, plan_swaps }
+import ../rules/trial { Trial }
+import ../state/saved
+import ./suggestions { SwapSummary }
+
+pub view PlanButton() {
+  var is_open = false
+
+  <button on.click={@is_open = true}>
+    <Icon name={icons.wand_sparkles}/>"Suggest swaps for all"
+  </button>
+  if @is_open { <PlanDialog on.close={@is_open = false}/> }
+}
+
+data Plan { start: Trial, steps: List<Suggestion> }
+
+fn Plan.after(self, step_count: Int) -> Trial {
+  Trial { ..@start, field: after_swaps(@start.field, @steps[..step_count].map(it => it.swap)) }
+}
+
+view PlanDialog(on.close) {
+  var plan: Plan? = none
+
+  // Another tab may change the trial while this is open.
+  task search {
+    restart on saved.trial
+
+    @plan = none
+    start = copy saved.trial
+
+    // A worker keeps the page alive through a long search, but it can't be loaded offline.
+    steps = await worker.run(() => plan_swaps(start)) else plan_swaps(start)
+    @plan = Plan { start, steps }
+  }
+
+  fn accept(found: Plan) {
+    saved.replace_field(found.start, found.after(found.steps.size).field)
+    on.close()
+  }
+
+  <dialog.Dialog aria-label="Suggested swaps" on.close={on.close()}>
+    <h2>"Suggested swaps"</h2>
+    match @plan {
+      none => <p aria-busy="true">"Looking for swaps…"</p>
+      some(found) => <Steps plan={found}/>
+    }
+    <footer>
+      <button on.click={on.close()}>"Close"</button>
+      if @plan is some(found) and not found.steps.is_empty() {
+        <button class="primary" on.click={accept(found)}>
+          "Make {found.steps.size.with_noun("swap", "swaps")}"
+        </button>
+      }
+    </footer>
+  </dialog.Dialog>
+}
+
+view Steps(plan: Plan) {
+  if plan.steps.is_empty() {
+    <p>"No swap was found that helps without leaving a variety worse off."</p>
+    return
+  }
+
+  <p>"Every variety keeps its number of plots, and no established plant moves."</p>
+  <ol tabindex="0" aria-label="Swaps, in order">
+    for done, step in plan.steps key done {
+      <li><SwapSummary trial={plan.after(done)} suggestion={step}/></li>
+    }
+  </ol>
+}

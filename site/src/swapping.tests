@@ -1,0 +1,72 @@
+import json
+import test_tabs { becomes_true, css, open_tab }
+import ./driving { open_field, saved_field }
+import ./rules/example { example_trial }
+import ./rules/samples { trial_of }
+import ./rules/sketch { sketch }
+
+with test_tabs
+
+const two_groups = ["A1! A2! A1 # B4 B3! B4!"]
+
+test "a suggestion names its plots and its gains, is drawn, and can be made and undone" {
+  tab = open_field(two_groups)
+  expect tab.texts(css(".swap b, .swap small, .gains")) == [
+    "V4",
+    "row 1, plot 5",
+    "V1",
+    "row 1, plot 3",
+    "Links 4 more pairs. Parts V1 from V2. Parts V4 from V3.",
+  ]
+
+  // Each ring starts 18 to the left of its plot's middle.
+  tie = tab.attribute(css(".tie .line"), "d") else ""
+  expect tie.contains("M188 46a") and tie.contains("M108 46a")
+
+  tab.click("Make swap 1")
+  expect saved_field(tab) == sketch(["A1! A2! A4 # B1 B3! B4!"])
+  tab.click("Undo")
+  expect saved_field(tab) == sketch(two_groups)
+}
+
+test "the map shows whichever suggestion has the focus, and that's the one that's made" {
+  tab = open_field(["~A1 A A"])
+  expect tab.attribute(css(".tie .line"), "d")?.contains("M68 46a") == true
+  tab.focus("Make swap 2")
+  expect tab.attribute(css(".tie .line"), "d")?.contains("M108 46a") == true
+  tab.press("enter")
+  expect saved_field(tab) == sketch(["~A A A1"])
+}
+
+test "a double click doesn't also make the swap that takes the first one's place" {
+  tab = open_field(["~A1 ~A1 ~A1 ~A1 A A"])
+  tab.resize(1366, 800)
+  tab.double_click("Make swap 1")
+  expect saved_field(tab) == sketch(["~A1 ~A1 ~A1 ~A A1 A"])
+}
+
+test "it says so when established plants leave nothing to swap" {
+  tab = open_field(["A1! A2! B3!"])
+  expect tab.count(css(".no-swap")) == 1 and tab.count(css(".swap")) == 0
+  tab.click("Suggest swaps for all")
+  expect becomes_true(10s, () => tab.has_text(css("dialog"), "No swap was found"))
+}
+
+test "the whole plan is made at once, and undone at once" {
+  tab = open_tab("/")
+  tab.click("Suggest swaps for all")
+  expect becomes_true(10s, () => tab.count(css("dialog .swap")) > 1)
+  tab.click(css("dialog .primary"))
+  expect tab.texts(css(".headline")) == ["Block G mixes wet and dry ground"]
+  tab.click("Undo")
+  expect saved_field(tab) == example_trial().field
+}
+
+test "a plan starts again if another tab changes the trial, and closing it changes nothing" {
+  tab = open_field(two_groups)
+  tab.click("Suggest swaps for all")
+  tab.store(:unsent, "trial", json.encode(trial_of(["~A7 A"])))
+  expect becomes_true(10s, () => tab.texts(css("dialog .swap b")) == ["V7", "Empty plot"])
+  tab.click("Close")
+  expect saved_field(tab) == sketch(["~A7 A"])
+}
