@@ -1,9 +1,11 @@
 // The tabs beside the map. Each may also draw its own marks on the map.
 import widgets/tabs
 import ./checks { Checks, ChecksMarks }
+import ./compare { Compare, CompareMarks }
 
 table Panel | label: Str {
   checks    | "Checks"
+  compare   | "Compare"
 }
 
 var shown = Panel.checks
@@ -22,6 +24,7 @@ pub view Panels() {
     <tabs.Panel id="panels">
       match @shown {
         :checks => <Checks/>
+        :compare => <Compare/>
       }
     </tabs.Panel>
   </section>
@@ -30,5 +33,6 @@ pub view Panels() {
 pub view PanelMarks() {
   match @shown {
     :checks => <ChecksMarks/>
+    :compare => <CompareMarks/>
   }
 }

@@ -37,10 +37,19 @@ spec fn leads(plots: [Plot], links: [Link], a: Entry, b: Entry) -> Bool {
     }
 }
 
+// Among chains of one length, it prefers one that never sets wet ground against dry.
 pub fn shortest_chain(plots: [Plot], a: Entry, b: Entry) -> List<Link>? {
   claim if result is some(links) { leads(plots, links, a, b) }
 
-  next_links = links_toward(plots, b)
+  shortest = try find_chain(plots, a, b, mixes_ground: true)
+  unmixed = find_chain(plots, a, b, mixes_ground: false) else return shortest
+  if unmixed.size == shortest.size { unmixed } else { shortest }
+}
+
+fn find_chain(plots: [Plot], a: Entry, b: Entry, mixes_ground: Bool) -> List<Link>? {
+  claim if result is some(links) { leads(plots, links, a, b) }
+
+  next_links = links_toward(plots, b, mixes_ground)
   var chain = List<Link>(), reached: Entry = a
   while reached != b {
     invariant leads(plots, chain, a, reached)
@@ -54,7 +63,7 @@ pub fn shortest_chain(plots: [Plot], a: Entry, b: Entry) -> List<Link>? {
 }
 
 // Searches outward from the goal, and gives each entry the first link of its shortest way there.
-fn links_toward(plots: [Plot], goal: Entry) -> List<Link?> {
+fn links_toward(plots: [Plot], goal: Entry, mixes_ground: Bool) -> List<Link?> {
   claim start_at_their_entries(plots, result)
 
   var links = List<Link?>.filled(max_varieties + 1, none)
@@ -66,6 +75,7 @@ fn links_toward(plots: [Plot], goal: Entry) -> List<Link?> {
       for from, plot in plots {
         entry = plot.entry() else continue
         if plot.block != known.block or entry == goal or links[entry] is not none { continue }
+        if plot.ground != known.ground and not mixes_ground { continue }
         links[entry] = Link { from, to }
         waiting.push_back(entry)
       }

@@ -7,6 +7,11 @@ test "the shorter of two chains is chosen" {
   expect shortest_chain(plots, 4, 1) == [Link { from: 9, to: 8 }, Link { from: 7, to: 6 }]
 }
 
+test "a link from dry ground to wet is avoided, unless that makes the chain longer" {
+  expect shortest_chain(sketch(["~A1 A2 B1 B2"]).plots, 1, 2) == [Link { from: 2, to: 3 }]
+  expect shortest_chain(sketch(["~A1 A2 B1 B3 C3 C2"]).plots, 1, 2) == [Link { from: 0, to: 1 }]
+}
+
 test "plants in no block link nothing" {
   expect shortest_chain(sketch(["1 2"]).plots, 1, 2) is none
 }
