@@ -2,10 +2,12 @@
 import widgets/tabs
 import ./checks { Checks, ChecksMarks }
 import ./compare { Compare, CompareMarks }
+import ./varieties { Varieties }
 
 table Panel | label: Str {
   checks    | "Checks"
   compare   | "Compare"
+  varieties | "Varieties"
 }
 
 var shown = Panel.checks
@@ -25,6 +27,7 @@ pub view Panels() {
       match @shown {
         :checks => <Checks/>
         :compare => <Compare/>
+        :varieties => <Varieties/>
       }
     </tabs.Panel>
   </section>
@@ -34,5 +37,6 @@ pub view PanelMarks() {
   match @shown {
     :checks => <ChecksMarks/>
     :compare => <CompareMarks/>
+    :varieties => {}
   }
 }

@@ -1,0 +1,82 @@
+// The dialogs that add, edit and remove varieties.
+import widgets/toasts
+import ../form_dialog { FormDialog }
+import ../rules/trial { Stock, Variety }
+import ../state/saved
+
+pub view AddVarieties(on.close) {
+  var names = ""
+  var plants: Stock? = 3
+  var refusal = ""
+
+  fn add() {
+    (list, usual_plants) = (copy @names, @plants else return)
+    saved.change(trial => trial.add_varieties(list, usual_plants)) catch reason {
+      @refusal = reason.message()
+      return
+    }
+
+    on.close()
+  }
+
+  <FormDialog
+    title="New varieties"
+    accept="Add"
+    refusal={@refusal}
+    on.submit={add()}
+    on.close={on.close()}
+  >
+    <label>
+      "Names"
+      <textarea
+        rows="8"
+        required
+        autofocus
+        placeholder={"Avocet\nBittern, 5"}
+        value={edit @names}
+      ></textarea>
+      <small>
+        "Put one on each line. A line may end with a comma and its own number of plants."
+      </small>
+    </label>
+    <label>"Plants of each" <input inputmode="numeric" required value={edit @plants}/></label>
+  </FormDialog>
+}
+
+pub view EditVariety(variety: Variety, on.close) {
+  var name: Text = variety.name
+  var plants: Stock? = variety.plants
+  var refusal = ""
+
+  fn save() {
+    (new_name, new_plants) = (copy @name, @plants else return)
+    saved.change(trial => trial.edit_variety(variety.entry, new_name, new_plants)) catch reason {
+      @refusal = reason.message()
+      return
+    }
+
+    on.close()
+  }
+
+  fn remove() {
+    saved.change(trial => trial.remove_variety(variety.entry)) catch reason {
+      @refusal = reason.message()
+      return
+    }
+
+    toasts.show("{variety.name} is off the list and the map. Undo brings it back.")
+    on.close()
+  }
+
+  <FormDialog
+    title="Variety {variety.entry}"
+    accept="Save"
+    refusal={@refusal}
+    on.submit={save()}
+    on.close={on.close()}
+  >
+    <label>"Name" <input required autofocus value={edit @name}/></label>
+    <label>"Plants you have" <input inputmode="numeric" required value={edit @plants}/></label>
+    <button type="button" class="ghost danger" on.click={remove()}>"Remove this variety"</button>
+  </FormDialog>
+}
