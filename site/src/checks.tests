@@ -1,6 +1,7 @@
 import test_tabs { css, open_tab }
-import ./driving { open_field, open_trial, press_on_map }
+import ./driving { open_field, open_trial, press_on_map, saved_field }
 import ./rules/samples { trial_of }
+import ./rules/sketch { sketch }
 
 with test_tabs
 
@@ -62,4 +63,14 @@ test "varieties that are off the map or outside the blocks can't be compared" {
 test "an empty trial isn't called sound" {
   tab = open_field([". ."])
   expect tab.is_visible("Nothing to compare yet") and tab.count(css(".all-clear")) == 0
+}
+
+test "spare plants are scattered as far as there's room, and the rest are counted" {
+  var trial = trial_of(["A1 A B ."])
+  trial.add_varieties("Spare", 3)
+  tab = open_trial(trial)
+  tab.click("Scatter 2 over the blocks")
+  expect saved_field(tab) == sketch(["A1 A2 B2 ."])
+  expect tab.texts(css(".spares"))
+    == ["1 plant has no plot yet. To make more room, draw a block over empty ground."]
 }

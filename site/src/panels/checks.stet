@@ -6,6 +6,7 @@ import ../rules/findings { Finding, Problem, find_problems }
 import ../rules/swaps { Suggestion, after_swaps, suggest }
 import ../state/saved
 import ./plan { PlanButton }
+import ./spares { Spares }
 import ./suggestions { SwapSummary }
 import ./verdict { Verdict }
 import ./wording { explanation, headline }
@@ -44,6 +45,7 @@ fn toggle(problem: Problem) {
 
 pub view Checks() {
   <Verdict/>
+  <Spares/>
   if @findings.is_empty() and saved.trial.varieties.size > 1 {
     <p class="all-clear">
       <Icon name={icons.circle_check}/>

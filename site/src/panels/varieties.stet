@@ -7,6 +7,7 @@ import ../rules/plot { Entry, block_name }
 import ../rules/survey { Exposure, Tally }
 import ../rules/trial { Variety }
 import ../state/saved
+import ./spares { Spares }
 import ./variety_forms { AddVarieties, EditVariety }
 
 pub data Row { entry: Entry, name: Text, plots: Int, blocks: Text, edge: Int, wet: Int }
@@ -28,6 +29,7 @@ pub view Varieties() {
   var editing: Variety? = none
 
   <button on.click={@is_adding = true}><Icon name={icons.plus}/>"Add varieties"</button>
+  <Spares/>
   <VarietyTable on.pick={@editing = saved.trial.variety(value)}/>
   if @is_adding { <AddVarieties on.close={@is_adding = false}/> }
 

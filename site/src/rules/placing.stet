@@ -1,0 +1,61 @@
+// Finds plots for the plants that aren't on the map yet.
+import random
+import ./field { Field }
+import ./plot { Block, Entry, Plant }
+import ./trial { Trial }
+
+// Only a plot in a block is any use for comparing.
+pub fn open_plots(field: Field) -> List<Int> {
+  field.indexes_where(plot => plot.block is not none and not plot.is_planted())
+}
+
+// A plant that has no plot. It's the `nth` of its variety, counting those that have.
+pub data Spare { entry: Entry, nth: Int }
+
+pub fn spare_plants(trial: Trial) -> List<Spare> {
+  var spares = List<Spare>()
+  for variety in trial.varieties {
+    for nth in trial.field.plot_count(variety.entry)..variety.plants {
+      spares.push(Spare { entry: variety.entry, nth })
+    }
+  }
+
+  spares
+}
+
+// Scatters the spare plants at random, but puts each in a block that has the fewest of its variety.
+pub fn place_spares(trial: Trial, seed: u32) -> Field {
+  claim keeps_plants(trial.field, result)
+
+  var rng = random.new(seed)
+  var field = copy trial.field, open = open_plots(trial.field), spares = spare_plants(trial)
+  rng.shuffle(edit open)
+  rng.shuffle(edit spares)
+
+  // If room runs out, no variety gets a second plot while another has none.
+  spares.sort_by(spare => spare.nth)
+  for spare in spares {
+    invariant keeps_plants(trial.field, field)
+
+    counts = counts_by_block(field, spare.entry)
+    at = open.min_by(it => counts.get(field.plots[it].block) else 0) else break
+    open.retain(it => it != at)
+    if not field.plots[at].is_planted() { field.plots[at].plant = Plant { entry: spare.entry } }
+  }
+
+  field
+}
+
+spec fn keeps_plants(before: Field, after: Field) -> Bool {
+  after.plots.size == before.plots.size
+    and every at, plot in before.plots { plot.plant is none or after.plots[at] == plot }
+}
+
+fn counts_by_block(field: Field, entry: Entry) -> Map<Block?, Int> {
+  var counts = Map<Block?, Int>()
+  for plot in field.plots {
+    if plot.entry() == entry { counts.get_or_insert(plot.block, 0) += 1 }
+  }
+
+  counts
+}

@@ -1,0 +1,24 @@
+import ./samples { random_trial, trial_of }
+import ./sketch { sketch }
+
+test "a spare plant goes to a block that lacks its variety" (seed: u32) {
+  var trial = trial_of(["A1 A A B ."])
+  trial.edit_variety(1, "V1", 2)
+  expect place_spares(trial, seed) == sketch(["A1 A A B1 ."])
+}
+
+test "the last open plot goes to a variety that has none" (seed: u32) {
+  var trial = trial_of(["A1 A"])
+  trial.edit_variety(1, "V1", 5)
+  trial.add_varieties("New", 5)
+  expect place_spares(trial, seed) == sketch(["A1 A2"])
+}
+
+test "it places as many as fit, and never more than the breeder has" (seed: u32) {
+  var trial = random_trial(seed)
+  trial.add_varieties("New\nNewer", 2)
+  placed = Trial { ..trial, field: place_spares(trial, seed) }
+
+  expect spare_plants(placed).size == max(0, 4 - open_plots(trial.field).size)
+  expect placed.varieties.all(it => placed.field.plot_count(it.entry) <= it.plants)
+}
