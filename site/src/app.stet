@@ -2,6 +2,7 @@ import widgets/toasts
 import widgets/tooltips
 import ./header { Header }
 import ./keys
+import ./map/key { PrintedKey }
 import ./map/legend { Legend }
 import ./map/map { FieldMap }
 import ./panels/panels { PanelMarks, Panels }
@@ -15,6 +16,7 @@ view Page() {
       <section class="field" aria-label="Field">
         <FieldMap><PanelMarks/></FieldMap>
         <Legend/>
+        <PrintedKey/>
       </section>
       <Panels/>
     </main>

@@ -20,6 +20,12 @@ pub fn center(field: Field, at: Int) -> Point {
   Point { x: middle_of(field.column_of(at)), y: middle_of(field.row_of(at)) }
 }
 
+// A stake stands in the corner of its plot, clear of the plant.
+pub fn stake_point(field: Field, at: Int) -> Point {
+  middle = center(field, at)
+  Point { x: middle.x + 15, y: middle.y + 15 }
+}
+
 // The cell under the pointer, given how far across and down the map that is, from 0 to 1.
 pub fn cell_at(field: Field, across: F64, down: F64) -> Cell {
   Cell {

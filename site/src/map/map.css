@@ -27,6 +27,7 @@
 .readout { margin: 0; overflow: hidden; text-overflow: ellipsis; white-space: nowrap }
 
 @media print {
+  .meadow { background: none }
   #map { width: min(100%, 200mm * var(--width) / var(--height)) }
   .readout { display: none }
 }

@@ -8,7 +8,10 @@
 .outline-cursor .casing { stroke-width: 4 }
 .outline-cursor .line { stroke-width: 1.5 }
 
-.tie { --tone: #1743c4 }
+.tie, .route { --tone: #1743c4 }
+.route .line { stroke-width: 1.5 }
+.route .stops { stroke: var(--tone); stroke-width: 5; stroke-linecap: round }
+.route circle { fill: var(--tone); stroke: white; stroke-width: 2 }
 
 .veil { fill: #f6efdd; opacity: 0.68 }
 

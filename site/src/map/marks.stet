@@ -1,6 +1,6 @@
 // Things that are drawn over the field, to point something out.
 import ../rules/field { Field }
-import ./geometry { bow, center, outline, patches, ring }
+import ./geometry { bow, center, outline, patches, ring, stake_point }
 
 pub type Tone = trouble | chosen | cursor
 
@@ -30,5 +30,19 @@ pub view Tie(field: Field, from: Int, to: Int) {
   <g class="tie">
     <path class="casing" d={@path}/>
     <path class="line" d={@path}/>
+  </g>
+}
+
+// The walk from stake to stake, with a disk where it starts.
+pub view Route(field: Field, stops: [Int]) {
+  points = stops.map(at => stake_point(field, at))
+  start = points.first() else return
+  legs = points[1..].map(point => "H{point.x}V{point.y}")
+  dots = points.map(point => "M{point.x} {point.y}h0")
+
+  <g class="route">
+    <path class="line" d="M{start.x} {start.y}{legs.join("")}"/>
+    <path class="stops" d={dots.join("")}/>
+    <circle cx={start.x} cy={start.y} r="6"/>
   </g>
 }

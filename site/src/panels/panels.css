@@ -13,4 +13,4 @@
   scrollbar-width: thin;
 }
 
-@media print { .panels { display: none } }
+@media print { .panels:not(:has(:global(dialog))) { display: none } }

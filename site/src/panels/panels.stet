@@ -2,12 +2,14 @@
 import widgets/tabs
 import ./checks { Checks, ChecksMarks }
 import ./compare { Compare, CompareMarks }
+import ./stakes { Stakes, StakesMarks }
 import ./varieties { Varieties }
 
 table Panel | label: Str {
   checks    | "Checks"
   compare   | "Compare"
   varieties | "Varieties"
+  labels    | "Labels"
 }
 
 var shown = Panel.checks
@@ -28,6 +30,7 @@ pub view Panels() {
         :checks => <Checks/>
         :compare => <Compare/>
         :varieties => <Varieties/>
+        :labels => <Stakes/>
       }
     </tabs.Panel>
   </section>
@@ -38,5 +41,6 @@ pub view PanelMarks() {
     :checks => <ChecksMarks/>
     :compare => <CompareMarks/>
     :varieties => {}
+    :labels => <StakesMarks/>
   }
 }

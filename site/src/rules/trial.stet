@@ -2,6 +2,7 @@
 import json { Json }
 import unicode
 import ./field { Field }
+import ./labels { Walk }
 import ./plot { Entry, max_varieties }
 
 pub type Name = Text where 1 <= it.char_count() <= 40
@@ -10,7 +11,7 @@ pub type Stock = Int where 1 <= it <= 900, "Enter a number from 1 to 900."
 // `plants` is how many the breeder has, whether or not they're on the map.
 pub data Variety { key entry: Entry, name: Name, plants: Stock }
 
-pub data Trial { name: Name, varieties: List<Variety>, field: Field }
+pub data Trial { name: Name, varieties: List<Variety>, field: Field, walk: Walk = Walk {} }
   where are_in_order(varieties) and lists_every_plant(varieties, field)
 
 pub Trial is Json

@@ -1,0 +1,58 @@
+// The Labels tab, which sets the walk and shows it on the map.
+import browser
+import icons { Icon }
+import ../map/marks { Route }
+import ../rules/label_sheet { labels_as_csv }
+import ../rules/labels { Corner, Lanes, Walk, labels_for }
+import ../state/saved
+import ./stake_sheet { PrintDialog, StakeList }
+
+live stakes = labels_for(saved.trial.field, saved.trial.walk)
+
+pub view Stakes() {
+  var is_previewing = false
+
+  if @stakes.is_empty() {
+    <p class="empty">"Plant some plots, and each will get a label here."</p>
+    return
+  }
+
+  <WalkChoices walk={saved.trial.walk}/>
+  <div class="halves">
+    <button class="primary" on.click={@is_previewing = true}>
+      <Icon name={icons.printer}/>
+      "Print {@stakes.size.with_noun("label", "labels")}"
+    </button>
+    <button on.click={download()}><Icon name={icons.download}/>"Download CSV"</button>
+  </div>
+  if @is_previewing {
+    <PrintDialog trial={saved.trial} labels={@stakes} on.close={@is_previewing = false}/>
+  } else {
+    <StakeList trial={saved.trial} labels={@stakes}/>
+  }
+}
+
+view WalkChoices(walk: Walk) {
+  <div class="halves">
+    <label>
+      "Start at"
+      <select value={walk.start} on.change={saved.change(trial => trial.walk.start = value)}>
+        for corner in Corner.all { <option value={corner.name}>{corner.label}</option> }
+      </select>
+    </label>
+    <label>
+      "Walk"
+      <select value={walk.lanes} on.change={saved.change(trial => trial.walk.lanes = value)}>
+        for lanes in Lanes.all { <option value={lanes.name}>{lanes.label}</option> }
+      </select>
+    </label>
+  </div>
+}
+
+fn download() {
+  Files.download(File([labels_as_csv(saved.trial)], "{saved.trial.name} labels.csv"))
+}
+
+pub view StakesMarks() {
+  <Route field={saved.trial.field} stops={@stakes.map(label => label.at)}/>
+}
