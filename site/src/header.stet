@@ -1,4 +1,5 @@
 import icons { Icon }
+import ./menu/menu { TrialMenu }
 import ./state/saved
 
 pub view Header() {
@@ -27,6 +28,7 @@ pub view Header() {
       >
         <Icon name={icons.redo_2}/>
       </button>
+      <TrialMenu/>
     </div>
   </header>
   if saved.is_unreadable {

@@ -1,7 +1,7 @@
 // A trial is everything that's saved: a list of varieties, and the field that they grow in.
 import json { Json }
 import unicode
-import ./field { Field }
+import ./field { Field, Side }
 import ./labels { Walk }
 import ./plot { Entry, max_varieties }
 
@@ -29,7 +29,13 @@ fn lists_every_plant(varieties: [Variety], field: Field) -> Bool {
   field.plots.filter_map(plot => plot.entry()).all(entry => listed.has(entry))
 }
 
-pub type Refusal = bad_name | name_taken(Text) | bad_stock(Text) | too_many | established(Text)
+pub type Refusal =
+  | bad_name
+  | name_taken(Text)
+  | bad_stock(Text)
+  | too_many
+  | established(Text)
+  | cuts_established
 
 pub fn Refusal.message(self) -> Text {
   match self {
@@ -38,6 +44,7 @@ pub fn Refusal.message(self) -> Text {
     :bad_stock(name) => "{name} needs from 1 to 900 plants."
     :too_many => "A trial can have up to {max_varieties} varieties."
     :established(name) => "{name} has an established plant. Unmark that first."
+    :cuts_established => "That would cut off an established plant."
   }
 }
 
@@ -49,6 +56,11 @@ pub fn Trial.variety(self, entry: Entry) -> Variety? {
 
 pub fn Trial.name_of(self, entry: Entry) -> Text {
   @variety(entry)?.name else panic("no variety has this entry")
+}
+
+pub fn Trial.reshape(edit self, name: Name, rows: Side, columns: Side) {
+  field = @field.resized(rows, columns) else fail Refusal.cuts_established
+  self = Trial { ..self, name, field }
 }
 
 // Trims a typed name, and checks that no variety but `entry` has it.

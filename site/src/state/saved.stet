@@ -25,6 +25,8 @@ pub fn change<E>(make_change: fn(edit Trial) fails E) fails E {
   if changed != @trial { @store.set(changed) }
 }
 
+pub fn replace_trial(other: Trial) { change(latest => latest = copy other) }
+
 // The new field was worked out from `seen`, so it's dropped if the trial has changed since.
 pub fn replace_field(seen: Trial, field: Field) {
   // allow(slow-guard): Saving goes over the whole trial anyway.

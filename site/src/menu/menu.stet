@@ -1,0 +1,76 @@
+// What can be done with the trial as a whole.
+import browser
+import icons { Icon }
+import json
+import uploads
+import widgets/dialog
+import widgets/menus { Menu, MenuItem }
+import widgets/toasts
+import ../rules/example { example_trial }
+import ../rules/trial { Trial }
+import ../state/saved
+import ./trial_form { EditTrial, NewTrial, replacement_warning }
+
+type Form = new_trial | edit_trial
+
+pub view TrialMenu() {
+  var form: Form? = none
+
+  <button class="ghost wide-only" on.click={@form = :new_trial}>
+    <Icon name={icons.plus}/>"New trial"
+  </button>
+  <uploads.FileButton
+    class="ghost icon"
+    aria-label="Open a trial file"
+    data-tip="Open a trial file"
+    accept=".json"
+    multiple={false}
+    on.files={for file in value { open_file(file) }}
+  >
+    <Icon name={icons.folder_open}/>
+  </uploads.FileButton>
+  <Menu class="ghost icon" aria-label="More">
+    view label() { <Icon name={icons.menu}/> }
+    <MenuItem on.click={@form = :edit_trial}>"Name and size…"</MenuItem>
+    <MenuItem on.click={save_file()}>"Save to a file"</MenuItem>
+    <MenuItem on.click={print_map()}>"Print the map"</MenuItem>
+    <hr/>
+    <MenuItem on.click={@form = :new_trial}>"New trial…"</MenuItem>
+    <MenuItem on.click={open_trial(example_trial())}>"Open the example"</MenuItem>
+  </Menu>
+  match @form {
+    some(:new_trial) => <NewTrial on.close={@form = none}/>
+    some(:edit_trial) => <EditTrial on.close={@form = none}/>
+    none => {}
+  }
+}
+
+fn save_file() {
+  Files.download(File([json.encode(saved.trial)], "{saved.trial.name}.json"))
+}
+
+action open_file(file: File) {
+  queue if running
+
+  match json.try_decode<Trial>(await Files.read_text(file) else "") {
+    some(trial) => open_trial(trial)
+    none => toasts.show("That file isn't a trial that this page saved.", kind: :error)
+  }
+}
+
+// Undo doesn't outlast a reload, so it isn't enough to protect a season's work.
+action open_trial(trial: Trial) {
+  skip if running
+
+  if await dialog.confirm("Open {trial.name}?", detail: replacement_warning(), accept: "Open") {
+    saved.replace_trial(trial)
+  }
+}
+
+// The menu has to be gone before the page is printed.
+action print_map() {
+  skip if running
+
+  await next_draw()
+  Window.print()
+}

@@ -1,0 +1,93 @@
+// The dialogs that start a trial, and that rename or resize it.
+import unicode
+import ../form_dialog { FormDialog }
+import ../rules/field { Field, Side }
+import ../rules/trial { Name, Refusal, Trial }
+import ../state/saved
+
+data Outline { name: Name, rows: Side, columns: Side }
+
+pub fn replacement_warning() -> Text {
+  "This takes the place of {saved.trial.name}. To keep that, save it to a file first."
+}
+
+pub view NewTrial(on.close) {
+  fn start(outline: Outline) {
+    field = Field(outline.rows, outline.columns)
+    saved.replace_trial(Trial { name: outline.name, varieties: [], field })
+    on.close()
+  }
+
+  <OutlineForm
+    title="Start a new trial"
+    accept="Start"
+    initial={Outline { name: "My trial", rows: 10, columns: 14 }}
+    on.submit={start(value)}
+    on.close={on.close()}
+  >
+    {replacement_warning()}
+  </OutlineForm>
+}
+
+pub view EditTrial(on.close) {
+  var refusal = ""
+
+  fn save(outline: Outline) {
+    saved.change(trial => trial.reshape(outline.name, outline.rows, outline.columns)) catch reason {
+      @refusal = reason.message()
+      return
+    }
+
+    on.close()
+  }
+
+  field = saved.trial.field
+
+  <OutlineForm
+    title="Name and size"
+    accept="Save"
+    initial={Outline { name: saved.trial.name, rows: field.rows, columns: field.columns }}
+    refusal={@refusal}
+    on.submit={save(value)}
+    on.close={on.close()}
+  >
+    "Plots are added or cut off at the right and the bottom."
+  </OutlineForm>
+}
+
+view OutlineForm(
+  title: Str,
+  accept: Str,
+  initial: Outline,
+  refusal: Str = "",
+  on.submit: Outline,
+  on.close,
+  children: view(),
+) {
+  var typed_name: Text = initial.name
+  var rows: Side? = initial.rows
+  var columns: Side? = initial.columns
+  live name = Name.of(unicode.trim(@typed_name))
+
+  fn submit() {
+    on.submit(Outline {
+      name: @name else return,
+      rows: @rows else return,
+      columns: @columns else return,
+    })
+  }
+
+  <FormDialog
+    title={title}
+    accept={accept}
+    refusal={refusal}
+    on.submit={submit()}
+    on.close={on.close()}
+  >
+    <label>"Name" <input required autofocus value={edit @typed_name}/></label>
+    if @name is none { <small class="danger">{Refusal.bad_name.message()}</small> }
+    <label>"Rows" <input inputmode="numeric" required value={edit @rows}/></label>
+    <label>"Plots in a row" <input inputmode="numeric" required value={edit @columns}/></label>
+    <p class="muted">children()</p>
+  </FormDialog>
+}

@@ -1,0 +1,90 @@
+import json
+import test_tabs { BrowserTab, css }
+import ./driving { open_field, saved_field, saved_trial }
+import ./rules/example { example_trial }
+import ./rules/samples { trial_of }
+import ./rules/sketch { sketch }
+
+with test_tabs
+
+fn choose(tab: BrowserTab, item: Str) {
+  tab.click("More")
+  tab.click(item)
+}
+
+fn open_file(tab: BrowserTab, text: Str) {
+  tab.add_file("trial.json", "application/json", text.bytes)
+  tab.type(css("input[type=file]"), "trial.json")
+}
+
+test "a new trial is an empty field, and Undo brings back the old one" {
+  tab = open_field(["A1!"])
+  tab.click("New trial")
+  tab.type("Name", " Top Garden ")
+  tab.type("Rows", "2")
+  tab.type("Plots in a row", "3")
+  tab.click("Start")
+  expect tab.texts(css("h1")) == ["Top Garden"] and saved_trial(tab).varieties.is_empty()
+  expect saved_field(tab) == sketch([". . .", ". . ."])
+  tab.click("Undo")
+  expect saved_trial(tab) == trial_of(["A1!"])
+}
+
+test "a blank name or an impossible size starts nothing" {
+  (label, text) = each(("Name", "  "), ("Rows", "31"), ("Plots in a row", ""))
+  tab = open_field(["A1"])
+  tab.click("New trial")
+  tab.type(label, text)
+  tab.click("Start")
+  expect saved_trial(tab) == trial_of(["A1"]) and tab.count(css("dialog")) == 1
+}
+
+test "a field can be resized, but not through an established plant" {
+  tab = open_field(["1 2! 1"])
+  choose(tab, "Name and size…")
+  tab.type("Name", "Shorter")
+  tab.type("Rows", "2")
+  tab.type("Plots in a row", "1")
+  tab.click("Save")
+  expect tab.is_visible("That would cut off an established plant.")
+  expect saved_trial(tab) == trial_of(["1 2! 1"])
+
+  tab.type("Plots in a row", "2")
+  tab.click("Save")
+  expect saved_field(tab) == sketch(["1 2!", ". ."]) and saved_trial(tab).name == "Shorter"
+}
+
+test "a trial comes back from its file, after the example has taken its place" {
+  tab = open_field(["~A1! B2 #"])
+  choose(tab, "Save to a file")
+  choose(tab, "Open the example")
+  tab.click("Open")
+  expect saved_trial(tab) == example_trial()
+
+  open_file(tab, tab.downloads()[0].text())
+  tab.click("Open")
+  expect saved_trial(tab) == trial_of(["~A1! B2 #"])
+}
+
+test "backing out of opening a trial keeps the one that's there" {
+  tab = open_field(["A1"])
+  choose(tab, "Open the example")
+  tab.press("escape")
+  expect saved_trial(tab) == trial_of(["A1"])
+}
+
+test "a file that isn't a sound trial is refused" {
+  sound = json.encode(trial_of(["A2 A"]))
+  tab = open_field(["A1"])
+  open_file(
+    tab,
+    each(
+      "hops",
+      sound.replace(`"rows":1`, `"rows":2`),
+      sound.replace(`"entry":2,"name"`, `"entry":3,"name"`),
+    ),
+  )
+
+  expect tab.is_visible("That file isn't a trial that this page saved.")
+  expect saved_trial(tab) == trial_of(["A1"])
+}
