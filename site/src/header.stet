@@ -1,5 +1,6 @@
 import icons { Icon }
 import ./menu/menu { TrialMenu }
+import ./rules/example { example_trial }
 import ./state/saved
 
 pub view Header() {
@@ -9,6 +10,11 @@ pub view Header() {
       <p>"Hop Trial Field Layout"</p>
       <h1>{saved.trial.name}</h1>
     </hgroup>
+    if saved.trial == example_trial() {
+      <p class="welcome">
+        "This is an example, with mistakes to find. Try a swap, or start your own."
+      </p>
+    }
     <div class="buttons">
       <button
         class="ghost icon"

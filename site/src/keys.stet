@@ -31,3 +31,5 @@ pub fn press(key: KeyEvent) {
     :tool(tool) => gesture.change_tool(tool)
   }
 }
+
+pub view ShortcutList() { <shortcuts.Sheet commands={commands}/> }

@@ -1,6 +1,7 @@
 // The tools, and the varieties and blocks to paint with.
 import icons { Icon }
 import ./chip { EntryChip }
+import ./panels/variety_forms { AddButton }
 import ./rules/plot { block_name, max_blocks }
 import ./state/gesture
 import ./state/saved
@@ -36,6 +37,7 @@ view ToolIcon(tool: Tool) {
 }
 
 view VarietyChoices() {
+  if saved.trial.varieties.is_empty() { <AddButton label="Add your varieties"/> }
   <div class="varieties" role="group" aria-label="Varieties to paint">
     for variety in saved.trial.varieties {
       placed = saved.survey.tally(variety.entry).plots.size

@@ -9,7 +9,7 @@
 /* Only the width is set, so that the drawing fills the element and the pointer's position is exact. */
 #map {
   --fit: 100%;
-  width: clamp(var(--width) * 0.7px, var(--fit), var(--width) * 1.8px);
+  width: clamp(var(--width) * 0.5px, var(--fit), var(--width) * 1.8px);
   max-width: none;
   margin: auto;
   user-select: none;
@@ -25,6 +25,8 @@
 #map.painting { cursor: crosshair; touch-action: none }
 
 .readout { margin: 0; overflow: hidden; text-overflow: ellipsis; white-space: nowrap }
+
+@media (max-width: 600px) { .readout { min-height: 2lh; font-size: 0.8rem; white-space: normal } }
 
 @media print {
   .meadow { background: none }

@@ -9,14 +9,18 @@ import widgets/toasts
 import ../rules/example { example_trial }
 import ../rules/trial { Trial }
 import ../state/saved
+import ./help { Help }
 import ./trial_form { EditTrial, NewTrial, replacement_warning }
 
-type Form = new_trial | edit_trial
+type Overlay = new_trial | edit_trial | help
 
 pub view TrialMenu() {
-  var form: Form? = none
+  var overlay: Overlay? = none
 
-  <button class="ghost wide-only" on.click={@form = :new_trial}>
+  <button class="ghost wide-only" on.click={@overlay = :help}>
+    <Icon name={icons.book_open}/>"Help"
+  </button>
+  <button class="ghost wide-only" on.click={@overlay = :new_trial}>
     <Icon name={icons.plus}/>"New trial"
   </button>
   <uploads.FileButton
@@ -31,16 +35,19 @@ pub view TrialMenu() {
   </uploads.FileButton>
   <Menu class="ghost icon" aria-label="More">
     view label() { <Icon name={icons.menu}/> }
-    <MenuItem on.click={@form = :edit_trial}>"Name and size…"</MenuItem>
+    <MenuItem on.click={@overlay = :edit_trial}>"Name and size…"</MenuItem>
     <MenuItem on.click={save_file()}>"Save to a file"</MenuItem>
     <MenuItem on.click={print_map()}>"Print the map"</MenuItem>
     <hr/>
-    <MenuItem on.click={@form = :new_trial}>"New trial…"</MenuItem>
+    <MenuItem on.click={@overlay = :new_trial}>"New trial…"</MenuItem>
     <MenuItem on.click={open_trial(example_trial())}>"Open the example"</MenuItem>
+    <hr/>
+    <MenuItem on.click={@overlay = :help}>"How it works"</MenuItem>
   </Menu>
-  match @form {
-    some(:new_trial) => <NewTrial on.close={@form = none}/>
-    some(:edit_trial) => <EditTrial on.close={@form = none}/>
+  match @overlay {
+    some(:new_trial) => <NewTrial on.close={@overlay = none}/>
+    some(:edit_trial) => <EditTrial on.close={@overlay = none}/>
+    some(:help) => <Help on.close={@overlay = none}/>
     none => {}
   }
 }

@@ -1,6 +1,5 @@
 // The list of varieties, and how the layout treats each one.
 import fields
-import icons { Icon }
 import extra/data_table { column }
 import ../chip { EntryChip }
 import ../rules/plot { Entry, block_name }
@@ -8,7 +7,7 @@ import ../rules/survey { Exposure, Tally }
 import ../rules/trial { Variety }
 import ../state/saved
 import ./spares { Spares }
-import ./variety_forms { AddVarieties, EditVariety }
+import ./variety_forms { AddButton, EditVariety }
 
 pub data Row { entry: Entry, name: Text, plots: Int, blocks: Text, edge: Int, wet: Int }
 pub Row is fields.Fields
@@ -25,13 +24,11 @@ fn row_for(variety: Variety, tally: Tally) -> Row {
 }
 
 pub view Varieties() {
-  var is_adding = false
   var editing: Variety? = none
 
-  <button on.click={@is_adding = true}><Icon name={icons.plus}/>"Add varieties"</button>
+  <AddButton label="Add varieties"/>
   <Spares/>
   <VarietyTable on.pick={@editing = saved.trial.variety(value)}/>
-  if @is_adding { <AddVarieties on.close={@is_adding = false}/> }
 
   // Another tab may remove the variety, and even give its number to a new one.
   if @editing is some(variety) and saved.trial.varieties.has(variety) {

@@ -1,10 +1,18 @@
 // The dialogs that add, edit and remove varieties.
+import icons { Icon }
 import widgets/toasts
 import ../form_dialog { FormDialog }
 import ../rules/trial { Stock, Variety }
 import ../state/saved
 
-pub view AddVarieties(on.close) {
+pub view AddButton(label: Str) {
+  var is_adding = false
+
+  <button on.click={@is_adding = true}><Icon name={icons.plus}/>{label}</button>
+  if @is_adding { <AddVarieties on.close={@is_adding = false}/> }
+}
+
+view AddVarieties(on.close) {
   var names = ""
   var plants: Stock? = 3
   var refusal = ""
