@@ -1,5 +1,7 @@
 import test_tabs { css, open_tab }
-import ./driving { point_at_plot }
+import ./driving { open_trial, point_at_plot }
+import ./rules/field { Field }
+import ./rules/samples { trial_on }
 
 with test_tabs
 
@@ -43,6 +45,21 @@ test "a breeder goes from an empty field to her labels" {
 
   tab.click("Labels")
   expect tab.texts(css(".stakes .entry")).sorted() == ["1", "1", "1", "2", "2", "2", "3", "3"]
+}
+
+// Each block has four varieties to itself, which makes 50 groups of 6 pairs.
+test "the largest field, with the most varieties, is checked and labeled" {
+  set_time_limit(120s)
+  var field = Field(30, 30)
+  for at in 0..900 {
+    field.paint(at, :variety(at % 200 + 1))
+    field.paint(at, :block(at % 50))
+  }
+
+  tab = open_trial(trial_on(field))
+  expect tab.texts(css(".verdict p")) == ["Shared blocks link 300 of 19,900 pairs of varieties."]
+  tab.click("Labels")
+  expect tab.count(css(".stakes li")) == 900
 }
 
 test "every tab fits a phone" {
