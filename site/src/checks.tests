@@ -11,6 +11,7 @@ test "the example's verdict and problems" {
   expect tab.texts(css(".verdict h2, .verdict p"))
     == ["231 comparisons can't be made", "Shared blocks link 549 of 780 pairs of varieties."]
 
+  expect tab.attribute(css(".verdict .bar div"), "style")?.contains("70%") == true
   expect tab.texts(css(".headline")) == [
     "7 varieties are cut off from the rest",
     "Block G mixes wet and dry ground",
@@ -33,6 +34,12 @@ test "a problem opens to give its figures, and folds away again" {
   expect tab.texts(css(".explanation")) is [only] and only.starts_with(start)
   tab.click(title)
   expect tab.count(css(".explanation")) == 0 and tab.count(css(".outline-trouble")) == 0
+}
+
+test "a constant neighbor is named the right way round" {
+  tab = open_field(["A1 A2 A A1 A2 A A2"])
+  expect tab.texts(css(".headline")) == ["V1 is always beside V2"]
+  expect tab.has_text(css(".explanation"), "Every plot of V1 touches one of V2,")
 }
 
 test "the map outlines the open problem, until painting mends it" {

@@ -1,5 +1,7 @@
+import json
 import test_tabs { BrowserTab, css }
 import ./driving { open_field }
+import ./rules/samples { trial_of }
 
 with test_tabs
 
@@ -19,6 +21,10 @@ test "a chain is listed and drawn, with a warning where it crosses onto wet grou
   expect tab.texts(css(".links b, .links .name")) == ["Block A", "V1", "V2", "Block B", "V2", "V3"]
   expect tab.count(css(".links small")) == 1 and tab.count(css(".links li:last-child small")) == 1
   expect tab.count(css("#map .tie")) == 2
+
+  // Each ring starts 18 to the left of its plot's middle.
+  second_tie = tab.attribute(css("#map .tie + .tie .line"), "d") else ""
+  expect second_tie.contains("M108 46a") and second_tie.contains("M148 46a")
 }
 
 test "each kind of pair gets its own answer" {
@@ -48,4 +54,11 @@ test "the matrix colors each pair, and a square picks its pair" {
 
 test "one variety has nothing to be compared with" {
   expect open_compare(["A1"]).is_visible("Add at least two varieties to compare them.")
+}
+
+test "another pair is shown if one of the chosen two is removed" {
+  tab = open_compare(["A1 A2 A3"])
+  tab.type("Second variety", "V2")
+  tab.store(:unsent, "trial", json.encode(trial_of(["A1 A A3"])))
+  expect tab.texts(css(".links .name")) == ["V1", "V3"]
 }

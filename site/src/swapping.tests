@@ -62,6 +62,15 @@ test "the whole plan is made at once, and undone at once" {
   expect saved_field(tab) == example_trial().field
 }
 
+test "each step of a plan is described as the steps before it leave the field" {
+  tab = open_field(["A A3 ~B4 C2 D1"])
+  tab.click("Suggest swaps for all")
+  expect becomes_true(10s, () => tab.count(css("dialog .swap")) == 2)
+  expect tab.texts(css("dialog .swap b")) == ["V2", "Empty plot", "V4", "Empty plot"]
+  expect tab.texts(css("dialog .swap small")).last() == "row 1, plot 4"
+  expect tab.texts(css("dialog .gains")) == ["Links 1 more pair.", "Moves V4 off wet ground."]
+}
+
 test "a plan starts again if another tab changes the trial, and closing it changes nothing" {
   tab = open_field(two_groups)
   tab.click("Suggest swaps for all")

@@ -22,6 +22,12 @@ test "the table counts each variety's plots, and marks what's more than its shar
     == ["A B", "4", "3", "1", "C", "1", "0", "1 (crowded)"]
 }
 
+test "the table sorts by the counts that it shows" {
+  tab = open_varieties(["~1 2 2"])
+  tab.click(css("th button", text: "Wet"))
+  expect tab.texts(css("tbody .name")) == ["V2", "V1"]
+}
+
 test "a list with a name that's taken adds nothing, and can be mended and sent again" {
   tab = open_varieties(["1"])
   tab.click("Add varieties")
