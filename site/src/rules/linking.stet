@@ -20,11 +20,15 @@ pub fn find_groups(plots: [Plot]) -> Groups {
   }
 
   for at, plot in plots {
+    // No group has been merged without a chain.
     invariant numbers.size == max_varieties + 1 and groups_are_linked(plots, numbers)
+
+    // Each block is stood for by a variety that does grow in it.
     invariant every block in 0..max_blocks {
       if first_in_block[block] is some(first) { grows_in(plots, first, block) }
     }
 
+    // The plants seen so far in each block are all in one group.
     invariant every seen in plots[..at] {
       if seen.plant is some(plant) and seen.block is some(block) {
         first_in_block[block] is some(first) and numbers[first] == numbers[plant.entry]
@@ -78,8 +82,11 @@ proof fn merging_keeps_links(plots: [Plot], numbers: [Int], one: Entry, other: E
       }
     }
   } by {
+    // Go from `a` to `one`, over the link to `other`, and on to `b`.
     chains.chains_join(plots, a, one, other)
     chains.chains_join(plots, a, other, b)
+
+    // Then come back the same way.
     chains.chains_join(plots, b, other, one)
     chains.chains_join(plots, b, one, a)
   }

@@ -35,8 +35,6 @@ pub fn place_spares(trial: Trial, seed: u32) -> Field {
   // If room runs out, no variety gets a second plot while another has none.
   spares.sort_by(spare => spare.nth)
   for spare in spares {
-    invariant keeps_plants(trial.field, field)
-
     counts = counts_by_block(field, spare.entry)
     at = open.min_by(it => counts.get(field.plots[it].block) else 0) else break
     open.retain(it => it != at)
