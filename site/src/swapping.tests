@@ -1,8 +1,8 @@
 import json
 import test_tabs { becomes_true, css, open_tab }
-import ./driving { open_field, saved_field }
+import ./driving { open_field, open_trial, saved_field }
 import ./rules/example { example_trial }
-import ./rules/samples { trial_of }
+import ./rules/samples { established_example, trial_of }
 import ./rules/sketch { sketch }
 
 with test_tabs
@@ -50,6 +50,20 @@ test "it says so when established plants leave nothing to swap" {
   expect tab.count(css(".no-swap")) == 1 and tab.count(css(".swap")) == 0
   tab.click("Suggest swaps for all")
   expect becomes_true(10s, () => tab.has_text(css("dialog"), "No swap was found"))
+}
+
+test "a group that's all established is linked by a plant from outside it" {
+  tab = open_trial(established_example())
+  expect becomes_true(10s, () => tab.is_visible("Make swap 1"))
+  tab.click("Make swap 1")
+  expect tab.texts(css(".verdict p")) == ["Shared blocks link 780 of 780 pairs of varieties."]
+}
+
+test "an established group with no empty plot has no swap" {
+  tab = open_field(["A1 A2 A1 A2 A", "B3! B4! # B3! B4!"])
+  expect becomes_true(10s, () => tab.count(css(".no-swap")) == 1)
+  expect tab.texts(css(".no-swap, .swap"))
+    == ["No harmless swap was found. Try adding plants, or redrawing the blocks."]
 }
 
 test "the whole plan is made at once, and undone at once" {

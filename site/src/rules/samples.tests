@@ -1,4 +1,5 @@
 import random
+import ./example { example_trial }
 import ./field { Field }
 import ./sketch { sketch }
 import ./trial { Trial, Variety }
@@ -27,6 +28,28 @@ pub fn random_trial(seed: u32) -> Trial {
     if rng.chance(0.2) { field.paint(at, :ground(:wet)) }
     if rng.chance(0.05) { field.paint(at, :ground(:unusable)) }
     if rng.chance(0.2) { field.paint(at, :established(true)) }
+  }
+
+  trial_on(field)
+}
+
+// The example, with its cut-off blocks H and I planted last year.
+pub fn established_example() -> Trial {
+  var field = example_trial().field
+  for at in field.indexes_where(plot => plot.block == 7 or plot.block == 8) {
+    field.paint(at, :established(true))
+  }
+
+  Trial { ..example_trial(), field }
+}
+
+// Forty varieties, with each one's two plants side by side, in blocks of 2 by 2. Two rows are wet.
+pub fn side_by_side_trial() -> Trial {
+  var field = Field(10, 8)
+  for at in 0..80 {
+    field.paint(at, :variety(at / 2 + 1))
+    field.paint(at, :block(field.row_of(at) / 2 * 4 + field.column_of(at) / 2))
+    if field.row_of(at) >= 8 { field.paint(at, :ground(:wet)) }
   }
 
   trial_on(field)

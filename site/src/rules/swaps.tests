@@ -19,6 +19,12 @@ test "one swap links two groups, and leaves established plants alone" {
   expect found[0].gains == [:links(4), :parted(1, 2), :parted(4, 3)]
 }
 
+test "a plant from outside may link a group, by moving to an empty plot in its block" {
+  found = suggestions_for(:cut_off([3, 4]), ["A1 A2 A1 A2 A", "B3! B4! B B3! B4!"])
+  expect moves(found) == [(0, 7)]
+  expect found[0].gains.has(:links(4))
+}
+
 test "a link isn't suggested if it would put two varieties always side by side" {
   expect suggestions_for(:cut_off([3, 4]), ["A1! A1 A2! # B3! B4 B4!"]).is_empty()
 }
