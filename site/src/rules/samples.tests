@@ -54,3 +54,21 @@ pub fn side_by_side_trial() -> Trial {
 
   trial_on(field)
 }
+
+// A field as a breeder might first paint it, with each variety's plants together and each block a
+// rectangle. It's likelier than a random one to have cut-off groups and constant neighbors.
+pub fn clumped_trial(seed: u32) -> Trial {
+  var rng = random.new(seed)
+  var field = Field(rng.between(2, 6), rng.between(2, 6))
+  (height, width, plants) = (rng.between(1, 3), rng.between(1, 3), rng.between(1, 3))
+  (together, established) = (rng.between(1, 2), rng.float() * 0.6)
+  for at in 0..field.plots.size {
+    entry = at / (plants * together) * together + at % together + 1
+    if rng.chance(0.85) { field.paint(at, :variety(entry)) }
+    field.paint(at, :block(field.row_of(at) / height * 6 + field.column_of(at) / width))
+    if rng.chance(0.1) { field.paint(at, :ground(:wet)) }
+    if rng.chance(established) { field.paint(at, :established(true)) }
+  }
+
+  trial_on(field)
+}

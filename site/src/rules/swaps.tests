@@ -1,4 +1,5 @@
-import ./samples { random_trial, trial_of }
+import ./samples { clumped_trial, random_trial, side_by_side_trial, trial_of }
+import ./swap_model { harmless_swaps }
 
 fn suggestions_for(problem: Problem, lines: [Str]) -> List<Suggestion> {
   trial = trial_of(lines)
@@ -84,4 +85,42 @@ test "no step of a plan loses a comparison, or gives a variety a new problem" (s
   }
 
   expect plan_swaps(trial).is_empty()
+}
+
+// More than any field here has.
+const every_swap = 9999
+
+fn in_order(swap: Swap) -> (Int, Int) { (min(swap.from, swap.to), max(swap.from, swap.to)) }
+
+test "a problem is offered just the harmless swaps that ease it, each once" (seed: u32) {
+  set_time_limit(120s)
+  for trial in [random_trial(seed), clumped_trial(seed)] {
+    survey = Survey(trial)
+    harmless = harmless_swaps(trial.field)
+    for finding in find_problems(trial, survey) {
+      wanted = harmless.filter(it => it.eases(finding.problem))
+      found = suggest(trial, survey, finding, every_swap)
+      expect found.map(it => in_order(it.swap)).sorted() == wanted.map(it => in_order(it.swap))
+    }
+  }
+}
+
+// The harmless swaps that would still ease a problem, once the whole plan has been made.
+fn left_by_plan(trial: Trial) -> List<Swap> {
+  planned = Trial { ..trial, field: after_swaps(trial.field, plan_swaps(trial).map(it => it.swap)) }
+  findings = find_problems(planned, Survey(planned))
+  harmless_swaps(planned.field)
+    .filter(outcome => findings.any(it => outcome.eases(it.problem)))
+    .map(outcome => outcome.swap)
+}
+
+test "a plan ends only when no harmless swap eases a problem" (seed: u32) {
+  set_time_limit(120s)
+  expect left_by_plan(random_trial(seed)) == []
+  expect left_by_plan(clumped_trial(seed)) == []
+}
+
+test "the plan for forty varieties that are planted in pairs leaves nothing to ease" {
+  set_time_limit(120s)
+  expect left_by_plan(side_by_side_trial()).size == 0
 }
