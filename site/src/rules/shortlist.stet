@@ -1,27 +1,37 @@
-// Guesses which swaps might ease a problem, since it would take too long to survey them all. A bad
-// guess costs only time, because each one is judged in full before it's suggested.
-import ./field { Swap }
+// Lists the swaps that might ease a problem, since it would take too long to survey every pair of
+// plots. A bad guess costs only time, because each one is judged in full before it's suggested. But
+// a swap may be ruled out here only if it's certain to do harm, or not to help.
+import ./field { Field, Swap }
 import ./findings { Finding, Problem }
 import ./plot { Block, Entry }
 import ./survey { Hazard, Survey, Tally }
 
+pub const full_search_plots = 200
+
+// On a larger field, only the likeliest swaps are listed.
 const swaps_per_plant = 24
 const shortlist_size = 48
 
 // Linking two groups is worth more than any one variety's gain.
 const link_worth = 10
 
-// The likeliest swaps come first, and among equals the shortest.
-pub fn likely_swaps(survey: Survey, finding: Finding) -> List<Swap> {
-  guesser = Guesser { survey, residents: residents_of(survey) }
-  var guesses = List<Guess>()
-  for from in finding.plots {
-    guesses.extend(
-      guesser.guesses_from(from, finding.problem).sorted().first_items(swaps_per_plant)
-    )
-  }
+pub fn is_searched_in_full(field: Field) -> Bool {
+  field.plots.count(plot => plot.ground != :unusable) <= full_search_plots
+}
 
-  guesses.sorted().first_items(shortlist_size).map(guess => Swap { from: guess.from, to: guess.to })
+pub fn likely_swaps(survey: Survey, finding: Finding) -> List<Swap> {
+  field = survey.field
+  guesser = Guesser { survey, residents: residents_of(survey) }
+  free = field.indexes_where(plot => plot.is_free())
+  outward =
+    guesser.swaps_between(finding.plots, free.filter(to => guesser.could_ease(finding.problem, to)))
+
+  // A group is also linked if another variety moves to an empty plot in one of its blocks.
+  :cut_off(group) = finding.problem else return outward
+  blocks = Set.of(group.flat_map(entry => survey.tally(entry).blocks))
+  outsiders = field.indexes_where(plot => plot.entry() is some(entry) and not group.has(entry))
+  gaps = field.indexes_where(plot => not plot.is_planted() and plot.block is some(it) and blocks.has(it))
+  outward + guesser.swaps_between(outsiders, gaps)
 }
 
 data Guess { cost: Int, distance: Int, from: Int, to: Int }
@@ -39,11 +49,27 @@ fn residents_of(survey: Survey) -> Map<Block, Entry> {
   residents
 }
 
-fn Guesser.guesses_from(self, from: Int, problem: Problem) -> List<Guess> {
+// The likeliest swaps come first, and among equals the shortest.
+fn Guesser.swaps_between(self, sources: [Int], targets: [Int]) -> List<Swap> {
+  is_in_full = is_searched_in_full(@survey.field)
+  var guesses = List<Guess>(), later_targets: List<Int> = targets
+  for from in sources.sorted() {
+    // A plot may be on both lists, and its swaps shouldn't come again from their other ends.
+    later_targets.retain(to => to != from)
+    own = @guesses_from(from, later_targets).sorted()
+    guesses.extend(if is_in_full { own } else { own.first_items(swaps_per_plant) })
+  }
+
+  guesses.sort()
+  if not is_in_full { guesses.truncate(shortlist_size) }
+  guesses.map(guess => Swap { from: guess.from, to: guess.to })
+}
+
+fn Guesser.guesses_from(self, from: Int, targets: [Int]) -> List<Guess> {
   field = @survey.field
   var guesses = List<Guess>()
-  for to in 0..field.plots.size {
-    if not field.allows(Swap { from, to }) or not @could_ease(problem, to) { continue }
+  for to in targets {
+    if not field.allows(Swap { from, to }) { continue }
     there = @worth_of_move(from, to) else continue
     back = @worth_of_move(to, from) else continue
     guesses.push(Guess { cost: -(there + back), distance: field.distance(from, to), from, to })

@@ -23,17 +23,19 @@ pub fn suggest(trial: Trial, survey: Survey, finding: Finding, most: Size) -> Li
   for swap in likely_swaps(survey, finding) {
     if found.size == most { break }
     if not trial.field.allows(swap) { continue }
-    gains = harmless_gains(trial, survey, swap)
-    if gains.any(gain => gain.eases(finding.problem)) { found.push(Suggestion { swap, gains }) }
+    gains = gains_if_helpful(trial, survey, finding.problem, swap) else continue
+    found.push(Suggestion { swap, gains })
   }
 
   found
 }
 
-// A swap that does any harm counts as having no gains.
-fn harmless_gains(trial: Trial, before: Survey, swap: Swap) -> List<Gain> {
+// It's none if the swap does any harm, or doesn't ease the problem.
+fn gains_if_helpful(trial: Trial, before: Survey, problem: Problem, swap: Swap) -> List<Gain>? {
   after = Survey(Trial { ..trial, field: after_swaps(trial.field, [swap]) })
-  if does_harm(before, after) { [] } else { gains_between(before, after) }
+  if does_harm(before, after) { return none }
+  gains = gains_between(before, after)
+  if gains.any(gain => gain.eases(problem, after)) { gains } else { none }
 }
 
 pub fn after_swaps(field: Field, swaps: [Swap]) -> Field {

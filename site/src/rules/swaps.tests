@@ -30,7 +30,7 @@ test "a link isn't suggested if it would put two varieties always side by side" 
   expect suggestions_for(:cut_off([3, 4]), ["A1! A1 A2! # B3! B4 B4!"]).is_empty()
 }
 
-test "there's no suggestion if every plant concerned is established" {
+test "there's no suggestion for a group whose blocks are full of established plants" {
   expect suggestions_for(:cut_off([3, 4]), ["A1 A1 A2 # B3! B4! B4!"]).is_empty()
 }
 
@@ -55,6 +55,10 @@ test "a variety isn't left in fewer blocks" {
 test "constant neighbors are parted" {
   found = suggestions_for(:same_neighbor(1, 2), ["A1! A2! # A A1! A2 A"])
   expect found == [Suggestion { swap: Swap { from: 5, to: 6 }, gains: [:parted(1, 2)] }]
+}
+
+test "a swap between two constant neighbors isn't offered from both ends" {
+  expect moves(suggestions_for(:same_neighbor(1, 2), ["A1! A2 A1 A2!"])) == [(1, 2)]
 }
 
 test "a plant outside the blocks is brought in" {
