@@ -2,6 +2,7 @@
 import ./effects { Gain, does_harm, gains_between }
 import ./field { Field, Swap, keeps_counts, keeps_established }
 import ./findings { Finding, Problem, find_problems }
+import ./screening { is_ruled_out }
 import ./shortlist { likely_swaps }
 import ./survey { Survey }
 import ./trial { Trial }
@@ -22,7 +23,7 @@ pub fn suggest(trial: Trial, survey: Survey, finding: Finding, most: Size) -> Li
   var found = List<Suggestion>()
   for swap in likely_swaps(survey, finding) {
     if found.size == most { break }
-    if not trial.field.allows(swap) { continue }
+    if not trial.field.allows(swap) or is_ruled_out(survey, finding.problem, swap) { continue }
     gains = gains_if_helpful(trial, survey, finding.problem, swap) else continue
     found.push(Suggestion { swap, gains })
   }
