@@ -35,7 +35,8 @@ pub fn gains_between(before: Survey, after: Survey) -> List<Gain> {
 pub fn Gain.eases(self, problem: Problem, after: Survey) -> Bool {
   match self {
     :links(_) => problem is :cut_off(group)
-      and after.tallies.count((entry, _) => after.groups.are_comparable(entry, group[0])) > group.size
+      and after.tallies.count((entry, _) => after.groups.are_comparable(entry, group[0]))
+        > group.size
     :into_block(_) => problem is :unblocked
     :less_crowded(entry, hazard) => problem == :crowded(entry, hazard)
     :parted(a, b) => problem == :same_neighbor(a, b) or problem == :same_neighbor(b, a)

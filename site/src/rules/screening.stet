@@ -16,7 +16,9 @@ pub fn is_ruled_out(before: Survey, problem: Problem, swap: Swap) -> Bool {
   for at in [swap.from, swap.to] {
     moved = field.plots[at].entry() else continue
     for other, _ in before.tallies {
-      if groups[other] != groups[moved] and before.groups.are_comparable(other, moved) { return true }
+      if groups[other] != groups[moved] and before.groups.are_comparable(other, moved) {
+        return true
+      }
     }
   }
 
@@ -59,12 +61,11 @@ fn last_from(leads_to: [Int], start: Int) -> Int {
 }
 
 fn Preview.has_new_constant_neighbor(self, was: Tally) -> Bool {
-  was.plots.size >= 2
-    and @entries_beside(was.plots[0]).any(other => {
-      other != was.entry
-        and not was.constant_neighbors.has(other)
-        and was.plots[1..].all(at => @entries_beside(at).has(other))
-    })
+  was.plots.size >= 2 and @entries_beside(was.plots[0]).any(other => {
+    other != was.entry
+      and not was.constant_neighbors.has(other)
+      and was.plots[1..].all(at => @entries_beside(at).has(other))
+  })
 }
 
 // The varieties that would be beside the plant that's now in this plot.

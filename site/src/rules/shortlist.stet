@@ -30,7 +30,8 @@ pub fn likely_swaps(survey: Survey, finding: Finding) -> List<Swap> {
   :cut_off(group) = finding.problem else return outward
   blocks = Set.of(group.flat_map(entry => survey.tally(entry).blocks))
   outsiders = field.indexes_where(plot => plot.entry() is some(entry) and not group.has(entry))
-  gaps = field.indexes_where(plot => not plot.is_planted() and plot.block is some(it) and blocks.has(it))
+  gaps =
+    field.indexes_where(plot => not plot.is_planted() and plot.block is some(it) and blocks.has(it))
   outward + guesser.swaps_between(outsiders, gaps)
 }
 

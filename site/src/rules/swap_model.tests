@@ -78,8 +78,9 @@ fn standings(field: Field) -> Map<Entry, Standing> {
       blocks: Set.of(plots.filter_map(at => field.plots[at].block)).size,
       outside_blocks: plots.count(at => field.plots[at].block is none),
       crowding,
-      always_beside: beside[0]
-        .filter(other => other != entry and plots.size >= 2 and beside.all(it => it.has(other))),
+      always_beside: beside[0].filter(
+        other => other != entry and plots.size >= 2 and beside.all(it => it.has(other))
+      ),
     }
   }
 
@@ -88,7 +89,11 @@ fn standings(field: Field) -> Map<Entry, Standing> {
 
 fn crowded_plots(plots: [Int], hazardous: [Int], field_size: Int) -> Int {
   count = plots.count(at => hazardous.has(at))
-  if count * 2 > plots.size and count * field_size > hazardous.size * plots.size { count } else { 0 }
+  if count * 2 > plots.size and count * field_size > hazardous.size * plots.size {
+    count
+  } else {
+    0
+  }
 }
 
 // Passes the lowest entry between plants and their blocks, until nothing changes.
