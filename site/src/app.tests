@@ -1,5 +1,5 @@
 import test_tabs { css, open_tab }
-import ./driving { open_trial, point_at_plot }
+import ./driving { open_trial, point_at_plot, wait_for_swaps }
 import ./rules/field { Field }
 import ./rules/samples { trial_on }
 
@@ -21,6 +21,7 @@ test "the example says what it is, and there's help" {
   tab.click("Help")
   expect tab.has_text(css("dialog"), "A block is a group of plots")
   tab.click("Close")
+  wait_for_swaps(tab)
   tab.click("Make swap 1")
   expect not tab.is_visible(css(".welcome"))
 }

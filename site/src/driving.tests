@@ -1,6 +1,6 @@
 // Helpers for the page tests.
 import json
-import test_tabs { BrowserTab, css, open_tab }
+import test_tabs { BrowserTab, becomes_true, css, open_tab }
 import ./rules/field { Field }
 import ./rules/samples { trial_of }
 import ./rules/trial { Trial }
@@ -12,6 +12,10 @@ pub fn open_trial(trial: Trial) -> BrowserTab {
 }
 
 pub fn open_field(lines: [Str]) -> BrowserTab { open_trial(trial_of(lines)) }
+
+pub fn wait_for_swaps(tab: BrowserTab) {
+  expect becomes_true(30s, () => not tab.is_visible("Looking for swaps…"))
+}
 
 pub fn saved_trial(tab: BrowserTab) -> Trial {
   json.try_decode<Trial>(tab.stored(:unsent, "trial") else "") else panic("no trial is saved")

@@ -1,6 +1,6 @@
 import json
 import test_tabs { becomes_true, css, open_tab }
-import ./driving { open_field, open_trial, saved_field }
+import ./driving { open_field, open_trial, press_on_map, saved_field, wait_for_swaps }
 import ./rules/example { example_trial }
 import ./rules/samples { established_example, trial_of }
 import ./rules/sketch { sketch }
@@ -11,6 +11,7 @@ const two_groups = ["A1! A2! A1 # B4 B3! B4!"]
 
 test "a suggestion names its plots and its gains, is drawn, and can be made and undone" {
   tab = open_field(two_groups)
+  wait_for_swaps(tab)
   expect tab.texts(css(".swap b, .swap small, .gains")) == [
     "V4",
     "row 1, plot 5",
@@ -31,6 +32,7 @@ test "a suggestion names its plots and its gains, is drawn, and can be made and 
 
 test "the map shows whichever suggestion has the focus, and that's the one that's made" {
   tab = open_field(["~A1 A A"])
+  wait_for_swaps(tab)
   expect tab.attribute(css(".tie .line"), "d")?.contains("M68 46a") == true
   tab.focus("Make swap 2")
   expect tab.attribute(css(".tie .line"), "d")?.contains("M108 46a") == true
@@ -41,12 +43,14 @@ test "the map shows whichever suggestion has the focus, and that's the one that'
 test "a double click doesn't also make the swap that takes the first one's place" {
   tab = open_field(["~A1 ~A1 ~A1 ~A1 A A"])
   tab.resize(1366, 800)
+  wait_for_swaps(tab)
   tab.double_click("Make swap 1")
   expect saved_field(tab) == sketch(["~A1 ~A1 ~A1 ~A A1 A"])
 }
 
 test "it says so when established plants leave nothing to swap" {
   tab = open_field(["A1! A2! B3!"])
+  wait_for_swaps(tab)
   expect tab.count(css(".no-swap")) == 1 and tab.count(css(".swap")) == 0
   tab.click("Suggest swaps for all")
   expect becomes_true(10s, () => tab.has_text(css("dialog"), "No swap was found"))
@@ -54,16 +58,37 @@ test "it says so when established plants leave nothing to swap" {
 
 test "a group that's all established is linked by a plant from outside it" {
   tab = open_trial(established_example())
-  expect becomes_true(10s, () => tab.is_visible("Make swap 1"))
+  wait_for_swaps(tab)
   tab.click("Make swap 1")
   expect tab.texts(css(".verdict p")) == ["Shared blocks link 780 of 780 pairs of varieties."]
 }
 
 test "an established group with no empty plot has no swap" {
   tab = open_field(["A1 A2 A1 A2 A", "B3! B4! # B3! B4!"])
-  expect becomes_true(10s, () => tab.count(css(".no-swap")) == 1)
+  wait_for_swaps(tab)
   expect tab.texts(css(".no-swap, .swap"))
     == ["No harmless swap was found. Try adding plants, or redrawing the blocks."]
+}
+
+test "painting doesn't wait for the search, and the old answer isn't shown meanwhile" {
+  tab = open_field(["~A1 A"])
+  wait_for_swaps(tab)
+  tab.click("Establish")
+  for answer in [".no-swap", ".swap"] {
+    press_on_map(tab, "space")
+    expect tab.is_visible("Looking for swaps…") and tab.count(css(".swap, .tie, .no-swap")) == 0
+    wait_for_swaps(tab)
+    expect tab.count(css(answer)) == 1 and tab.count(css(".swap, .no-swap")) == 1
+  }
+}
+
+test "a problem isn't shown the swaps of the one that was open before it" {
+  tab = open_tab("/")
+  wait_for_swaps(tab)
+  tab.click("Heron is crowded onto wet ground")
+  expect tab.count(css(".swap")) == 0
+  wait_for_swaps(tab)
+  expect tab.texts(css(".gains")).count(it => it.contains("Moves Heron off wet ground.")) == 2
 }
 
 test "the whole plan is made at once, and undone at once" {

@@ -1,9 +1,12 @@
 // The list of problems. One is open at a time, and the map points it out.
 import icons { Icon }
+import worker
 import ../map/marks { Outline, Tie }
 import ../rules/field { Swap }
 import ../rules/findings { Finding, Problem, find_problems }
+import ../rules/survey { Survey }
 import ../rules/swaps { Suggestion, after_swaps, suggest }
+import ../rules/trial { Trial }
 import ../state/saved
 import ./plan { PlanButton }
 import ./spares { Spares }
@@ -11,9 +14,12 @@ import ./suggestions { SwapSummary }
 import ./verdict { Verdict }
 import ./wording { explanation, headline }
 
+data Search { trial: Trial, finding: Finding, found: List<Suggestion> }
+
 var chosen: Problem? = none
 var is_folded = false
 var pointed_at: Swap? = none
+var last_search: Search? = none
 
 live findings = find_problems(saved.trial, saved.survey)
 
@@ -24,14 +30,23 @@ live open_finding: Finding? = if @is_folded {
   @findings.first_where(it => it.problem == @chosen) else @findings.first()
 }
 
-live suggestions: List<Suggestion> = if @open_finding is some(finding) {
-  suggest(saved.trial, saved.survey, finding, 2)
+// What a swap says is only true of the trial that it was found for.
+live current_search: Search? = if @last_search is some(it)
+    and it.trial == saved.trial
+    and it.finding == @open_finding {
+  it
 } else {
-  []
+  none
 }
+
+live suggestions: List<Suggestion> = @current_search?.found else []
 
 live drawn_swap: Swap? =
   (@suggestions.first_where(it => it.swap == @pointed_at) else @suggestions.first())?.swap
+
+fn best_swaps(trial: Trial, finding: Finding) -> List<Suggestion> {
+  suggest(trial, Survey(trial), finding, 2)
+}
 
 fn make_swap(swap: Swap) {
   seen = copy saved.trial
@@ -69,13 +84,29 @@ view FindingItem(finding: Finding) {
     if @is_open {
       <div class="details">
         <p class="explanation">{explanation(saved.trial, finding)}</p>
-        if finding.problem.calls_for_swap() { <Suggestions/> }
+        if finding.problem.calls_for_swap() { <Suggestions finding={finding}/> }
       </div>
     }
   </li>
 }
 
-view Suggestions() {
+view Suggestions(finding: Finding) {
+  task search {
+    restart on saved.trial, finding
+
+    trial = copy saved.trial
+    asked = copy finding
+
+    // A worker keeps painting quick through a long search, but it can't be loaded offline.
+    found = await worker.run(() => best_swaps(trial, asked)) else best_swaps(trial, asked)
+    @last_search = Search { trial, finding: asked, found }
+  }
+
+  if @current_search is none {
+    <p class="looking" aria-busy="true">"Looking for swaps…"</p>
+    return
+  }
+
   if @suggestions.is_empty() {
     <p class="no-swap">"No harmless swap was found. Try adding plants, or redrawing the blocks."</p>
   }
