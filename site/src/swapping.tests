@@ -2,8 +2,9 @@ import json
 import test_tabs { becomes_true, css, open_tab }
 import ./driving { open_field, open_trial, press_on_map, saved_field, wait_for_swaps }
 import ./rules/example { example_trial }
-import ./rules/samples { established_example, trial_of }
+import ./rules/samples { established_example, trial_of, trial_on }
 import ./rules/sketch { sketch }
+import ./rules/trial { Trial }
 
 with test_tabs
 
@@ -117,4 +118,39 @@ test "a plan starts again if another tab changes the trial, and closing it chang
   expect becomes_true(10s, () => tab.texts(css("dialog .swap b")) == ["V7", "Empty plot"])
   tab.click("Close")
   expect saved_field(tab) == sketch(["~A7 A"])
+}
+
+// One row of plants, in the largest grid. The ground after the first `usable` plots is unusable.
+fn trial_of_size(usable: Int, row: Str) -> Trial {
+  var field = sketch([row]).resized(30, 30) else panic("no plant is cut off")
+  for at in usable..900 { field.paint(at, :ground(:unusable)) }
+  trial_on(field)
+}
+
+const not_every_swap =
+  "The search didn't try every swap, since this field has over 200 usable plots."
+
+test "past 200 usable plots, finding no swap isn't a reason to add plants" {
+  (usable, ending) =
+    each((200, "Try adding plants, or redrawing the blocks."), (201, not_every_swap))
+  tab = open_trial(trial_of_size(usable, "A1 A2 B3 B4"))
+  wait_for_swaps(tab)
+  expect tab.texts(css(".no-swap")) == ["No harmless swap was found. {ending}"]
+
+  tab.click("Suggest swaps for all")
+  wait_for_swaps(tab)
+  expect tab.has_text(css("dialog"), "No swap was found")
+  expect tab.has_text(css("dialog"), not_every_swap) == (usable > 200)
+}
+
+test "past 200 usable plots, swaps are still found, and the page says that there may be more" {
+  usable = each(200, 201)
+  tab = open_trial(trial_of_size(usable, "A1 A1 A2 B3! B"))
+  wait_for_swaps(tab)
+  expect tab.count(css(".swap")) == 2 and tab.is_visible(not_every_swap) == (usable > 200)
+
+  tab.click("Suggest swaps for all")
+  wait_for_swaps(tab)
+  expect tab.texts(css("dialog .gains")) == ["Links 2 more pairs."]
+  expect tab.has_text(css("dialog"), not_every_swap) == (usable > 200)
 }

@@ -8,7 +8,7 @@
 
 .details { display: grid; gap: 0.5rem; padding: 0 0.7rem 0.7rem; font-size: 0.85rem }
 .explanation { margin: 0 }
-.looking, .no-swap { margin: 0; color: var(--muted-foreground) }
+.looking, .no-swap, .partial { margin: 0; color: var(--muted-foreground) }
 
 .suggestion { display: flex; align-items: center; gap: 0.5rem; padding: 0.5rem 0.6rem; border-radius: 8px; background: var(--muted) }
 .suggestion.drawn { box-shadow: inset 0 0 0 1.5px var(--swap) }

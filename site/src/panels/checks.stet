@@ -4,6 +4,7 @@ import worker
 import ../map/marks { Outline, Tie }
 import ../rules/field { Swap }
 import ../rules/findings { Finding, Problem, find_problems }
+import ../rules/shortlist { is_searched_in_full }
 import ../rules/survey { Survey }
 import ../rules/swaps { Suggestion, after_swaps, suggest }
 import ../rules/trial { Trial }
@@ -12,7 +13,7 @@ import ./plan { PlanButton }
 import ./spares { Spares }
 import ./suggestions { SwapSummary }
 import ./verdict { Verdict }
-import ./wording { explanation, headline }
+import ./wording { explanation, headline, partial_search_note }
 
 data Search { trial: Trial, finding: Finding, found: List<Suggestion> }
 
@@ -107,8 +108,15 @@ view Suggestions(finding: Finding) {
     return
   }
 
+  is_in_full = is_searched_in_full(saved.trial.field)
+
   if @suggestions.is_empty() {
-    <p class="no-swap">"No harmless swap was found. Try adding plants, or redrawing the blocks."</p>
+    <p class="no-swap">
+      "No harmless swap was found. "
+      if is_in_full { "Try adding plants, or redrawing the blocks." } else { {partial_search_note} }
+    </p>
+  } else if not is_in_full {
+    <p class="partial">{partial_search_note}</p>
   }
   for i, suggestion in @suggestions key suggestion.swap {
     <div

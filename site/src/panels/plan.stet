@@ -2,10 +2,12 @@
 import icons { Icon }
 import worker
 import widgets/dialog
+import ../rules/shortlist { is_searched_in_full }
 import ../rules/swaps { Suggestion, after_swaps, plan_swaps }
 import ../rules/trial { Trial }
 import ../state/saved
 import ./suggestions { SwapSummary }
+import ./wording { partial_search_note }
 
 pub view PlanButton() {
   var is_open = false
@@ -60,6 +62,7 @@ view PlanDialog(on.close) {
 }
 
 view Steps(plan: Plan) {
+  if not is_searched_in_full(plan.start.field) { <p>{partial_search_note}</p> }
   if plan.steps.is_empty() {
     <p>"No swap was found that helps without leaving a variety worse off."</p>
     return

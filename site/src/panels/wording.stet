@@ -1,9 +1,13 @@
 // How each problem is put to the breeder.
 import ../rules/findings { Finding }
 import ../rules/plot { Entry, block_name }
+import ../rules/shortlist { full_search_plots }
 import ../rules/trial { Trial }
 
 const most_names = 8
+
+pub const partial_search_note =
+  "The search didn't try every swap, since this field has over {full_search_plots} usable plots."
 
 // Gives "Avocet, Bittern and Chough". A long list ends with how many more there are.
 pub fn listing(trial: Trial, entries: [Entry]) -> Text {

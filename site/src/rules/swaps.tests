@@ -1,4 +1,4 @@
-import ./samples { clumped_trial, random_trial, side_by_side_trial, trial_of }
+import ./samples { clumped_trial, random_trial, side_by_side_trial, trial_of, trial_on }
 import ./swap_model { harmless_swaps }
 
 fn suggestions_for(problem: Problem, lines: [Str]) -> List<Suggestion> {
@@ -127,4 +127,13 @@ test "a plan ends only when no harmless swap eases a problem" (seed: u32) {
 test "the plan for forty varieties that are planted in pairs leaves nothing to ease" {
   set_time_limit(120s)
   expect left_by_plan(side_by_side_trial()).size == 0
+}
+
+// The first harmless swap here comes after a hundred likelier ones. Bare ground adds no others.
+test "the search goes on past the likely swaps, on a field of just 200 usable plots" {
+  trial = trial_on(side_by_side_trial().field.resized(25, 8) else panic("no plant is cut off"))
+  survey = Survey(trial)
+  finding = find_problems(trial, survey)[0]
+  expect suggest(trial, survey, finding, 1) is [only]
+    and not likely_swaps(survey, finding)[..100].has(only.swap)
 }
