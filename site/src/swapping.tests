@@ -71,6 +71,20 @@ test "an established group with no empty plot has no swap" {
     == ["No harmless swap was found. Try adding plants, or redrawing the blocks."]
 }
 
+test "a swap that frees one of two neighbors says which stays beside the other, in a plan too" {
+  tab = open_field(["A1! A2! A1!", "A A A2"])
+  words = "Gives V2 a plot away from V1, but V1 stays always beside V2."
+  wait_for_swaps(tab)
+  expect tab.texts(css(".swap b, .swap small, .gains"))
+    == ["V2", "row 2, plot 3", "Empty plot", "row 2, plot 2", words]
+
+  tab.click("Suggest swaps for all")
+  wait_for_swaps(tab)
+  expect tab.texts(css("dialog .gains")) == [words]
+  tab.click("Make 1 swap")
+  expect tab.texts(css(".headline")) == ["V1 is always beside V2"]
+}
+
 test "painting doesn't wait for the search, and the old answer isn't shown meanwhile" {
   tab = open_field(["~A1 A"])
   wait_for_swaps(tab)

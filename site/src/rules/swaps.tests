@@ -57,6 +57,16 @@ test "constant neighbors are parted" {
   expect found == [Suggestion { swap: Swap { from: 5, to: 6 }, gains: [:parted(1, 2)] }]
 }
 
+test "a swap that frees just one neighbor isn't offered if another frees both" {
+  lines: List<Str> = ["A1 A2 A1", "A A A2"]
+  found = suggestions_for(:same_neighbor(1, 2), lines)
+  expect moves(found).has((1, 2)) and not moves(found).has((0, 3))
+  for suggestion in found {
+    after = trial_on(after_swaps(trial_of(lines).field, [suggestion.swap]))
+    expect find_problems(after, Survey(after)).is_empty()
+  }
+}
+
 test "a swap between two constant neighbors isn't offered from both ends" {
   expect moves(suggestions_for(:same_neighbor(1, 2), ["A1! A2 A1 A2!"])) == [(1, 2)]
 }
