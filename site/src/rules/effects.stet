@@ -10,6 +10,13 @@ pub type Gain =
   | parted(entry: Entry, neighbor: Entry)
 
 pub fn gains_between(before: Survey, after: Survey) -> List<Gain> {
+  // Two varieties are called parted only if neither is left always beside the other.
+  claim every gain in result {
+    if gain is :parted(a, b) {
+      not after.tally(a).constant_neighbors.has(b) and not after.tally(b).constant_neighbors.has(a)
+    }
+  }
+
   var gains = List<Gain>()
   new_pairs = after.comparable_pairs - before.comparable_pairs
   if new_pairs > 0 { gains.push(:links(new_pairs)) }

@@ -1,5 +1,6 @@
 // A slow, plain reading of README.md's rules for swaps, which tries every pair of plots. It shares
 // only the grid with the code that it checks.
+import ./effects { Gain }
 import ./field { Field, Swap }
 import ./findings { Problem }
 import ./plot { Entry }
@@ -46,8 +47,28 @@ pub fn Outcome.eases(self, problem: Problem) -> Bool {
   }
 }
 
-pub fn Outcome.frees(self, entry: Entry, neighbor: Entry) -> Bool {
+// Whether the field after the swap is as the gain says.
+pub fn Outcome.bears_out(self, gain: Gain) -> Bool {
+  match gain {
+    :links(pairs) => pairs > 0 and linked_pairs(@after) == linked_pairs(@before) + pairs
+    :into_block(entry) => @after[entry].outside_blocks < @before[entry].outside_blocks
+    :less_crowded(entry, hazard) => @eases(:crowded(entry, hazard))
+    :parted(a, b) => @parts(a, b)
+  }
+}
+
+pub fn Outcome.parts(self, a: Entry, b: Entry) -> Bool {
+  @eases(:same_neighbor(a, b))
+    and not @after[a].always_beside.has(b)
+    and not @after[b].always_beside.has(a)
+}
+
+fn Outcome.frees(self, entry: Entry, neighbor: Entry) -> Bool {
   @before[entry].always_beside.has(neighbor) and not @after[entry].always_beside.has(neighbor)
+}
+
+fn linked_pairs(all: Map<Entry, Standing>) -> Int {
+  all.keys().sum(a => all.count((b, it) => a < b and it.group == all[a].group))
 }
 
 fn is_harmless(before: Map<Entry, Standing>, after: Map<Entry, Standing>) -> Bool {

@@ -112,9 +112,32 @@ test "a problem is offered just the harmless swaps that ease it, each once" (see
     survey = Survey(trial)
     harmless = harmless_swaps(trial.field)
     for finding in find_problems(trial, survey) {
-      wanted = harmless.filter(it => it.eases(finding.problem))
+      var wanted = harmless.filter(it => it.eases(finding.problem))
+      if finding.problem is :same_neighbor(a, b) and wanted.any(it => it.parts(a, b)) {
+        wanted.retain(it => it.parts(a, b))
+      }
+
       found = suggest(trial, survey, finding, every_swap)
       expect found.map(it => in_order(it.swap)).sorted() == wanted.map(it => in_order(it.swap))
+
+      // A plan asks for one swap, and the page for two.
+      for most in 1..=2 {
+        expect suggest(trial, survey, finding, most) == found.first_items(most)
+      }
+    }
+  }
+}
+
+test "all that a swap says is true once it's made" (seed: u32) {
+  set_time_limit(120s)
+  for trial in [random_trial(seed), clumped_trial(seed)] {
+    survey = Survey(trial)
+    outcomes = Map.of(harmless_swaps(trial.field), it => (in_order(it.swap), it))
+    for finding in find_problems(trial, survey) {
+      for suggestion in suggest(trial, survey, finding, every_swap) {
+        outcome = outcomes[in_order(suggestion.swap)]
+        expect suggestion.gains.filter(gain => not outcome.bears_out(gain)) == []
+      }
     }
   }
 }
