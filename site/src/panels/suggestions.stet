@@ -32,5 +32,7 @@ fn describe(trial: Trial, gain: Gain) -> Text {
     :less_crowded(entry, :wet) => "Moves {trial.name_of(entry)} off wet ground."
     :less_crowded(entry, :edge) => "Moves {trial.name_of(entry)} off the edge."
     :parted(a, b) => "Parts {trial.name_of(a)} from {trial.name_of(b)}."
+    :half_parted(a, b) => "Gives {trial.name_of(a)} a plot away from {trial.name_of(b)}, "
+      + "but {trial.name_of(b)} stays always beside {trial.name_of(a)}."
   }
 }

@@ -8,12 +8,21 @@ pub type Gain =
   | into_block(Entry)
   | less_crowded(Entry, Hazard)
   | parted(entry: Entry, neighbor: Entry)
+  // One is no longer always beside the other, which stays always beside it.
+  | half_parted(freed: Entry, stays: Entry)
 
 pub fn gains_between(before: Survey, after: Survey) -> List<Gain> {
   // Two varieties are called parted only if neither is left always beside the other.
   claim every gain in result {
     if gain is :parted(a, b) {
       not after.tally(a).constant_neighbors.has(b) and not after.tally(b).constant_neighbors.has(a)
+    }
+  }
+
+  claim every gain in result {
+    if gain is :half_parted(freed, stays) {
+      not after.tally(freed).constant_neighbors.has(stays)
+        and after.tally(stays).constant_neighbors.has(freed)
     }
   }
 
@@ -32,7 +41,8 @@ pub fn gains_between(before: Survey, after: Survey) -> List<Gain> {
 
     for neighbor in was.constant_neighbors {
       if now.constant_neighbors.has(neighbor) or gains.has(:parted(neighbor, entry)) { continue }
-      gains.push(:parted(entry, neighbor))
+      stays = after.tally(neighbor).constant_neighbors.has(entry)
+      gains.push(if stays { :half_parted(entry, neighbor) } else { :parted(entry, neighbor) })
     }
   }
 
@@ -46,8 +56,16 @@ pub fn Gain.eases(self, problem: Problem, after: Survey) -> Bool {
         > group.size
     :into_block(_) => problem is :unblocked
     :less_crowded(entry, hazard) => problem == :crowded(entry, hazard)
-    :parted(a, b) => problem == :same_neighbor(a, b) or problem == :same_neighbor(b, a)
+    :parted(a, b) | :half_parted(a, b) => is_about_neighbors(problem, a, b)
   }
+}
+
+pub fn Gain.half_mends(self, problem: Problem) -> Bool {
+  self is :half_parted(a, b) and is_about_neighbors(problem, a, b)
+}
+
+fn is_about_neighbors(problem: Problem, a: Entry, b: Entry) -> Bool {
+  problem == :same_neighbor(a, b) or problem == :same_neighbor(b, a)
 }
 
 // Whether any variety is worse off in any way, however much another has gained.

@@ -54,6 +54,7 @@ pub fn Outcome.bears_out(self, gain: Gain) -> Bool {
     :into_block(entry) => @after[entry].outside_blocks < @before[entry].outside_blocks
     :less_crowded(entry, hazard) => @eases(:crowded(entry, hazard))
     :parted(a, b) => @parts(a, b)
+    :half_parted(freed, stays) => @frees(freed, stays) and @after[stays].always_beside.has(freed)
   }
 }
 

@@ -9,7 +9,8 @@ import ./trial { Trial }
 
 pub data Suggestion { swap: Swap, gains: List<Gain> }
 
-// Up to `most` different ways to ease one problem.
+// Up to `most` different ways to ease one problem. Swaps that free just one of two neighbors are
+// given only if none is found that frees both.
 pub fn suggest(trial: Trial, survey: Survey, finding: Finding, most: Size) -> List<Suggestion> {
   claim every suggestion in result { trial.field.allows(suggestion.swap) }
 
@@ -20,15 +21,19 @@ pub fn suggest(trial: Trial, survey: Survey, finding: Finding, most: Size) -> Li
     }
   }
 
-  var found = List<Suggestion>()
+  var found = List<Suggestion>(), halfway = List<Suggestion>()
   for swap in likely_swaps(survey, finding) {
     if found.size == most { break }
     if not trial.field.allows(swap) or is_ruled_out(survey, finding.problem, swap) { continue }
     gains = gains_if_helpful(trial, survey, finding.problem, swap) else continue
-    found.push(Suggestion { swap, gains })
+    if not gains.any(gain => gain.half_mends(finding.problem)) {
+      found.push(Suggestion { swap, gains })
+    } else if halfway.size < most {
+      halfway.push(Suggestion { swap, gains })
+    }
   }
 
-  found
+  if found.is_empty() { halfway } else { found }
 }
 
 // It's none if the swap does any harm, or doesn't ease the problem.
