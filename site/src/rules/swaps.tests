@@ -1,4 +1,6 @@
-import ./samples { clumped_trial, random_trial, side_by_side_trial, trial_of, trial_on }
+import ./samples {
+  clumped_trial, established_example, random_trial, side_by_side_trial, trial_of, trial_on,
+}
 import ./swap_model { harmless_swaps }
 
 fn suggestions_for(problem: Problem, lines: [Str]) -> List<Suggestion> {
@@ -24,6 +26,13 @@ test "a plant from outside may link a group, by moving to an empty plot in its b
   found = suggestions_for(:cut_off([3, 4]), ["A1 A2 A1 A2 A", "B3! B4! B B3! B4!"])
   expect moves(found) == [(0, 7)]
   expect found[0].gains.has(:links(4))
+}
+
+test "all 98 swaps that link the example's established group are found" {
+  trial = established_example()
+  survey = Survey(trial)
+  found = suggest(trial, survey, find_problems(trial, survey)[0], every_swap)
+  expect found.size == 98 and found.all(it => it.gains.has(:links(231)))
 }
 
 test "a link isn't suggested if it would put two varieties always side by side" {
