@@ -110,11 +110,53 @@ pub fn Field.swap(edit self, swap: Swap) {
   @plots[swap.to] = Plot { ..to, plant: from.plant }
 }
 
+// It's none outside the grid.
+pub spec fn Field.plot_at(self, row: Int, column: Int) -> Plot? {
+  if 0 <= row < @rows and 0 <= column < @columns {
+    @plots.get(row * @columns + column)
+  } else {
+    none
+  }
+}
+
 // Adds or cuts off plots at the right and the bottom. It's none if that would cut off an
 // established plant.
 pub fn Field.resized(self, rows: Side, columns: Side) -> Field? {
+  // Every established plant stays in its row and plot.
+  claim if result is some(after) {
+    every at, plot in @plots {
+      if plot.plant is some(plant) and plant.is_established {
+        after.plot_at(at / @columns, at % @columns) == plot
+      }
+    }
+  }
+
+  // So does all else that still fits, and the new plots are bare.
+  claim if result is some(after) {
+    after.rows == rows and after.columns == columns and every at, plot in after.plots {
+      plot == (@plot_at(at / columns, at % columns) else Plot {})
+    }
+  }
+
+  // It's refused for no other reason.
+  claim if result is none {
+    any at, plot in @plots {
+      plot.is_established() and (at / @columns >= rows or at % @columns >= columns)
+    }
+  }
+
   var resized = Field(rows, columns)
   for at, plot in @plots {
+    invariant resized.rows == rows and resized.columns == columns
+    invariant every i in 0..at {
+      if @plots[i].is_established() { i / @columns < rows and i % @columns < columns }
+    }
+
+    invariant every i, kept in resized.plots {
+      source = i / columns * @columns + i % columns
+      kept == if i % columns < @columns and source < at { @plots[source] } else { Plot {} }
+    }
+
     match resized.index_of(@row_of(at), @column_of(at)) {
       some(index) => resized.plots[index] = plot
       none => if plot.is_established() { return none }

@@ -1,5 +1,5 @@
 // One drag of a brush over the field.
-import ./field { Field }
+import ./field { Field, keeps_established }
 import ./plot { Brush }
 
 // A place on the field's grid, or beyond it, since the pointer may stray outside.
@@ -49,6 +49,8 @@ fn Stroke.encloses(self, cell: Cell) -> Bool {
 }
 
 pub fn Stroke.painted_on(self, field: Field) -> Field {
+  claim if @brush != :established(false) { keeps_established(field, result) }
+
   var painted = field
   for at in @plots_in(field) { painted.paint(at, @brush) }
   painted

@@ -1,7 +1,7 @@
 // A trial is everything that's saved: a list of varieties, and the field that they grow in.
 import json { Json }
 import unicode
-import ./field { Field, Side }
+import ./field { Field, Side, keeps_established }
 import ./labels { Walk }
 import ./plot { Entry, max_varieties }
 
@@ -59,6 +59,14 @@ pub fn Trial.name_of(self, entry: Entry) -> Text {
 }
 
 pub fn Trial.reshape(edit self, name: Name, rows: Side, columns: Side) {
+  claim if fails {
+    identical(self, old self)
+  } else {
+    (old @field).resized(rows, columns) == @field
+  }
+
+  claim fails == ((old @field).resized(rows, columns) is none)
+
   field = @field.resized(rows, columns) else fail Refusal.cuts_established
   self = Trial { ..self, name, field }
 }
@@ -110,6 +118,8 @@ pub fn Trial.edit_variety(edit self, entry: Entry, name: Str, plants: Stock) {
 
 // Its plots are left empty, and the other varieties keep their numbers.
 pub fn Trial.remove_variety(edit self, entry: Entry) {
+  claim keeps_established(old @field, @field)
+
   plots = @field.indexes_where(plot => plot.entry() == entry)
   if plots.any(at => @field.plots[at].is_established()) {
     fail Refusal.established(@name_of(entry))
