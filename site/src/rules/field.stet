@@ -42,8 +42,38 @@ pub fn Field.indexes_where(self, is_wanted: fn(Plot) -> Bool) -> List<Int> {
   found
 }
 
+// Two plots share a side if they're one step apart, along a row or across the rows.
+pub spec fn Field.touches(self, a: Int, b: Int) -> Bool {
+  opaque
+  (down, across) = (b / @columns - a / @columns, b % @columns - a % @columns)
+  (down == 0 and (across == 1 or across == -1)) or (across == 0 and (down == 1 or down == -1))
+}
+
+spec fn Field.is_open_at(self, row: Int, column: Int) -> Bool {
+  plot = @plot_at(row, column) else return true
+  plot.ground == :unusable
+}
+
+// One of the plot's four sides is on the outside, or on unusable ground.
+pub spec fn Field.has_open_side(self, at: Int) -> Bool {
+  opaque
+  (row, column) = (at / @columns, at % @columns)
+  @is_open_at(row - 1, column)
+    or @is_open_at(row + 1, column)
+    or @is_open_at(row, column - 1)
+    or @is_open_at(row, column + 1)
+}
+
 // The usable plots that share a side with this one.
 pub fn Field.neighbors(self, at: Int) -> List<Int> {
+  require 0 <= at < @plots.size
+  claim every other in result { 0 <= other < @plots.size }
+  claim every other, plot in @plots {
+    result.has(other) == (@touches(at, other) and plot.ground != :unusable)
+  }
+
+  claim (result.size < 4) == @has_open_side(at)
+
   var found = List<Int>()
   for (down, across) in [(-1, 0), (0, -1), (0, 1), (1, 0)] {
     beside = @index_of(@row_of(at) + down, @column_of(at) + across) else continue
@@ -55,6 +85,9 @@ pub fn Field.neighbors(self, at: Int) -> List<Int> {
 
 // An edge plot has an open side, so it gets more light and wind than the others do.
 pub fn Field.is_edge(self, at: Int) -> Bool {
+  require 0 <= at < @plots.size
+  claim result == (@plots[at].ground != :unusable and @has_open_side(at))
+
   @plots[at].ground != :unusable and @neighbors(at).size < 4
 }
 
