@@ -1,6 +1,6 @@
 // What it means for a chain of shared blocks to link two varieties. Nothing here runs. It's the
 // definition that linking.stet is proved against.
-import ./plot { Block, Plot }
+import ./plot { Block, Entry, Plot }
 
 pub spec fn grows_in(plots: [Plot], entry: Int, block: Block) -> Bool {
   any plot in plots {
@@ -28,6 +28,28 @@ pub spec fn links(plots: [Plot], chain: Chain, a: Int, b: Int) -> Bool {
 
 pub spec fn are_linked(plots: [Plot], a: Int, b: Int) -> Bool {
   any chain: Chain { links(plots, chain, a, b) }
+}
+
+// How many pairs of these entries are linked. Each is paired with those that are listed before it.
+pub spec fn linked_pairs(plots: [Plot], entries: [Entry]) -> Int {
+  claim 0 <= result * 2 <= entries.size * (entries.size - 1)
+
+  last = entries.last() else return 0
+  earlier = entries[..entries.size - 1]
+  linked_pairs(plots, earlier) + earlier.count(other => are_linked(plots, other, last))
+}
+
+pub spec fn are_all_linked(plots: [Plot], entries: [Entry]) -> Bool {
+  every later in 0..entries.size {
+    every earlier in 0..later { are_linked(plots, entries[earlier], entries[later]) }
+  }
+}
+
+pub proof fn full_count_links_all(plots: [Plot], entries: [Entry]) {
+  claim (linked_pairs(plots, entries) * 2 == entries.size * (entries.size - 1))
+    == are_all_linked(plots, entries)
+
+  if entries.size > 0 { full_count_links_all(plots, entries[..entries.size - 1]) }
 }
 
 pub proof fn linked_to_itself(plots: [Plot], a: Int) {

@@ -1,11 +1,12 @@
 // Shows how two varieties are compared, by finding the plants that link them.
+import ./chains { are_linked }
 import ./plot { Entry, Plot, max_varieties }
 import ./survey { Survey }
 
 pub type Relation = direct | chained | apart
 
 pub fn relation(survey: Survey, a: Entry, b: Entry) -> Relation {
-  claim (result != :apart) == survey.groups.are_comparable(a, b)
+  claim (result != :apart) == are_linked(survey.field.plots, a, b)
 
   if not survey.groups.are_comparable(a, b) { return :apart }
   blocks = survey.tally(b).blocks

@@ -1,6 +1,6 @@
 // Which varieties can be compared. Yields can only be set side by side within a block, so two
 // varieties are comparable just when a chain of shared blocks links them.
-import ./chains { Chain, are_linked, grows_in, is_chain, share_a_block }
+import ./chains { Chain, are_linked, grows_in, is_chain, linked_pairs, share_a_block }
 import ./plot { Entry, Plot, max_blocks, max_varieties }
 
 // Each entry has the number of its group, which it shares with those that it's linked to.
@@ -8,10 +8,15 @@ pub type Groups { numbers: List<Int> } where numbers.size == max_varieties + 1
 
 pub fn Groups.are_comparable(self, a: Entry, b: Entry) -> Bool { @numbers[a] == @numbers[b] }
 
-pub fn find_groups(plots: [Plot]) -> Groups {
-  claim every a: Entry {
-    every b: Entry { result.are_comparable(a, b) == are_linked(plots, a, b) }
+// Two varieties are called comparable exactly when a chain of blocks in these plots links them.
+pub spec fn Groups.are_of(self, plots: [Plot]) -> Bool {
+  every a: Entry {
+    every b: Entry { @are_comparable(a, b) == are_linked(plots, a, b) }
   }
+}
+
+pub fn find_groups(plots: [Plot]) -> Groups {
+  claim result.are_of(plots)
 
   var numbers = List.filled_by(max_varieties + 1, entry => entry)
   var first_in_block = List<Entry?>.filled(max_blocks, none)
@@ -54,13 +59,48 @@ pub fn find_groups(plots: [Plot]) -> Groups {
 
 // Sorts the entries into their groups, with the largest first.
 pub fn Groups.split(self, entries: [Entry]) -> List<List<Entry>> {
+  claim every entry in entries {
+    any group in result { group.has(entry) }
+  }
+
+  claim every group in result {
+    group.size > 0 and every entry: Entry {
+      group.has(entry) == (entries.has(entry) and @are_comparable(entry, group[0]))
+    }
+  }
+
+  claim every later in 0..result.size {
+    every earlier in 0..later {
+      result[earlier].size >= result[later].size
+        and not @are_comparable(result[earlier][0], result[later][0])
+    }
+  }
+
   entries.group_by(entry => @numbers[entry]).values().sorted_by(group => -group.size)
 }
 
 pub fn pair_count(size: Int) -> Int { size * (size - 1) / 2 }
 
 pub fn Groups.comparable_pairs(self, entries: [Entry]) -> Int {
-  @split(entries).sum(group => pair_count(group.size))
+  claim every plots: List<Plot> {
+    if @are_of(plots) { result == linked_pairs(plots, entries) }
+  }
+
+  var pairs = 0, group_sizes = List.filled(max_varieties + 1, 0)
+  for at, entry in entries {
+    invariant every number, size in group_sizes {
+      size == entries[..at].count(other => @numbers[other] == number)
+    }
+
+    invariant every plots: List<Plot> {
+      if @are_of(plots) { pairs == linked_pairs(plots, entries[..at]) }
+    }
+
+    pairs += group_sizes[@numbers[entry]]
+    group_sizes[@numbers[entry]] += 1
+  }
+
+  pairs
 }
 
 spec fn groups_are_linked(plots: [Plot], numbers: [Int]) -> Bool {

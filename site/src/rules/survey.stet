@@ -1,7 +1,8 @@
 // Measures how a layout treats each variety. The findings and the swaps are both worked out from
 // this.
+import ./chains { are_all_linked, linked_pairs }
 import ./field { Field }
-import ./linking { Groups, find_groups }
+import ./linking { Groups, find_groups, pair_count }
 import ./plot { Block, Entry }
 import ./trial { Trial }
 
@@ -24,15 +25,25 @@ pub data Tally {
   constant_neighbors: List<Entry>,
 }
 
-pub data Survey {
-  field: Field,
+pub type Survey {
+  pub readonly field: Field,
   edges: List<Bool>,
-  groups: Groups,
-  tallies: Map<Entry, Tally>,
-  comparable_pairs: Int,
+  pub readonly groups: Groups,
+  pub readonly tallies: Map<Entry, Tally>,
+  pub readonly comparable_pairs: Int,
 }
+  claim @groups.are_of(@field.plots)
 
 pub fn Survey.new(trial: Trial) -> Survey {
+  claim result.field == trial.field
+
+  // These are the verdict's count of pairs, and its "Every variety can be compared".
+  claim result.comparable_pairs == linked_pairs(trial.field.plots, trial.entries())
+  claim (result.comparable_pairs == pair_count(trial.varieties.size))
+    == are_all_linked(trial.field.plots, trial.entries()) by {
+    chains.full_count_links_all(trial.field.plots, trial.entries())
+  }
+
   field = trial.field
   edges = List.filled_by(field.plots.size, at => field.is_edge(at))
   usable = field.plots.count(plot => plot.ground != :unusable)
