@@ -1,4 +1,9 @@
 // Judges a swap, by comparing the surveys from before it and after it.
+import ./fairness {
+  have_same_totals, is_always_beside, is_crowded, is_harmless, is_no_worse_off, keeps_links,
+  plants_on, plants_outside_blocks,
+}
+import ./field { Field }
 import ./findings { Problem }
 import ./plot { Entry }
 import ./survey { Hazard, Survey, Tally }
@@ -11,19 +16,27 @@ pub type Gain =
   // One is no longer always beside the other, which stays always beside it.
   | half_parted(freed: Entry, stays: Entry)
 
-pub fn gains_between(before: Survey, after: Survey) -> List<Gain> {
-  // Two varieties are called parted only if neither is left always beside the other.
-  claim every gain in result {
-    if gain is :parted(a, b) {
-      not after.tally(a).constant_neighbors.has(b) and not after.tally(b).constant_neighbors.has(a)
-    }
+// Whether what a gain says is so. `new_pairs` is how many more pairs of varieties are linked.
+pub spec fn Gain.is_true(self, before: Field, after: Field, new_pairs: Int) -> Bool {
+  opaque
+  match self {
+    :links(pairs) => pairs > 0 and pairs == new_pairs
+    :into_block(entry) => plants_outside_blocks(after, entry) < plants_outside_blocks(before, entry)
+    :less_crowded(entry, hazard) => is_crowded(before, entry, hazard)
+      and plants_on(after, entry, hazard) < plants_on(before, entry, hazard)
+    :parted(a, b) => is_freed(before, after, a, b) and not is_always_beside(after, b, a)
+    :half_parted(a, b) => is_freed(before, after, a, b) and is_always_beside(after, b, a)
   }
+}
 
+spec fn is_freed(before: Field, after: Field, entry: Entry, neighbor: Entry) -> Bool {
+  is_always_beside(before, entry, neighbor) and not is_always_beside(after, entry, neighbor)
+}
+
+pub fn gains_between(before: Survey, after: Survey) -> List<Gain> {
+  proved require have_same_totals(before.field, after.field)
   claim every gain in result {
-    if gain is :half_parted(freed, stays) {
-      not after.tally(freed).constant_neighbors.has(stays)
-        and after.tally(stays).constant_neighbors.has(freed)
-    }
+    gain.is_true(before.field, after.field, after.comparable_pairs - before.comparable_pairs)
   }
 
   var gains = List<Gain>()
@@ -31,17 +44,33 @@ pub fn gains_between(before: Survey, after: Survey) -> List<Gain> {
   if new_pairs > 0 { gains.push(:links(new_pairs)) }
 
   for entry, was in before.tallies {
+    invariant every gain in gains { gain.is_true(before.field, after.field, new_pairs) }
+
     now = after.tally(entry)
+    prove was.entry == entry and was.is_of(before.field)
+    prove if now.unblocked_count() < was.unblocked_count() {
+      Gain.into_block(entry).is_true(before.field, after.field, new_pairs)
+    }
+
     if now.unblocked_count() < was.unblocked_count() { gains.push(:into_block(entry)) }
     for hazard in Hazard.all {
+      invariant every gain in gains { gain.is_true(before.field, after.field, new_pairs) }
+
       if now.exposure(hazard).excess() < was.exposure(hazard).excess() {
+        prove was.exposure(hazard).is_of(before.field, entry, hazard)
+        prove now.exposure(hazard).is_of(after.field, entry, hazard)
+        prove Gain.less_crowded(entry, hazard).is_true(before.field, after.field, new_pairs)
         gains.push(:less_crowded(entry, hazard))
       }
     }
 
     for neighbor in was.constant_neighbors {
+      invariant every gain in gains { gain.is_true(before.field, after.field, new_pairs) }
+
       if now.constant_neighbors.has(neighbor) or gains.has(:parted(neighbor, entry)) { continue }
       stays = after.tally(neighbor).constant_neighbors.has(entry)
+      prove is_freed(before.field, after.field, entry, neighbor)
+      prove stays == is_always_beside(after.field, neighbor, entry)
       gains.push(if stays { :half_parted(entry, neighbor) } else { :parted(entry, neighbor) })
     }
   }
@@ -70,11 +99,35 @@ fn is_about_neighbors(problem: Problem, a: Entry, b: Entry) -> Bool {
 
 // Whether any variety is worse off in any way, however much another has gained.
 pub fn does_harm(before: Survey, after: Survey) -> Bool {
-  before.tallies.any((entry, was) => is_worse(was, after.tally(entry)))
-    or before.groups.split(before.tallies.keys()).any(group => after.groups.split(group).size > 1)
+  proved require have_same_totals(before.field, after.field)
+  claim result == not is_harmless(before.field, after.field)
+
+  prove every entry: Entry {
+    if not before.tallies.has(entry) { is_no_worse_off(before.field, after.field, entry) }
+  } by {
+    fairness.unplanted_is_unharmed(before.field, after.field, entry)
+  }
+
+  before.tallies.any((entry, _) => is_worse(before, after, entry)) or loses_a_link(before, after)
 }
 
-fn is_worse(was: Tally, now: Tally) -> Bool {
+fn loses_a_link(before: Survey, after: Survey) -> Bool {
+  claim result == not keeps_links(before.field, after.field)
+
+  proof fairness.only_plants_in_blocks_link(before.field)
+  prove every a: Entry { before.tallies.keys().has(a) == before.tallies.has(a) }
+  not before.groups.stay_whole_in(after.groups, before.tallies.keys())
+}
+
+fn is_worse(before: Survey, after: Survey, entry: Entry) -> Bool {
+  proved require have_same_totals(before.field, after.field)
+  claim result == not is_no_worse_off(before.field, after.field, entry)
+
+  was = before.tally(entry)
+  now = after.tally(entry)
+  prove now.wet.fair == was.wet.fair and now.edge.fair == was.edge.fair
+  prove was.distinct_blocks().size == fairness.blocks_of(before.field, entry).size
+  prove now.distinct_blocks().size == fairness.blocks_of(after.field, entry).size
   now.wet.excess() > was.wet.excess()
     or now.edge.excess() > was.edge.excess()
     or now.unblocked_count() > was.unblocked_count()

@@ -1,7 +1,7 @@
 // What it means for a layout to treat a variety badly, in README.md's words. Nothing here runs.
 // These are the definitions that the survey, the findings and the swaps are proved against.
-import ./chains { grows_in }
-import ./field { Field }
+import ./chains { are_linked, grows_in }
+import ./field { Field, keeps_counts, keeps_ground }
 import ./plot { Block, Entry, max_blocks }
 import ./survey { Hazard }
 
@@ -59,8 +59,108 @@ pub spec fn blocks_of(field: Field, entry: Entry) -> [Int] {
   range_list(0, max_blocks).filter(it => 0 <= it < max_blocks and grows_in(field.plots, entry, it))
 }
 
+pub spec fn is_in_a_block(field: Field, entry: Entry) -> Bool {
+  any block: Block { grows_in(field.plots, entry, block) }
+}
+
 pub spec fn plants_outside_blocks(field: Field, entry: Entry) -> Int {
   plots_of(field, entry).count(at => field.plots.get(at)?.block is none)
+}
+
+// No comparison is lost, and no variety is worse off.
+pub spec fn is_harmless(before: Field, after: Field) -> Bool {
+  opaque
+  keeps_links(before, after) and every entry: Entry { is_no_worse_off(before, after, entry) }
+}
+
+pub spec fn keeps_links(before: Field, after: Field) -> Bool {
+  every a: Entry {
+    every b: Entry {
+      if are_linked(before.plots, a, b) { are_linked(after.plots, a, b) }
+    }
+  }
+}
+
+// The variety is crowded no further, has no new constant neighbor, is in no fewer blocks, and has
+// no more plants outside them.
+pub spec fn is_no_worse_off(before: Field, after: Field, entry: Entry) -> Bool {
+  not is_crowded_further(before, after, entry, :wet)
+    and not is_crowded_further(before, after, entry, :edge)
+    and (every other: Entry {
+      if is_always_beside(after, entry, other) { is_always_beside(before, entry, other) }
+    })
+    and blocks_of(after, entry).size >= blocks_of(before, entry).size
+    and plants_outside_blocks(after, entry) <= plants_outside_blocks(before, entry)
+}
+
+spec fn is_crowded_further(before: Field, after: Field, entry: Entry, hazard: Hazard) -> Bool {
+  is_crowded(after, entry, hazard)
+    and plants_on(after, entry, hazard) > plants_on(before, entry, hazard)
+}
+
+// The two fields have as much of each kind of ground, and as many plants of each variety.
+pub spec fn have_same_totals(before: Field, after: Field) -> Bool {
+  usable_area(after) == usable_area(before)
+    and hazard_area(after, :wet) == hazard_area(before, :wet)
+    and hazard_area(after, :edge) == hazard_area(before, :edge)
+    and every entry: Entry { plots_of(after, entry).size == plots_of(before, entry).size }
+}
+
+pub proof fn moving_plants_keeps_totals(before: Field, after: Field) {
+  require keeps_ground(before, after) and keeps_counts(before, after)
+  claim have_same_totals(before, after)
+
+  prove every entry: Entry { plots_of(after, entry).size == plots_of(before, entry).size } by {
+    plots_are_counted(before, entry, before.plots.size)
+    plots_are_counted(after, entry, after.plots.size)
+  }
+
+  prove every end in 0..=before.plots.size {
+    after.plots[..end].count(plot => plot.ground != :unusable)
+      == before.plots[..end].count(plot => plot.ground != :unusable)
+  }
+
+  prove every at in 0..before.plots.size { after.has_open_side(at) == before.has_open_side(at) }
+
+  count_same(
+    all_plots(before),
+    at => has_hazard(before, at, :wet),
+    at => has_hazard(after, at, :wet),
+  )
+  count_same(
+    all_plots(before),
+    at => has_hazard(before, at, :edge),
+    at => has_hazard(after, at, :edge),
+  )
+}
+
+proof fn plots_are_counted(field: Field, entry: Entry, end: Int) {
+  require 0 <= end <= field.plots.size
+  claim range_list(0, end).filter(at => grows_at(field, entry, at)).size
+    == field.plots[..end].count(plot => plot.entry() == entry)
+
+  if end > 0 { plots_are_counted(field, entry, end - 1) }
+}
+
+pub proof fn unplanted_is_unharmed(before: Field, after: Field, entry: Entry) {
+  require plots_of(before, entry).is_empty() and plots_of(after, entry).is_empty()
+  claim is_no_worse_off(before, after, entry)
+
+  prove every block: Block { not grows_in(before.plots, entry, block) }
+}
+
+pub proof fn only_plants_in_blocks_link(field: Field) {
+  claim every a: Entry {
+    every b: Entry {
+      if a != b and are_linked(field.plots, a, b) {
+        is_in_a_block(field, a) and is_in_a_block(field, b)
+      }
+    }
+  }
+
+  claim every entry: Entry {
+    if is_in_a_block(field, entry) { plots_of(field, entry).size > 0 }
+  }
 }
 
 // A list that has each of a variety's blocks just once is as long as any other that does.

@@ -104,6 +104,15 @@ pub spec fn keeps_counts(before: Field, after: Field) -> Bool {
   every entry: Entry { after.plot_count(entry) == before.plot_count(entry) }
 }
 
+pub spec fn keeps_ground(before: Field, after: Field) -> Bool {
+  after.rows == before.rows
+    and after.columns == before.columns
+    and after.plots.size == before.plots.size
+    and every at, plot in before.plots {
+      after.plots[at].ground == plot.ground and after.plots[at].block == plot.block
+    }
+}
+
 pub fn Field.paint(edit self, at: Int, brush: Brush) {
   require 0 <= at < @plots.size
   claim if brush != :established(false) { keeps_established(old self, self) }
@@ -120,8 +129,21 @@ pub fn Field.allows(self, swap: Swap) -> Bool {
   from.is_free() and to.is_free() and from.entry() != to.entry()
 }
 
+// The field as a spade would leave it, once the two plants have traded places.
+pub spec fn Field.traded(self, swap: Swap) -> Field {
+  opaque
+  if not @allows(swap) { return self }
+  (from, to) = (@plots[swap.from], @plots[swap.to])
+  plots = @plots
+    .with_item_at(swap.from, Plot { ..from, plant: to.plant })
+    .with_item_at(swap.to, Plot { ..to, plant: from.plant })
+  Field { ..self, plots }
+}
+
 // Makes the swap if it's allowed, and otherwise does nothing.
 pub fn Field.swap(edit self, swap: Swap) {
+  claim self == (old self).traded(swap)
+  claim keeps_ground(old self, self)
   claim keeps_counts(old self, self)
   claim keeps_established(old self, self)
 

@@ -79,6 +79,30 @@ pub fn Groups.split(self, entries: [Entry]) -> List<List<Entry>> {
   entries.group_by(entry => @numbers[entry]).values().sorted_by(group => -group.size)
 }
 
+// Whether any two of these entries that are comparable here are comparable in `later` too.
+pub fn Groups.stay_whole_in(self, later: Groups, entries: [Entry]) -> Bool {
+  claim result == every a in entries {
+    every b in entries {
+      if @are_comparable(a, b) { later.are_comparable(a, b) }
+    }
+  }
+
+  groups = @split(entries)
+  prove every group in groups {
+    every entry in group { entries.has(entry) and @are_comparable(entry, group[0]) }
+  }
+
+  prove every a in entries {
+    every b in entries {
+      if @are_comparable(a, b) {
+        any group in groups { group.has(a) and group.has(b) }
+      }
+    }
+  }
+
+  groups.all(group => group.all(entry => later.are_comparable(entry, group[0])))
+}
+
 pub fn pair_count(size: Int) -> Int { size * (size - 1) / 2 }
 
 pub fn Groups.comparable_pairs(self, entries: [Entry]) -> Int {

@@ -71,11 +71,14 @@ spec fn are_edges_of(edges: [Bool], field: Field) -> Bool {
     and every at, is_edge in edges { is_edge == has_hazard(field, at, :edge) }
 }
 
-pub fn Survey.new(trial: Trial) -> Survey {
-  claim result.field == trial.field
+pub spec fn Survey.is_of(self, trial: Trial) -> Bool {
+  @field == trial.field and @comparable_pairs == linked_pairs(trial.field.plots, trial.entries())
+}
 
-  // These are the verdict's count of pairs, and its "Every variety can be compared".
-  claim result.comparable_pairs == linked_pairs(trial.field.plots, trial.entries())
+pub fn Survey.new(trial: Trial) -> Survey {
+  claim result.is_of(trial)
+
+  // This is the verdict's "Every variety can be compared".
   claim (result.comparable_pairs == pair_count(trial.varieties.size))
       == are_all_linked(trial.field.plots, trial.entries()) by {
     chains.full_count_links_all(trial.field.plots, trial.entries())
@@ -94,23 +97,24 @@ pub fn Survey.new(trial: Trial) -> Survey {
   for entry, plots in plots_by_entry(trial) {
     invariant every done, tally in tallies { tally.entry == done and tally.is_of(field) }
 
+    prove plots == plots_of(field, entry)
     on_wet = Share { exposed: plots.count(at => field.plots[at].ground == :wet), plots: plots.size }
     on_edge = Share { exposed: plots.count(at => edges[at]), plots: plots.size }
-    prove plots == plots_of(field, entry)
+    (wet, edge) = (exposure(on_wet, wet_share), exposure(on_edge, edge_share))
     prove on_wet.exposed == plants_on(field, entry, :wet)
     prove on_edge.exposed == plants_on(field, entry, :edge)
-    prove if plots.size > 0 { usable > 0 }
+    proof crowded_past_fair_share(field, entry, :wet)
+    proof crowded_past_fair_share(field, entry, :edge)
+    prove wet.is_of(field, entry, :wet) and edge.is_of(field, entry, :edge)
     tallies[entry] = Tally {
       entry,
       plots,
       blocks: blocks_at(field, plots),
-      wet: exposure(on_wet, wet_share),
-      edge: exposure(on_edge, edge_share),
+      wet,
+      edge,
       constant_neighbors: constant_neighbors(field, entry, plots),
     }
 
-    prove tallies[entry].wet.is_of(field, entry, :wet)
-    prove tallies[entry].edge.is_of(field, entry, :edge)
     prove tallies[entry].is_of(field)
   }
 
@@ -125,6 +129,8 @@ pub fn Survey.new(trial: Trial) -> Survey {
 }
 
 pub fn Survey.tally(self, entry: Entry) -> read Tally {
+  claim result.entry == entry and result.is_of(@field)
+
   @tallies.get(entry) else panic("no variety has this entry")
 }
 
@@ -181,6 +187,12 @@ fn blocks_at(field: Field, plots: [Int]) -> List<Block> {
   claim plots.size - result.size == plots.count(at => field.plots.get(at)?.block is none)
 
   plots.filter_map(at => field.plots[at].block)
+}
+
+proof fn crowded_past_fair_share(field: Field, entry: Entry, hazard: Hazard) {
+  spec fair =
+    fair_share(plots_of(field, entry).size, hazard_area(field, hazard), usable_area(field))
+  claim is_crowded(field, entry, hazard) == (plants_on(field, entry, hazard) > fair)
 }
 
 proof fn areas_are_counted(field: Field, edges: [Bool], end: Int) {

@@ -1,7 +1,10 @@
 // Suggests swaps. Each one eases a problem, and leaves no variety worse off.
+import ./chains { linked_pairs }
 import ./effects { Gain, does_harm, gains_between }
-import ./field { Field, Swap, keeps_counts, keeps_established }
+import ./fairness { is_harmless }
+import ./field { Field, Swap, keeps_counts, keeps_established, keeps_ground }
 import ./findings { Finding, Problem, find_problems }
+import ./plot { Entry }
 import ./screening { is_ruled_out }
 import ./shortlist { likely_swaps }
 import ./survey { Survey }
@@ -9,10 +12,23 @@ import ./trial { Trial }
 
 pub data Suggestion { swap: Swap, gains: List<Gain> }
 
+// The swap is allowed on this field, it leaves no variety worse off, and all that it says is true.
+spec fn Suggestion.is_sound(self, field: Field, entries: [Entry]) -> Bool {
+  opaque
+  after = field.traded(@swap)
+  new_pairs = linked_pairs(after.plots, entries) - linked_pairs(field.plots, entries)
+  field.allows(@swap)
+    and is_harmless(field, after)
+    and @gains.size > 0
+    and every gain in @gains { gain.is_true(field, after, new_pairs) }
+}
+
 // Up to `most` different ways to ease one problem. Swaps that free just one of two neighbors are
 // given only if none is found that frees both.
 pub fn suggest(trial: Trial, survey: Survey, finding: Finding, most: Size) -> List<Suggestion> {
+  proved require survey.is_of(trial)
   claim every suggestion in result { trial.field.allows(suggestion.swap) }
+  claim every suggestion in result { suggestion.is_sound(trial.field, trial.entries()) }
 
   // Nobody is told to dig up an established plant, even if they make the swap with a spade.
   claim every suggestion in result {
@@ -25,11 +41,11 @@ pub fn suggest(trial: Trial, survey: Survey, finding: Finding, most: Size) -> Li
   for swap in likely_swaps(survey, finding) {
     if found.size == most { break }
     if not trial.field.allows(swap) or is_ruled_out(survey, finding.problem, swap) { continue }
-    gains = gains_if_helpful(trial, survey, finding.problem, swap) else continue
-    if not gains.any(gain => gain.half_mends(finding.problem)) {
-      found.push(Suggestion { swap, gains })
+    suggestion = suggestion_if_helpful(trial, survey, finding.problem, swap) else continue
+    if not suggestion.gains.any(gain => gain.half_mends(finding.problem)) {
+      found.push(suggestion)
     } else if halfway.size < most {
-      halfway.push(Suggestion { swap, gains })
+      halfway.push(suggestion)
     }
   }
 
@@ -37,11 +53,25 @@ pub fn suggest(trial: Trial, survey: Survey, finding: Finding, most: Size) -> Li
 }
 
 // It's none if the swap does any harm, or doesn't ease the problem.
-fn gains_if_helpful(trial: Trial, before: Survey, problem: Problem, swap: Swap) -> List<Gain>? {
-  after = Survey(Trial { ..trial, field: after_swaps(trial.field, [swap]) })
+fn suggestion_if_helpful(
+  trial: Trial,
+  before: Survey,
+  problem: Problem,
+  swap: Swap,
+) -> Suggestion? {
+  proved require before.is_of(trial) and trial.field.allows(swap)
+  claim if result is some(it) {
+    it.swap == swap and it.is_sound(trial.field, trial.entries())
+  }
+
+  var field = trial.field
+  field.swap(swap)
+  proof fairness.moving_plants_keeps_totals(trial.field, field)
+
+  after = Survey(Trial { ..trial, field })
   if does_harm(before, after) { return none }
   gains = gains_between(before, after)
-  if gains.any(gain => gain.eases(problem, after)) { gains } else { none }
+  if gains.any(gain => gain.eases(problem, after)) { Suggestion { swap, gains } } else { none }
 }
 
 pub fn after_swaps(field: Field, swaps: [Swap]) -> Field {
