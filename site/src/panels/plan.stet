@@ -3,7 +3,7 @@ import icons { Icon }
 import worker
 import widgets/dialog
 import ../rules/shortlist { is_searched_in_full }
-import ../rules/swaps { Suggestion, after_swaps, plan_swaps }
+import ../rules/swaps { Suggestion, after_swaps, dug, plan_swaps }
 import ../rules/trial { Trial }
 import ../state/saved
 import ./suggestions { SwapSummary }
@@ -21,6 +21,10 @@ pub view PlanButton() {
 data Plan { start: Trial, steps: List<Suggestion> }
 
 fn Plan.after(self, step_count: Int) -> Trial {
+  claim if 0 <= step_count <= @steps.size {
+    result.field == dug(@start.field, @steps[..step_count].map(it => it.swap))
+  }
+
   Trial { ..@start, field: after_swaps(@start.field, @steps[..step_count].map(it => it.swap)) }
 }
 

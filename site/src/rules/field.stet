@@ -123,7 +123,17 @@ pub fn Field.paint(edit self, at: Int, brush: Brush) {
 // Two plots that are to trade plants. One of them may be empty.
 pub data Swap { from: Int, to: Int }
 
+pub spec fn Field.can_be_dug(self, at: Int) -> Bool {
+  @plots.get(at) is some(plot) and plot.ground != :unusable and plot.plant?.is_established != true
+}
+
 pub fn Field.allows(self, swap: Swap) -> Bool {
+  // Both plots can be dug, and trading their plants would change something.
+  claim result
+    == (@can_be_dug(swap.from)
+      and @can_be_dug(swap.to)
+      and @plots[swap.from].plant != @plots[swap.to].plant)
+
   from = @plots.get(swap.from) else return false
   to = @plots.get(swap.to) else return false
   from.is_free() and to.is_free() and from.entry() != to.entry()

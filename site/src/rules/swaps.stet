@@ -74,26 +74,80 @@ fn suggestion_if_helpful(
   if gains.any(gain => gain.eases(problem, after)) { Suggestion { swap, gains } } else { none }
 }
 
+// The field once these swaps have been dug, in order.
+pub spec fn dug(field: Field, swaps: [Swap]) -> Field {
+  last = swaps.last() else return field
+  dug(field, swaps[..swaps.size - 1]).traded(last)
+}
+
 pub fn after_swaps(field: Field, swaps: [Swap]) -> Field {
+  claim result == dug(field, swaps)
   claim keeps_counts(field, result)
   claim keeps_established(field, result)
 
   var swapped = field
-  for swap in swaps { swapped.swap(swap) }
+  for done, swap in swaps {
+    invariant swapped == dug(field, swaps[..done])
+    invariant keeps_counts(field, swapped) and keeps_established(field, swapped)
+
+    swapped.swap(swap)
+  }
+
   swapped
+}
+
+// Each step is sound on the field as the steps before it have left it.
+spec fn can_be_followed(steps: [Suggestion], trial: Trial) -> Bool {
+  opaque
+  every done, step in steps {
+    step.is_sound(dug(trial.field, steps[..done].map(it => it.swap)), trial.entries())
+  }
+}
+
+spec fn digs_only_where_free(field: Field, swap: Swap) -> Bool {
+  field.can_be_dug(swap.from) and field.can_be_dug(swap.to)
+}
+
+proof fn plan_grows(steps: [Suggestion], step: Suggestion, trial: Trial, field: Field) {
+  require can_be_followed(steps, trial) and field == dug(trial.field, steps.map(it => it.swap))
+  require step.is_sound(field, trial.entries())
+  claim can_be_followed(steps + [step], trial)
+  claim field.traded(step.swap) == dug(trial.field, (steps + [step]).map(it => it.swap))
+
+  prove every done in 0..=steps.size { (steps + [step])[..done] == steps[..done] }
 }
 
 // Takes the first suggestion for each problem in turn, until there are no more. That has to end,
 // since each swap makes something better and nothing worse.
 pub fn plan_swaps(trial: Trial) -> List<Suggestion> {
+  claim can_be_followed(result, trial)
+
+  // Whoever follows the list with a spade never digs in an established or unusable plot.
+  claim every step in result { digs_only_where_free(trial.field, step.swap) }
+
   var planned = copy trial, survey = Survey(trial)
   var steps = List<Suggestion>()
   loop {
+    invariant survey.is_of(planned) and planned.varieties == trial.varieties
+    invariant planned.field == dug(trial.field, steps.map(it => it.swap))
+    invariant keeps_established(trial.field, planned.field)
+      and keeps_ground(trial.field, planned.field)
+    invariant can_be_followed(steps, trial)
+    invariant every step in steps { digs_only_where_free(trial.field, step.swap) }
+
     steps_before = steps.size
     var tried = List<Problem>(), findings = find_problems(planned, survey)
     while findings.first_where(it => not tried.has(it.problem)) is some(finding) {
+      invariant survey.is_of(planned) and planned.varieties == trial.varieties
+      invariant planned.field == dug(trial.field, steps.map(it => it.swap))
+      invariant keeps_established(trial.field, planned.field)
+        and keeps_ground(trial.field, planned.field)
+      invariant can_be_followed(steps, trial)
+      invariant every step in steps { digs_only_where_free(trial.field, step.swap) }
+
       tried.push(finding.problem)
       step = suggest(planned, survey, finding, 1).pop() else continue
+      proof plan_grows(steps, step, trial, planned.field)
 
       // allow(slow-guard): The survey below goes over every plot anyway.
       planned.field.swap(step.swap)
