@@ -1,5 +1,11 @@
 // The problems that a layout has, with the most serious first.
+import ./chains
+import ./fairness { is_always_beside, is_crowded, is_in_a_block }
 import ./plot { Block, Entry, max_blocks }
+import ./reporting {
+  are_real, is_cut_off, misses_no_crowding, misses_no_group, misses_no_neighbors, reports,
+  reports_as_cut_off, reports_neighbors_of,
+}
 import ./survey { Hazard, Survey }
 import ./trial { Trial }
 
@@ -24,6 +30,12 @@ pub fn Problem.calls_for_swap(self) -> Bool {
 pub data Finding { problem: Problem, plots: List<Int> }
 
 pub fn find_problems(trial: Trial, survey: Survey) -> List<Finding> {
+  spec field = survey.field
+  claim if field == trial.field { are_real(result, field) }
+  claim if field == trial.field { misses_no_group(result, field) }
+  claim misses_no_crowding(result, field, :wet) and misses_no_crowding(result, field, :edge)
+  claim misses_no_neighbors(result, field)
+
   unplanted(trial, survey)
     + cut_off(trial, survey)
     + unblocked(survey)
@@ -41,14 +53,79 @@ fn unplanted(trial: Trial, survey: Survey) -> List<Finding> {
 
 // A variety that's in no block at all is left to `unplanted` and `unblocked`, which say why.
 fn cut_off(trial: Trial, survey: Survey) -> List<Finding> {
-  in_blocks = trial.entries().filter(entry => not survey.tally(entry).blocks.is_empty())
-  groups = survey.groups.split(in_blocks)
-  if groups.is_empty() { return [] }
+  spec field = survey.field
+  claim if field == trial.field { are_real(result, field) and misses_no_group(result, field) }
 
-  groups[1..].map(group => Finding {
-    problem: :cut_off(group),
-    plots: group.flat_map(entry => survey.tally(entry).plots),
-  })
+  groups = groups_in_blocks(trial, survey)
+  var found = List<Finding>()
+  for next in 1..groups.size {
+    invariant if field == trial.field { are_real(found, field) }
+    invariant every done in 1..next {
+      every entry in groups[done] { reports_as_cut_off(found, entry) }
+    }
+
+    plots = groups[next].flat_map(entry => survey.tally(entry).plots)
+    found.push(Finding { problem: :cut_off(groups[next]), plots })
+  }
+
+  found
+}
+
+// The largest comes first.
+fn groups_in_blocks(trial: Trial, survey: Survey) -> List<List<Entry>> {
+  spec field = survey.field
+  claim if field == trial.field {
+    every i in 1..result.size { is_cut_off(field, result[i]) }
+  }
+
+  claim if field == trial.field {
+    every entry: Entry {
+      if is_in_a_block(field, entry) {
+        any group in result { group.has(entry) }
+      }
+    }
+  }
+
+  claim every group in result {
+    every a in group {
+      every b in group { chains.are_linked(field.plots, a, b) }
+    }
+  }
+
+  in_blocks = entries_in_blocks(trial, survey)
+  groups = survey.groups.split(in_blocks)
+  proof fairness.only_plants_in_blocks_link(field)
+  prove if field == trial.field {
+    every i in 1..groups.size {
+      groups[0].has(groups[0][0])
+        and is_in_a_block(field, groups[0][0])
+        and not groups[i].has(groups[0][0])
+        and is_cut_off(field, groups[i])
+    }
+  }
+
+  groups
+}
+
+fn entries_in_blocks(trial: Trial, survey: Survey) -> List<Entry> {
+  claim if survey.field == trial.field {
+    every entry: Entry { result.has(entry) == is_in_a_block(survey.field, entry) }
+  }
+
+  entries = trial.entries()
+  var found = List<Entry>()
+  for done, entry in entries {
+    invariant every it: Entry {
+      found.has(it) == (entries[..done].has(it) and is_in_a_block(survey.field, it))
+    }
+
+    blocks = survey.tally(entry).blocks
+    prove if blocks.size > 0 { chains.grows_in(survey.field.plots, entry, blocks[0]) }
+    prove blocks.is_empty() != is_in_a_block(survey.field, entry)
+    if not blocks.is_empty() { found.push(entry) }
+  }
+
+  found
 }
 
 fn unblocked(survey: Survey) -> List<Finding> {
@@ -68,8 +145,19 @@ fn mixed_blocks(survey: Survey) -> List<Finding> {
 }
 
 fn crowded(survey: Survey, hazard: Hazard) -> List<Finding> {
+  claim are_real(result, survey.field)
+  claim misses_no_crowding(result, survey.field, hazard)
+
   var found = List<Finding>()
   for entry, tally in survey.tallies {
+    invariant are_real(found, survey.field)
+    invariant every it: Entry {
+      if is_crowded(survey.field, it, hazard) {
+        _rest.has(it) or reports(found, :crowded(it, hazard))
+      }
+    }
+
+    prove tally.exposure(hazard).is_of(survey.field, entry, hazard)
     if tally.exposure(hazard).excess() == 0 { continue }
     plots = tally.plots.filter(at => survey.is_exposed(at, hazard))
     found.push(Finding { problem: :crowded(entry, hazard), plots })
@@ -80,16 +168,48 @@ fn crowded(survey: Survey, hazard: Hazard) -> List<Finding> {
 
 // Two varieties that are each always beside the other are one problem.
 fn same_neighbors(survey: Survey) -> List<Finding> {
-  var found = List<Finding>()
-  for entry, tally in survey.tallies {
-    for neighbor in tally.constant_neighbors {
-      other = survey.tally(neighbor)
-      if neighbor < entry and other.constant_neighbors.has(entry) { continue }
+  claim are_real(result, survey.field)
+  claim misses_no_neighbors(result, survey.field)
 
-      around = tally.plots.flat_map(at => survey.field.neighbors(at))
-      plots = tally.plots + other.plots.filter(at => around.has(at))
-      found.push(Finding { problem: :same_neighbor(entry, neighbor), plots })
+  var found = List<Finding>()
+  for entry, _ in survey.tallies {
+    invariant are_real(found, survey.field)
+    invariant every it: Entry {
+      _rest.has(it) or reports_neighbors_of(found, survey.field, it)
     }
+
+    spec earlier = found
+    own = neighbors_of(survey, entry)
+    found.extend(own)
+    prove every it: Entry {
+      if reports_neighbors_of(earlier, survey.field, it)
+          or reports_neighbors_of(own, survey.field, it) {
+        reports_neighbors_of(found, survey.field, it)
+      }
+    }
+  }
+
+  found
+}
+
+fn neighbors_of(survey: Survey, entry: Entry) -> List<Finding> {
+  claim are_real(result, survey.field) and reports_neighbors_of(result, survey.field, entry)
+
+  tally = survey.tally(entry)
+  var found = List<Finding>()
+  for done, neighbor in tally.constant_neighbors {
+    invariant are_real(found, survey.field)
+    invariant every it in tally.constant_neighbors[..done] {
+      reports(found, :same_neighbor(entry, it))
+        or (it < entry and is_always_beside(survey.field, it, entry))
+    }
+
+    other = survey.tally(neighbor)
+    if neighbor < entry and other.constant_neighbors.has(entry) { continue }
+
+    around = tally.plots.flat_map(at => survey.field.neighbors(at))
+    plots = tally.plots + other.plots.filter(at => around.has(at))
+    found.push(Finding { problem: :same_neighbor(entry, neighbor), plots })
   }
 
   found

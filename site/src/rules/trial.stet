@@ -48,7 +48,13 @@ pub fn Refusal.message(self) -> Text {
   }
 }
 
-pub fn Trial.entries(self) -> List<Entry> { @varieties.map(variety => variety.entry) }
+pub fn Trial.entries(self) -> List<Entry> {
+  claim every plot in @field.plots {
+    if plot.plant is some(plant) { result.has(plant.entry) }
+  }
+
+  @varieties.map(variety => variety.entry)
+}
 
 pub fn Trial.variety(self, entry: Entry) -> Variety? {
   @varieties.first_where(variety => variety.entry == entry)
