@@ -1,6 +1,9 @@
+import csv
 import test_tabs { BrowserTab, css }
 import ./driving { open_field, open_trial, press_on_map }
-import ./rules/samples { trial_of }
+import ./rules/field { Field }
+import ./rules/labels { Walk }
+import ./rules/samples { random_trial, trial_of, trial_on }
 
 with test_tabs
 
@@ -70,4 +73,68 @@ test "the spreadsheet has the same labels, and no name in it runs as a formula" 
     `"3","4","'=1+1","2","2","","dry","no"`,
     "4,3,V3,2,1,B,wet,no",
   ]
+}
+
+const awkward_names = ["East, late", `"Old" Wye`, "12-04", "=A1", "Žatec", "'tis"]
+
+test "the sheet and the spreadsheet each have every planted plot once, in one order" (
+  seed: u32,
+  walk: Walk,
+) {
+  set_time_limit(120s)
+  var trial = random_trial(seed)
+  trial.walk = walk
+  for i, entry in trial.entries().first_items(awkward_names.size) {
+    trial.edit_variety(entry, awkward_names[i], 900)
+  }
+
+  var planted = List<Text>()
+  for at, plot in trial.field.plots {
+    entry = plot.entry() else continue
+    block = if plot.block is some(it) { "Block {"ABCDEFGHI"[it..it + 1]}" } else { "No block" }
+    (row, column) = (at / trial.field.columns + 1, at % trial.field.columns + 1)
+    planted.push("{entry} {trial.name_of(entry)}: {block}, row {row}, plot {column}")
+  }
+
+  if planted.is_empty() { return }
+  tab = open_trial(trial)
+  tab.click("Labels")
+  tab.click("Download CSV")
+  tab.click("Print {planted.size.with_noun("label", "labels")}")
+  expect on_sheet(tab).sorted() == planted.sorted()
+  expect in_spreadsheet(tab) == on_sheet(tab)
+  expect tab.texts(css("dialog .stakes small"))
+    == List.filled_by(planted.size, i => "Stake {i + 1} of {planted.size} · Test")
+}
+
+fn on_sheet(tab: BrowserTab) -> List<Text> {
+  entries = tab.texts(css("dialog .stakes .entry"))
+  names = tab.texts(css("dialog .stakes .name"))
+  places = tab.texts(css("dialog .stakes .place"))
+  List.filled_by(tab.count(css(".stakes li")), i => "{entries[i]} {names[i]}: {places[i]}")
+}
+
+fn in_spreadsheet(tab: BrowserTab) -> List<Text> {
+  csv.rows(tab.downloads()[0].text(), ',')[1..].map(row => {
+    block = if row[5] == "" { "No block" } else { "Block {row[5]}" }
+    "{row[1]} {csv.unescape_formula(row[2])}: {block}, row {row[3]}, plot {row[4]}"
+  })
+}
+
+// On the screen the dialog scrolls. If it did on paper, all but its first labels would be lost.
+test "on paper, the sheet grows to hold the last of 900 labels" {
+  set_time_limit(120s)
+  var field = Field(30, 30)
+  for at in 0..900 { field.paint(at, :variety(at % 200 + 1)) }
+  tab = open_trial(trial_on(field))
+  tab.resize(718, 1047)  // This is A4, less its margins.
+  tab.click("Labels")
+  tab.click("Print 900 labels")
+  tab.set_printing(true)
+
+  expect tab.count(css("dialog .stakes li")) == 900
+  sheet = tab.bounding_box(css("dialog"))
+  last = tab.bounding_box(css(".stakes li:last-child"))
+  expect last.y + last.height <= sheet.y + sheet.height
+  expect not tab.overflows_horizontally(css("dialog"))
 }

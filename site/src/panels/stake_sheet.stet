@@ -1,12 +1,10 @@
 // The labels themselves, on the screen and on paper.
 import widgets/dialog
 import ../map/geometry { hue_of }
-import ../rules/labels { Label }
-import ../rules/plot { block_name }
-import ../rules/trial { Trial }
+import ../rules/label_sheet { Stake }
 
 // While a dialog is open, it's printed in place of the page.
-pub view PrintDialog(trial: Trial, labels: [Label], on.close) {
+pub view PrintDialog(trial_name: Str, stakes: [Stake], on.close) {
   <div class="preview">
     <dialog.Dialog aria-label="Stake labels" on.close={on.close()}>
       <div class="row controls">
@@ -14,20 +12,19 @@ pub view PrintDialog(trial: Trial, labels: [Label], on.close) {
         <button on.click={on.close()}>"Close"</button>
         <button class="primary" autofocus on.click={Window.print()}>"Print"</button>
       </div>
-      <StakeList trial={trial} labels={labels}/>
+      <StakeList trial_name={trial_name} stakes={stakes}/>
     </dialog.Dialog>
   </div>
 }
 
-pub view StakeList(trial: Trial, labels: [Label]) {
+pub view StakeList(trial_name: Str, stakes: [Stake]) {
   <ol class="stakes" aria-label="Labels in walking order">
-    for i, label in labels {
-      block = if label.block is some(it) { "Block {block_name(it)}" } else { "No block" }
-      <li style.--hue={hue_of(label.plant.entry)}>
-        <b class="entry">"{label.plant.entry}"</b>
-        <b class="name">{trial.name_of(label.plant.entry)}</b>
-        <span class="place">"{block}, {trial.field.address(label.at)}"</span>
-        <small>"Stake {i + 1} of {labels.size} · {trial.name}"</small>
+    for stake in stakes {
+      <li style.--hue={hue_of(stake.entry)}>
+        <b class="entry">"{stake.entry}"</b>
+        <b class="name">{stake.name}</b>
+        <span class="place">"{stake.block}, {stake.address}"</span>
+        <small>"{stake.number} · {trial_name}"</small>
       </li>
     }
   </ol>

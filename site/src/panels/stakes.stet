@@ -2,12 +2,12 @@
 import browser
 import icons { Icon }
 import ../map/marks { Route }
-import ../rules/label_sheet { labels_as_csv }
-import ../rules/labels { Corner, Lanes, Walk, labels_for }
+import ../rules/label_sheet { labels_as_csv, stakes_for }
+import ../rules/labels { Corner, Lanes, Walk }
 import ../state/saved
 import ./stake_sheet { PrintDialog, StakeList }
 
-live stakes = labels_for(saved.trial.field, saved.trial.walk)
+live stakes = stakes_for(saved.trial)
 
 pub view Stakes() {
   var is_previewing = false
@@ -26,9 +26,9 @@ pub view Stakes() {
     <button on.click={download()}><Icon name={icons.download}/>"Download CSV"</button>
   </div>
   if @is_previewing {
-    <PrintDialog trial={saved.trial} labels={@stakes} on.close={@is_previewing = false}/>
+    <PrintDialog trial_name={saved.trial.name} stakes={@stakes} on.close={@is_previewing = false}/>
   } else {
-    <StakeList trial={saved.trial} labels={@stakes}/>
+    <StakeList trial_name={saved.trial.name} stakes={@stakes}/>
   }
 }
 
@@ -54,5 +54,5 @@ fn download() {
 }
 
 pub view StakesMarks() {
-  <Route field={saved.trial.field} stops={@stakes.map(label => label.at)}/>
+  <Route field={saved.trial.field} stops={@stakes.map(stake => stake.at)}/>
 }

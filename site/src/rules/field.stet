@@ -29,7 +29,11 @@ pub fn Field.distance(self, from: Int, to: Int) -> Int {
 }
 
 // Where a plot is, in the words that the map, the swaps and the labels all use.
-pub fn Field.address(self, at: Int) -> Text { "row {@row_of(at) + 1}, plot {@column_of(at) + 1}" }
+pub fn Field.address(self, at: Int) -> Text {
+  claim result == "row {at / @columns + 1}, plot {at % @columns + 1}"
+
+  "row {@row_of(at) + 1}, plot {@column_of(at) + 1}"
+}
 
 pub fn Field.plot_count(self, entry: Entry) -> Int { @plots.count(plot => plot.entry() == entry) }
 

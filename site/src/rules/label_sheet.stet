@@ -1,28 +1,153 @@
-// The labels as a spreadsheet, for a label printer or a field book.
+// The labels in words: as stakes to print, and as a spreadsheet for a label printer or a field
+// book.
 import csv
-import ./labels { labels_for }
-import ./plot { block_name }
+import ./field { Field }
+import ./labels { Label, labels_for }
+import ./plot { Entry, Plot, block_name }
 import ./trial { Trial }
 
+// All that's printed on one label.
+pub data Stake { key at: Int, entry: Entry, name: Text, block: Text, address: Text, number: Text }
+
+pub fn stakes_for(trial: Trial) -> List<Stake> {
+  spec field = trial.field
+
+  // A planted plot's address is printed exactly once, and no other plot's is.
+  claim every at, plot in field.plots {
+    result.count(stake => stake.address == field.address(at)) == labels_due(plot)
+  }
+
+  // Each stake names the variety that grows at its address.
+  claim every stake in result {
+    field.plots.get(stake.at)?.plant?.entry == stake.entry
+      and stake.address == field.address(stake.at)
+      and stake.name == trial.name_of(stake.entry)
+  }
+
+  labels = labels_for(trial.field, trial.walk)
+  var stakes = List<Stake>()
+  for done, label in labels {
+    invariant stakes.size == done and every i, stake in stakes {
+      stake.at == labels[i].at
+        and stake.entry == labels[i].plant.entry
+        and stake.address == field.address(stake.at)
+        and stake.name == trial.name_of(stake.entry)
+    }
+
+    invariant every at in 0..field.plots.size {
+      stakes.count(stake => stake.address == field.address(at))
+        == labels[..done].count(it => it.at == at)
+    }
+
+    stakes.push(Stake {
+      at: label.at,
+      entry: label.plant.entry,
+      name: trial.name_of(label.plant.entry),
+      block: if label.block is some(it) { "Block {block_name(it)}" } else { "No block" },
+      address: trial.field.address(label.at),
+      number: "Stake {done + 1} of {labels.size}",
+    })
+  }
+
+  stakes
+}
+
+spec fn labels_due(plot: Plot) -> Int {
+  if plot.plant is none { 0 } else { 1 }
+}
+
+const headings: List<Text> = [
+  "Stake", "Entry", "Variety", "Row", "Plot", "Block", "Ground", "Established",
+]
+
+// Excel needs this mark to read accents.
+const byte_order_mark = "\u{feff}"
+
 pub fn labels_as_csv(trial: Trial) -> Text {
-  field = trial.field
+  // The file reads back as just these rows, whatever commas, quotes or line breaks a name has.
+  claim result.starts_with(byte_order_mark)
+    and csv.is_written_table(
+      result[byte_order_mark.size..],
+      [headings] + label_rows(trial),
+      ',',
+      true,
+    )
+
+  byte_order_mark + written([headings] + label_rows(trial))
+}
+
+fn written(rows: [List<Text>]) -> Text {
+  proved require every row in rows { row.size > 0 }
+  claim csv.is_written_table(result, rows, ',', true)
 
   // A breeder's name for a seedling, such as 12-04, mustn't be read as a date.
   var writer = csv.Writer.for_people(',', columns: [:general, :general, :words])
-  writer.write_row(["Stake", "Entry", "Variety", "Row", "Plot", "Block", "Ground", "Established"])
-  for i, label in labels_for(field, trial.walk) {
-    writer.write_row([
-      "{i + 1}",
-      "{label.plant.entry}",
-      trial.name_of(label.plant.entry),
-      "{field.row_of(label.at) + 1}",
-      "{field.column_of(label.at) + 1}",
-      label.block.map(block => block_name(block)) else "",
-      field.plots[label.at].ground.name,
-      if label.plant.is_established { "yes" } else { "no" },
-    ])
+  for done, row in rows {
+    invariant writer.escapes_formulas() and writer.separator_byte() == ','
+    invariant csv.is_written_table(writer.pending_text(), rows[..done], ',', true)
+
+    spec earlier = writer.pending_text()
+    writer.write_row(row)
+    proof csv.written_table_grows(writer.pending_text(), earlier, rows, done, writer)
   }
 
-  // Excel needs this mark to read accents.
-  "\u{feff}{writer.take_text()}"
+  writer.take_text()
+}
+
+// The row's Row and Plot cells lead to this plot.
+spec fn leads_to(row: [Text], field: Field, at: Int) -> Bool {
+  row.size == 8 and row[3] == "{at / field.columns + 1}" and row[4] == "{at % field.columns + 1}"
+}
+
+// Its Entry and Variety cells name the plant in the plot that it leads to.
+spec fn names_its_plant(row: [Text], trial: Trial) -> Bool {
+  opaque
+  any at, plot in trial.field.plots {
+    leads_to(row, trial.field, at)
+      and plot.plant is some(plant)
+      and row[1] == "{plant.entry}"
+      and row[2] == trial.name_of(plant.entry)
+  }
+}
+
+fn label_rows(trial: Trial) -> List<List<Text>> {
+  claim every at, plot in trial.field.plots {
+    result.count(row => leads_to(row, trial.field, at)) == labels_due(plot)
+  }
+
+  claim every row in result { names_its_plant(row, trial) }
+
+  labels = labels_for(trial.field, trial.walk)
+  var rows = List<List<Text>>()
+  for done, label in labels {
+    invariant every row in rows { names_its_plant(row, trial) }
+    invariant every at in 0..trial.field.plots.size {
+      rows.count(row => leads_to(row, trial.field, at)) == labels[..done].count(it => it.at == at)
+    }
+
+    rows.push(row_for(trial, label, done + 1))
+  }
+
+  rows
+}
+
+fn row_for(trial: Trial, label: Label, number: Int) -> List<Text> {
+  proved require trial.field.plots.get(label.at)?.plant == label.plant
+  claim every at in 0..trial.field.plots.size {
+    leads_to(result, trial.field, at) == (at == label.at)
+  }
+
+  claim names_its_plant(result, trial)
+
+  field = trial.field
+  [
+    "{number}",
+    "{label.plant.entry}",
+    trial.name_of(label.plant.entry),
+    "{field.row_of(label.at) + 1}",
+    "{field.column_of(label.at) + 1}",
+    label.block.map(block => block_name(block)) else "",
+    field.plots[label.at].ground.name,
+    if label.plant.is_established { "yes" } else { "no" },
+  ]
 }

@@ -61,6 +61,8 @@ pub fn Trial.variety(self, entry: Entry) -> Variety? {
 }
 
 pub fn Trial.name_of(self, entry: Entry) -> Text {
+  claim any variety in @varieties { variety.entry == entry and variety.name == result }
+
   @variety(entry)?.name else panic("no variety has this entry")
 }
 
