@@ -1,6 +1,6 @@
 import random
 import ./example { example_trial }
-import ./field { Field }
+import ./field { Field, Side }
 import ./sketch { sketch }
 import ./trial { Trial, Variety }
 
@@ -68,6 +68,36 @@ pub fn clumped_trial(seed: u32) -> Trial {
     field.paint(at, :block(field.row_of(at) / height * 6 + field.column_of(at) / width))
     if rng.chance(0.1) { field.paint(at, :ground(:wet)) }
     if rng.chance(established) { field.paint(at, :established(true)) }
+  }
+
+  trial_on(field)
+}
+
+// A field of any size, with a track of ten plots, a wet corner and up to 25 blocks. About
+// `fullness` of it is planted, in runs of up to three plants of a variety.
+pub fn large_trial(seed: u32, rows: Side, columns: Side, fullness: F64) -> Trial {
+  var rng = random.new(seed)
+  var field = Field(rows, columns), entry = 1, at = 0
+  while at < field.plots.size {
+    plants = min(rng.between(1, 3), field.plots.size - at)
+    if rng.chance(fullness) {
+      for i in 0..plants { field.paint(at + i, :variety(entry)) }
+      entry = entry % 200 + 1
+    }
+
+    at += plants
+  }
+
+  track = rng.below(columns)
+  for it in 0..field.plots.size {
+    (row, column) = (it / columns, it % columns)
+    if rng.chance(0.97) {
+      field.paint(it, :block(row * 5 / rows * 5 + column * 5 / columns))
+    }
+
+    if row + column < 7 { field.paint(it, :ground(:wet)) }
+    if column == track and row < 10 { field.paint(it, :ground(:unusable)) }
+    if rng.chance(0.15) { field.paint(it, :established(true)) }
   }
 
   trial_on(field)

@@ -1,9 +1,9 @@
 // A slow, plain reading of README.md's rules for swaps, which tries every pair of plots. It shares
-// only the grid with the code that it checks.
+// only types with the code that it checks, and calls none of its functions.
 import ./effects { Gain }
 import ./field { Field, Swap }
 import ./findings { Problem }
-import ./plot { Entry }
+import ./plot { Entry, Plot }
 import ./survey { Hazard }
 
 // How one variety fares.
@@ -25,16 +25,35 @@ pub fn harmless_swaps(field: Field) -> List<Outcome> {
   var found = List<Outcome>()
   for from in 0..field.plots.size {
     for to in from + 1..field.plots.size {
-      swap = Swap { from, to }
-      if not field.allows(swap) { continue }
-      var swapped = copy field
-      swapped.swap(swap)
-      after = standings(swapped)
-      if is_harmless(before, after) { found.push(Outcome { swap, before, after }) }
+      found.push(outcome_if_harmless(field, before, Swap { from, to }) else continue)
     }
   }
 
   found
+}
+
+// It's none if the swap isn't allowed, or does harm.
+pub fn judge(field: Field, swap: Swap) -> Outcome? {
+  outcome_if_harmless(field, standings(field), swap)
+}
+
+fn outcome_if_harmless(field: Field, before: Map<Entry, Standing>, swap: Swap) -> Outcome? {
+  after = standings(try dig(field, swap))
+  if is_harmless(before, after) { Outcome { swap, before, after } } else { none }
+}
+
+// It's none if the swap isn't allowed.
+pub fn dig(field: Field, swap: Swap) -> Field? {
+  (from, to) = (field.plots[swap.from], field.plots[swap.to])
+  if from.plant == to.plant { return none }
+  if [from, to].any(it => it.ground == :unusable or it.plant?.is_established == true) {
+    return none
+  }
+
+  var plots = field.plots
+  plots[swap.from].plant = to.plant
+  plots[swap.to].plant = from.plant
+  Field { ..field, plots }
 }
 
 pub fn Outcome.eases(self, problem: Problem) -> Bool {
@@ -83,49 +102,73 @@ fn is_harmless(before: Map<Entry, Standing>, after: Map<Entry, Standing>) -> Boo
   })
 }
 
+// A usable plot, and the usable plots on its sides.
+data Site { plot: Plot, beside: List<Plot> }
+
+fn sites_in(field: Field) -> List<Site> {
+  var sites = List<Site>()
+  for row in 0..field.rows {
+    for column in 0..field.columns {
+      at = row * field.columns + column
+      if field.plots[at].ground == :unusable { continue }
+
+      var beside = List<Plot>()
+      if row > 0 { beside.push(field.plots[at - field.columns]) }
+      if row < field.rows - 1 { beside.push(field.plots[at + field.columns]) }
+      if column > 0 { beside.push(field.plots[at - 1]) }
+      if column < field.columns - 1 { beside.push(field.plots[at + 1]) }
+      beside.retain(it => it.ground != :unusable)
+      sites.push(Site { plot: field.plots[at], beside })
+    }
+  }
+
+  sites
+}
+
+fn Site.has(self, hazard: Hazard) -> Bool {
+  match hazard {
+    :wet => @plot.ground == :wet
+    :edge => @beside.size < 4
+  }
+}
+
 fn standings(field: Field) -> Map<Entry, Standing> {
-  usable = field.indexes_where(plot => plot.ground != :unusable)
-  wet = field.indexes_where(plot => plot.ground == :wet)
-  edge = usable.filter(at => field.is_edge(at))
+  sites = sites_in(field)
+  areas = Map.of(Hazard.all, hazard => (hazard, sites.count(it => it.has(hazard))))
+  by_entry = sites.filter(it => it.plot.plant is not none).group_by(it => it.plot.plant?.entry)
 
   var found = Map<Entry, Standing>()
   for entry, group in lowest_linked(field) {
-    plots = field.indexes_where(plot => plot.entry() == entry)
-    var crowding = Map<Hazard, Int>()
-    crowding[:wet] = crowded_plots(plots, wet, usable.size)
-    crowding[:edge] = crowded_plots(plots, edge, usable.size)
-    beside = plots.map(at => field.neighbors(at).filter_map(it => field.plots[it].entry()))
+    own = by_entry[entry]
     found[entry] = Standing {
       group,
-      blocks: Set.of(plots.filter_map(at => field.plots[at].block)).size,
-      outside_blocks: plots.count(at => field.plots[at].block is none),
-      crowding,
-      always_beside: beside[0].filter(
-        other => other != entry and plots.size >= 2 and beside.all(it => it.has(other))
-      ),
+      blocks: Set.of(own.filter_map(it => it.plot.block)).size,
+      outside_blocks: own.count(it => it.plot.block is none),
+      crowding: Map.of(Hazard.all, it => (it, crowded_plots(own, it, areas[it], sites.size))),
+      always_beside: own[0].beside.filter_map(it => it.plant?.entry).filter(other => {
+        other != entry
+          and own.size >= 2
+          and own.all(site => site.beside.any(it => it.plant?.entry == other))
+      }),
     }
   }
 
   found
 }
 
-fn crowded_plots(plots: [Int], hazardous: [Int], field_size: Int) -> Int {
-  count = plots.count(at => hazardous.has(at))
-  if count * 2 > plots.size and count * field_size > hazardous.size * plots.size {
-    count
-  } else {
-    0
-  }
+fn crowded_plots(own: [Site], hazard: Hazard, hazard_area: Int, field_area: Int) -> Int {
+  count = own.count(it => it.has(hazard))
+  if count * 2 > own.size and count * field_area > hazard_area * own.size { count } else { 0 }
 }
 
 // Passes the lowest entry between plants and their blocks, until nothing changes.
 fn lowest_linked(field: Field) -> Map<Entry, Int> {
-  var of_entry = Map.of(field.plots.filter_map(plot => plot.entry()), it => (it, Int(it)))
+  var of_entry = Map.of(field.plots.filter_map(plot => plot.plant?.entry), it => (it, Int(it)))
   var of_block = Map<Int, Int>()
   loop {
     var is_settled = true
     for plot in field.plots {
-      entry = plot.entry() else continue
+      entry = plot.plant?.entry else continue
       block = plot.block else continue
       if of_block.get(block) == of_entry[entry] { continue }
       lowest = min(of_entry[entry], of_block.get(block) else entry)

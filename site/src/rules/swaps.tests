@@ -1,7 +1,9 @@
+import ./example { example_trial }
 import ./samples {
-  clumped_trial, established_example, random_trial, side_by_side_trial, trial_of, trial_on,
+  clumped_trial, established_example, large_trial, random_trial, side_by_side_trial, trial_of,
+  trial_on,
 }
-import ./swap_model { harmless_swaps }
+import ./swap_model { dig, harmless_swaps, judge }
 
 fn suggestions_for(problem: Problem, lines: [Str]) -> List<Suggestion> {
   trial = trial_of(lines)
@@ -115,26 +117,37 @@ const every_swap = 9999
 
 fn in_order(swap: Swap) -> (Int, Int) { (min(swap.from, swap.to), max(swap.from, swap.to)) }
 
-test "a problem is offered just the harmless swaps that ease it, each once" (seed: u32) {
-  set_time_limit(120s)
-  for trial in [random_trial(seed), clumped_trial(seed)] {
-    survey = Survey(trial)
-    harmless = harmless_swaps(trial.field)
-    for finding in find_problems(trial, survey) {
-      var wanted = harmless.filter(it => it.eases(finding.problem))
-      if finding.problem is :same_neighbor(a, b) and wanted.any(it => it.parts(a, b)) {
-        wanted.retain(it => it.parts(a, b))
-      }
+fn expect_just_the_helpful_swaps(trial: Trial) {
+  survey = Survey(trial)
+  harmless = harmless_swaps(trial.field)
+  for finding in find_problems(trial, survey) {
+    var wanted = harmless.filter(it => it.eases(finding.problem))
+    if finding.problem is :same_neighbor(a, b) and wanted.any(it => it.parts(a, b)) {
+      wanted.retain(it => it.parts(a, b))
+    }
 
-      found = suggest(trial, survey, finding, every_swap)
-      expect found.map(it => in_order(it.swap)).sorted() == wanted.map(it => in_order(it.swap))
+    found = suggest(trial, survey, finding, every_swap)
+    expect found.map(it => in_order(it.swap)).sorted() == wanted.map(it => in_order(it.swap))
 
-      // A plan asks for one swap, and the page for two.
-      for most in 1..=2 {
-        expect suggest(trial, survey, finding, most) == found.first_items(most)
-      }
+    // A plan asks for one swap, and the page for two.
+    for most in 1..=2 {
+      expect suggest(trial, survey, finding, most) == found.first_items(most)
     }
   }
+}
+
+test "a problem is offered just the harmless swaps that ease it, each once" (seed: u32) {
+  set_time_limit(120s)
+  expect_just_the_helpful_swaps(random_trial(seed))
+  expect_just_the_helpful_swaps(clumped_trial(seed))
+}
+
+test "no helpful swap is missed on a field of just 200 usable plots" {
+  set_time_limit(120s)
+  (seed, rows, columns) = each((1, 14, 15), (2, 10, 21), (3, 30, 7))
+  trial = large_trial(u32(seed), rows, columns, 0.15)
+  expect trial.field.plots.count(it => it.ground != :unusable) == 200
+  expect_just_the_helpful_swaps(trial)
 }
 
 test "all that a swap says is true once it's made" (seed: u32) {
@@ -178,4 +191,56 @@ test "the search goes on past the likely swaps, on a field of just 200 usable pl
   finding = find_problems(trial, survey)[0]
   expect suggest(trial, survey, finding, 1) is [only]
     and not likely_swaps(survey, finding)[..100].has(only.swap)
+}
+
+test "past 200 usable plots, each swap that's offered is helpful, and is there once" (seed: u32) {
+  set_time_limit(120s)
+  trial = large_trial(seed, 15, 15 + Int(seed % 3), 0.3 + F64(seed % 7) / 10.0)
+  survey = Survey(trial)
+  findings = find_problems(trial, survey).filter(it => it.problem.calls_for_swap())
+  finding = findings[Int(seed) % findings.size]
+  found = suggest(trial, survey, finding, 6)
+
+  expect not shortlist.is_searched_in_full(trial.field)
+  expect Set.of(found.map(it => in_order(it.swap))).size == found.size
+  for suggestion in found {
+    expect judge(trial.field, suggestion.swap) is some(outcome)
+      and outcome.eases(finding.problem)
+      and suggestion.gains.all(gain => outcome.bears_out(gain))
+  }
+}
+
+test "past 200 usable plots, each step of a plan eases a problem that's still there" {
+  set_time_limit(120s)
+  (rows, columns, fullness) = each((15, 15, 1.0), (30, 8, 0.8), (10, 30, 0.5), (30, 30, 0.3))
+  var trial = large_trial(1, rows, columns, fullness)
+  steps = plan_swaps(trial)
+  for step in steps {
+    findings = find_problems(trial, Survey(trial))
+    expect judge(trial.field, step.swap) is some(outcome)
+      and findings.any(it => outcome.eases(it.problem))
+      and step.gains.all(gain => outcome.bears_out(gain))
+
+    trial.field = dig(trial.field, step.swap) else panic("it was judged to be allowed")
+  }
+
+  expect steps.size > 10 and plan_swaps(trial).is_empty()
+}
+
+// Nothing promises this of every field, but a search that tried the wrong swaps would fail here.
+test "the shorter search still mends the example, if it's in the corner of the largest field" {
+  var trial = example_trial()
+  trial.reshape("Large", 30, 30)
+  trial.field = after_swaps(trial.field, plan_swaps(trial).map(it => it.swap))
+  expect find_problems(trial, Survey(trial)).map(it => it.problem) == [:mixed_block(6)]
+}
+
+test "the shorter search reaches the one dry plot, at the far end of the largest field" {
+  var field = Field(30, 30)
+  for at in 0..900 { field.paint(at, :block(0)) }
+  for at in 0..899 { field.paint(at, :ground(:wet)) }
+  field.paint(0, :variety(1))
+  trial = trial_on(field)
+  survey = Survey(trial)
+  expect moves(suggest(trial, survey, find_problems(trial, survey)[0], 2)) == [(0, 899)]
 }
