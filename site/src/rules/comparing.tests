@@ -37,3 +37,30 @@ test "a chain is found for just the pairs that are called comparable" (seed: u32
     }
   }
 }
+
+// Each round adds the varieties that share a block with one that's already been reached.
+fn blocks_away(plots: [Plot], start: Entry) -> Map<Entry, Int> {
+  var reached = Map.of([start], it => (it, 0))
+  for round in 1..=plots.size {
+    blocks = plots
+      .filter(it => it.plant is some(plant) and reached.has(plant.entry))
+      .filter_map(it => it.block)
+    for plot in plots {
+      if plot.plant is some(plant) and plot.block is some(block) and blocks.has(block) {
+        _ = reached.get_or_insert(plant.entry, round)
+      }
+    }
+  }
+
+  reached
+}
+
+test "no chain is shorter than the one that's shown" (seed: u32) {
+  trial = random_trial(seed)
+  for a in trial.entries() {
+    fewest = blocks_away(trial.field.plots, a)
+    for b in trial.entries() {
+      expect shortest_chain(trial.field.plots, a, b)?.size == fewest.get(b)
+    }
+  }
+}
