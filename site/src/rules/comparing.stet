@@ -92,18 +92,14 @@ fn links_toward(plots: [Plot], goal: Entry, mixes_ground: Bool) -> List<Link?> {
   var waiting = Deque<Entry>()
   waiting.push_back(goal)
   while waiting.pop_front() is some(nearer) {
-    invariant links.size == max_varieties + 1
-      and start_at_their_entries(plots, links)
-      and end_at_found_entries(plots, links, goal)
     invariant every it in waiting.items() { is_found(links, goal, it) }
     invariant if mixes_ground { is_searched(plots, links, goal, waiting.items()) }
 
     for to, known in plots {
-      invariant links.size == max_varieties + 1
-        and start_at_their_entries(plots, links)
-        and end_at_found_entries(plots, links, goal)
       invariant is_found(links, goal, nearer)
         and every it in waiting.items() { is_found(links, goal, it) }
+
+      // Only the plots of `nearer` that are still to come are left to search from.
       invariant if mixes_ground {
         every at, it in plots {
           (at >= to and it.entry() == nearer)
@@ -116,8 +112,6 @@ fn links_toward(plots: [Plot], goal: Entry, mixes_ground: Bool) -> List<Link?> {
         invariant links.size == max_varieties + 1
           and start_at_their_entries(plots, links)
           and end_at_found_entries(plots, links, goal)
-        invariant is_found(links, goal, nearer)
-          and every it in waiting.items() { is_found(links, goal, it) }
         invariant if mixes_ground {
           every at, it in plots {
             (at >= to and it.entry() == nearer)
@@ -198,12 +192,6 @@ proof fn link_extends_chain(plots: [Plot], start: Entry, reached: Entry, link: L
 proof fn search_finds_every_chain(plots: [Plot], links: [Link?], start: Entry, goal: Entry) {
   require is_searched(plots, links, goal, [])
   claim if are_linked(plots, start, goal) { is_found(links, goal, start) }
-
-  prove every a: Int {
-    every b: Int {
-      if chains.share_a_block(plots, a, b) { is_found(links, goal, a) == is_found(links, goal, b) }
-    }
-  }
 
   prove every chain: chains.Chain {
     entries = chain.entries

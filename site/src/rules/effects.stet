@@ -48,29 +48,19 @@ pub fn gains_between(before: Survey, after: Survey) -> List<Gain> {
 
     now = after.tally(entry)
     prove was.entry == entry and was.is_of(before.field)
-    prove if now.unblocked_count() < was.unblocked_count() {
-      Gain.into_block(entry).is_true(before.field, after.field, new_pairs)
-    }
 
     if now.unblocked_count() < was.unblocked_count() { gains.push(:into_block(entry)) }
     for hazard in Hazard.all {
-      invariant every gain in gains { gain.is_true(before.field, after.field, new_pairs) }
-
       if now.exposure(hazard).excess() < was.exposure(hazard).excess() {
-        prove was.exposure(hazard).is_of(before.field, entry, hazard)
         prove now.exposure(hazard).is_of(after.field, entry, hazard)
-        prove Gain.less_crowded(entry, hazard).is_true(before.field, after.field, new_pairs)
         gains.push(:less_crowded(entry, hazard))
       }
     }
 
     for neighbor in was.constant_neighbors {
-      invariant every gain in gains { gain.is_true(before.field, after.field, new_pairs) }
-
       if now.constant_neighbors.has(neighbor) or gains.has(:parted(neighbor, entry)) { continue }
       stays = after.tally(neighbor).constant_neighbors.has(entry)
       prove is_freed(before.field, after.field, entry, neighbor)
-      prove stays == is_always_beside(after.field, neighbor, entry)
       gains.push(if stays { :half_parted(entry, neighbor) } else { :parted(entry, neighbor) })
     }
   }

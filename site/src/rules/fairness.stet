@@ -115,11 +115,6 @@ pub proof fn moving_plants_keeps_totals(before: Field, after: Field) {
     plots_are_counted(after, entry, after.plots.size)
   }
 
-  prove every end in 0..=before.plots.size {
-    after.plots[..end].count(plot => plot.ground != :unusable)
-      == before.plots[..end].count(plot => plot.ground != :unusable)
-  }
-
   prove every at in 0..before.plots.size { after.has_open_side(at) == before.has_open_side(at) }
 
   count_same(
@@ -169,7 +164,6 @@ pub proof fn blocks_are_counted(field: Field, entry: Entry, blocks: [Block]) {
   require every block: Block { blocks.has(block) == grows_in(field.plots, entry, block) }
   claim blocks.size == blocks_of(field, entry).size
 
-  prove every it in blocks_of(field, entry) { 0 <= it < max_blocks and blocks.has(it) }
   prove every it in blocks {
     range_list(0, max_blocks)[it] == it and blocks_of(field, entry).has(it)
   }

@@ -216,11 +216,6 @@ pub fn Field.resized(self, rows: Side, columns: Side) -> Field? {
 
   var resized = Field(rows, columns)
   for at, plot in @plots {
-    invariant resized.rows == rows and resized.columns == columns
-    invariant every i in 0..at {
-      if @plots[i].is_established() { i / @columns < rows and i % @columns < columns }
-    }
-
     invariant every i, kept in resized.plots {
       source = i / columns * @columns + i % columns
       kept == if i % columns < @columns and source < at { @plots[source] } else { Plot {} }

@@ -95,6 +95,8 @@ fn groups_in_blocks(trial: Trial, survey: Survey) -> List<List<Entry>> {
   in_blocks = entries_in_blocks(trial, survey)
   groups = survey.groups.split(in_blocks)
   proof fairness.only_plants_in_blocks_link(field)
+
+  // The largest group has a variety that's in a block, and in none of the other groups.
   prove if field == trial.field {
     every i in 1..groups.size {
       groups[0].has(groups[0][0])
@@ -121,7 +123,6 @@ fn entries_in_blocks(trial: Trial, survey: Survey) -> List<Entry> {
 
     blocks = survey.tally(entry).blocks
     prove if blocks.size > 0 { chains.grows_in(survey.field.plots, entry, blocks[0]) }
-    prove blocks.is_empty() != is_in_a_block(survey.field, entry)
     if not blocks.is_empty() { found.push(entry) }
   }
 
@@ -157,7 +158,6 @@ fn crowded(survey: Survey, hazard: Hazard) -> List<Finding> {
       }
     }
 
-    prove tally.exposure(hazard).is_of(survey.field, entry, hazard)
     if tally.exposure(hazard).excess() == 0 { continue }
     plots = tally.plots.filter(at => survey.is_exposed(at, hazard))
     found.push(Finding { problem: :crowded(entry, hazard), plots })
@@ -178,15 +178,7 @@ fn same_neighbors(survey: Survey) -> List<Finding> {
       _rest.has(it) or reports_neighbors_of(found, survey.field, it)
     }
 
-    spec earlier = found
-    own = neighbors_of(survey, entry)
-    found.extend(own)
-    prove every it: Entry {
-      if reports_neighbors_of(earlier, survey.field, it)
-          or reports_neighbors_of(own, survey.field, it) {
-        reports_neighbors_of(found, survey.field, it)
-      }
-    }
+    found.append(neighbors_of(survey, entry))
   }
 
   found
@@ -198,7 +190,6 @@ fn neighbors_of(survey: Survey, entry: Entry) -> List<Finding> {
   tally = survey.tally(entry)
   var found = List<Finding>()
   for done, neighbor in tally.constant_neighbors {
-    invariant are_real(found, survey.field)
     invariant every it in tally.constant_neighbors[..done] {
       reports(found, :same_neighbor(entry, it))
         or (it < entry and is_always_beside(survey.field, it, entry))

@@ -83,9 +83,6 @@ fn written(rows: [List<Text>]) -> Text {
   // A breeder's name for a seedling, such as 12-04, mustn't be read as a date.
   var writer = csv.Writer.for_people(',', columns: [:general, :general, :words])
   for done, row in rows {
-    invariant writer.escapes_formulas() and writer.separator_byte() == ','
-    invariant csv.is_written_table(writer.pending_text(), rows[..done], ',', true)
-
     spec earlier = writer.pending_text()
     writer.write_row(row)
     proof csv.written_table_grows(writer.pending_text(), earlier, rows, done, writer)
@@ -119,14 +116,7 @@ fn label_rows(trial: Trial) -> List<List<Text>> {
 
   labels = labels_for(trial.field, trial.walk)
   var rows = List<List<Text>>()
-  for done, label in labels {
-    invariant every row in rows { names_its_plant(row, trial) }
-    invariant every at in 0..trial.field.plots.size {
-      rows.count(row => leads_to(row, trial.field, at)) == labels[..done].count(it => it.at == at)
-    }
-
-    rows.push(row_for(trial, label, done + 1))
-  }
+  for done, label in labels { rows.push(row_for(trial, label, done + 1)) }
 
   rows
 }

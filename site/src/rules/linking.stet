@@ -116,6 +116,7 @@ pub fn Groups.comparable_pairs(self, entries: [Entry]) -> Int {
       size == entries[..at].count(other => @numbers[other] == number)
     }
 
+    // Each entry makes a pair with every earlier one in its group.
     invariant every plots: List<Plot> {
       if @are_of(plots) { pairs == linked_pairs(plots, entries[..at]) }
     }

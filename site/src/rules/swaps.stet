@@ -88,7 +88,6 @@ pub fn after_swaps(field: Field, swaps: [Swap]) -> Field {
   var swapped = field
   for done, swap in swaps {
     invariant swapped == dug(field, swaps[..done])
-    invariant keeps_counts(field, swapped) and keeps_established(field, swapped)
 
     swapped.swap(swap)
   }
@@ -133,7 +132,6 @@ pub fn plan_swaps(trial: Trial) -> List<Suggestion> {
     invariant keeps_established(trial.field, planned.field)
       and keeps_ground(trial.field, planned.field)
     invariant can_be_followed(steps, trial)
-    invariant every step in steps { digs_only_where_free(trial.field, step.swap) }
 
     steps_before = steps.size
     var tried = List<Problem>(), findings = find_problems(planned, survey)
