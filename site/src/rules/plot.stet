@@ -29,11 +29,19 @@ pub fn block_name(block: Block) -> Text {
   if block < 26 { "{letter}" } else { "A{letter}" }
 }
 
-pub fn Plot.entry(self) -> Entry? { @plant?.entry }
+pub fn Plot.entry(self) -> Entry? {
+  claim if @plant is some(plant) { result == plant.entry } else { result is none }
+
+  @plant?.entry
+}
 
 pub fn Plot.is_planted(self) -> Bool { @plant is not none }
 
-pub fn Plot.is_established(self) -> Bool { @plant is some(plant) and plant.is_established }
+pub fn Plot.is_established(self) -> Bool {
+  claim result == (@plant?.is_established == true)
+
+  @plant is some(plant) and plant.is_established
+}
 
 // Whether a plant may be put in this plot or taken out of it.
 pub fn Plot.is_free(self) -> Bool { @ground != :unusable and not @is_established() }

@@ -49,6 +49,9 @@ pub fn Refusal.message(self) -> Text {
 }
 
 pub fn Trial.entries(self) -> List<Entry> {
+  // The verdict counts pairs of these, so each listed variety has to be here just once.
+  claim result.size == @varieties.size and result.all_distinct(entry => entry)
+  claim every variety in @varieties { result.has(variety.entry) }
   claim every plot in @field.plots {
     if plot.plant is some(plant) { result.has(plant.entry) }
   }
