@@ -85,6 +85,27 @@ test "a swap that frees one of two neighbors says which stays beside the other, 
   expect tab.texts(css(".headline")) == ["V1 is always beside V2"]
 }
 
+test "a plant isn't moved to a dry block's wet plot, if a dry plot would do" {
+  tab = open_field(["A1 A A A", "A1! ~A A A", "A A A A"])
+  wait_for_swaps(tab)
+  expect tab.texts(css(".headline")) == ["V1 is crowded onto the edge"]
+  tab.click("Make swap 1")
+  expect tab.texts(css(".headline")) == []
+}
+
+test "a swap says so if it would mix a block's wet and dry ground, in a plan too" {
+  tab = open_field(["B1 B B", "B1! ~B B", "B B B"])
+  words: List<Text> = ["Moves V1 off the edge.", "Block B would then mix wet and dry ground."]
+  wait_for_swaps(tab)
+  expect tab.texts(css(".swap p")) == words
+
+  tab.click("Suggest swaps for all")
+  wait_for_swaps(tab)
+  expect tab.texts(css("dialog .swap p")) == words
+  tab.click("Make 1 swap")
+  expect tab.texts(css(".headline")) == ["Block B mixes wet and dry ground"]
+}
+
 test "painting doesn't wait for the search, and the old answer isn't shown meanwhile" {
   tab = open_field(["~A1 A"])
   wait_for_swaps(tab)
