@@ -2,7 +2,7 @@
 // These are the definitions that the survey, the findings and the swaps are proved against.
 import ./chains { are_linked, grows_in }
 import ./field { Field, keeps_counts, keeps_ground }
-import ./plot { Block, Entry, max_blocks }
+import ./plot { Block, Entry, Ground, max_blocks }
 import ./survey { Hazard }
 
 spec fn all_plots(field: Field) -> [Int] { range_list(0, field.plots.size) }
@@ -65,6 +65,16 @@ pub spec fn is_in_a_block(field: Field, entry: Entry) -> Bool {
 
 pub spec fn plants_outside_blocks(field: Field, entry: Entry) -> Int {
   plots_of(field, entry).count(at => field.plots.get(at)?.block is none)
+}
+
+// The block has plants on wet ground and on dry.
+pub spec fn is_mixed(field: Field, block: Block) -> Bool {
+  opaque
+  has_plant_on(field, block, :wet) and has_plant_on(field, block, :dry)
+}
+
+spec fn has_plant_on(field: Field, block: Block, ground: Ground) -> Bool {
+  any plot in field.plots { plot.block == block and plot.ground == ground and plot.plant is not none }
 }
 
 // No comparison is lost, and no variety is worse off.

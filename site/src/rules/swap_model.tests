@@ -3,7 +3,7 @@
 import ./effects { Gain }
 import ./field { Field, Swap }
 import ./findings { Problem }
-import ./plot { Entry, Plot }
+import ./plot { Block, Entry, Plot }
 import ./survey { Hazard }
 
 // How one variety fares.
@@ -54,6 +54,21 @@ pub fn dig(field: Field, swap: Swap) -> Field? {
   plots[swap.from].plant = to.plant
   plots[swap.to].plant = from.plant
   Field { ..field, plots }
+}
+
+// The blocks that have plants on both kinds of ground after the swap, and didn't before.
+pub fn blocks_mixed_by(field: Field, swap: Swap) -> List<Block> {
+  before = mixed_in(field)
+  mixed_in(dig(field, swap) else panic("the swap isn't allowed")).filter(it => not before.has(it))
+}
+
+fn mixed_in(field: Field) -> List<Block> {
+  var mixed = List<Block>()
+  for block, plots in field.plots.filter(it => it.plant is not none).group_by(it => it.block) {
+    if plots.any(it => it.ground != plots[0].ground) { mixed.push(block else continue) }
+  }
+
+  mixed
 }
 
 pub fn Outcome.eases(self, problem: Problem) -> Bool {

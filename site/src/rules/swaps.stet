@@ -1,18 +1,20 @@
 // Suggests swaps. Each one eases a problem, and leaves no variety worse off.
 import ./chains { linked_pairs }
 import ./effects { Gain, does_harm, gains_between }
-import ./fairness { is_harmless }
+import ./fairness { is_harmless, is_mixed }
 import ./field { Field, Swap, keeps_counts, keeps_established, keeps_ground }
 import ./findings { Finding, Problem, find_problems }
-import ./plot { Entry }
+import ./plot { Block, Entry }
 import ./screening { is_ruled_out }
 import ./shortlist { likely_swaps }
 import ./survey { Survey }
 import ./trial { Trial }
 
-pub data Suggestion { swap: Swap, gains: List<Gain> }
+// `mixes` has any block that would newly have plants on both wet and dry ground.
+pub data Suggestion { swap: Swap, gains: List<Gain>, mixes: List<Block> = [] }
 
 // The swap is allowed on this field, it leaves no variety worse off, and all that it says is true.
+// It mixes no block without saying so.
 spec fn Suggestion.is_sound(self, field: Field, entries: [Entry]) -> Bool {
   opaque
   after = field.traded(@swap)
@@ -20,7 +22,10 @@ spec fn Suggestion.is_sound(self, field: Field, entries: [Entry]) -> Bool {
   field.allows(@swap)
     and is_harmless(field, after)
     and @gains.size > 0
-    and every gain in @gains { gain.is_true(field, after, new_pairs) }
+    and (every gain in @gains { gain.is_true(field, after, new_pairs) })
+    and every block: Block {
+      @mixes.has(block) == (is_mixed(after, block) and not is_mixed(field, block))
+    }
 }
 
 // Up to `most` different ways to ease one problem. Swaps that free just one of two neighbors are

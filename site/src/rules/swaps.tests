@@ -3,7 +3,7 @@ import ./samples {
   clumped_trial, established_example, large_trial, random_trial, side_by_side_trial, trial_of,
   trial_on,
 }
-import ./swap_model { dig, harmless_swaps, judge }
+import ./swap_model { blocks_mixed_by, dig, harmless_swaps, judge }
 
 fn suggestions_for(problem: Problem, lines: [Str]) -> List<Suggestion> {
   trial = trial_of(lines)
@@ -128,6 +128,11 @@ fn expect_just_the_helpful_swaps(trial: Trial) {
 
     found = suggest(trial, survey, finding, every_swap)
     expect found.map(it => in_order(it.swap)).sorted() == wanted.map(it => in_order(it.swap))
+
+    // Those that would mix a block say so, and come after all that wouldn't.
+    mixed = found.map(it => blocks_mixed_by(trial.field, it.swap))
+    expect found.map(it => it.mixes) == mixed
+    expect mixed == mixed.sorted_by(it => it.size)
 
     // A plan asks for one swap, and the page for two.
     for most in 1..=2 {
