@@ -1,11 +1,11 @@
 // Judges a swap, by comparing the surveys from before it and after it.
 import ./fairness {
-  have_same_totals, is_always_beside, is_crowded, is_harmless, is_no_worse_off, keeps_links,
-  plants_on, plants_outside_blocks,
+  have_same_totals, is_always_beside, is_crowded, is_harmless, is_mixed, is_no_worse_off,
+  keeps_links, plants_on, plants_outside_blocks,
 }
 import ./field { Field }
-import ./findings { Problem }
-import ./plot { Entry }
+import ./findings { Problem, mixes_ground }
+import ./plot { Block, Entry, max_blocks }
 import ./survey { Hazard, Survey, Tally }
 
 pub type Gain =
@@ -85,6 +85,19 @@ pub fn Gain.half_mends(self, problem: Problem) -> Bool {
 
 fn is_about_neighbors(problem: Problem, a: Entry, b: Entry) -> Bool {
   problem == :same_neighbor(a, b) or problem == :same_neighbor(b, a)
+}
+
+pub fn newly_mixed(before: Field, after: Field) -> List<Block> {
+  claim every block: Block {
+    result.has(block) == (is_mixed(after, block) and not is_mixed(before, block))
+  }
+
+  var blocks = List<Block>()
+  for block in 0..max_blocks {
+    if mixes_ground(after, block) and not mixes_ground(before, block) { blocks.push(block) }
+  }
+
+  blocks
 }
 
 // Whether any variety is worse off in any way, however much another has gained.

@@ -74,7 +74,9 @@ pub spec fn is_mixed(field: Field, block: Block) -> Bool {
 }
 
 spec fn has_plant_on(field: Field, block: Block, ground: Ground) -> Bool {
-  any plot in field.plots { plot.block == block and plot.ground == ground and plot.plant is not none }
+  any plot in field.plots {
+    plot.block == block and plot.ground == ground and plot.plant is not none
+  }
 }
 
 // No comparison is lost, and no variety is worse off.

@@ -1,6 +1,7 @@
 // The problems that a layout has, with the most serious first.
 import ./chains
-import ./fairness { is_always_beside, is_crowded, is_in_a_block }
+import ./fairness { is_always_beside, is_crowded, is_in_a_block, is_mixed }
+import ./field { Field }
 import ./plot { Block, Entry, max_blocks }
 import ./reporting {
   are_real, is_cut_off, misses_no_crowding, misses_no_group, misses_no_neighbors, reports,
@@ -137,12 +138,19 @@ fn unblocked(survey: Survey) -> List<Finding> {
 fn mixed_blocks(survey: Survey) -> List<Finding> {
   var found = List<Finding>()
   for block in 0..max_blocks {
+    if not mixes_ground(survey.field, block) { continue }
     plots = survey.field.indexes_where(plot => plot.block == block and plot.is_planted())
-    wet = plots.count(at => survey.is_exposed(at, :wet))
-    if 0 < wet < plots.size { found.push(Finding { problem: :mixed_block(block), plots }) }
+    found.push(Finding { problem: :mixed_block(block), plots })
   }
 
   found
+}
+
+pub fn mixes_ground(field: Field, block: Block) -> Bool {
+  claim result == is_mixed(field, block)
+
+  field.plots.any(plot => plot.block == block and plot.is_planted() and plot.ground == :wet)
+    and field.plots.any(plot => plot.block == block and plot.is_planted() and plot.ground == :dry)
 }
 
 fn crowded(survey: Survey, hazard: Hazard) -> List<Finding> {

@@ -1,6 +1,6 @@
 // Suggests swaps. Each one eases a problem, and leaves no variety worse off.
 import ./chains { linked_pairs }
-import ./effects { Gain, does_harm, gains_between }
+import ./effects { Gain, does_harm, gains_between, newly_mixed }
 import ./fairness { is_harmless, is_mixed }
 import ./field { Field, Swap, keeps_counts, keeps_established, keeps_ground }
 import ./findings { Finding, Problem, find_problems }
@@ -29,7 +29,7 @@ spec fn Suggestion.is_sound(self, field: Field, entries: [Entry]) -> Bool {
 }
 
 // Up to `most` different ways to ease one problem. Swaps that free just one of two neighbors are
-// given only if none is found that frees both.
+// given only if none is found that frees both. Those that would mix a block come last.
 pub fn suggest(trial: Trial, survey: Survey, finding: Finding, most: Size) -> List<Suggestion> {
   proved require survey.is_of(trial)
   claim every suggestion in result { trial.field.allows(suggestion.swap) }
@@ -44,17 +44,21 @@ pub fn suggest(trial: Trial, survey: Survey, finding: Finding, most: Size) -> Li
 
   var found = List<Suggestion>(), halfway = List<Suggestion>()
   for swap in likely_swaps(survey, finding) {
-    if found.size == most { break }
+    invariant every it in found { it.is_sound(trial.field, trial.entries()) }
+    invariant every it in halfway { it.is_sound(trial.field, trial.entries()) }
+
+    if found.count(it => it.mixes.is_empty()) == most { break }
     if not trial.field.allows(swap) or is_ruled_out(survey, finding.problem, swap) { continue }
     suggestion = suggestion_if_helpful(trial, survey, finding.problem, swap) else continue
-    if not suggestion.gains.any(gain => gain.half_mends(finding.problem)) {
-      found.push(suggestion)
-    } else if halfway.size < most {
+    if suggestion.gains.any(gain => gain.half_mends(finding.problem)) {
       halfway.push(suggestion)
+    } else {
+      found.push(suggestion)
     }
   }
 
-  if found.is_empty() { halfway } else { found }
+  offered = if found.is_empty() { halfway } else { found }
+  offered.sorted_by(it => it.mixes.size).first_items(most)
 }
 
 // It's none if the swap does any harm, or doesn't ease the problem.
@@ -76,7 +80,8 @@ fn suggestion_if_helpful(
   after = Survey(Trial { ..trial, field })
   if does_harm(before, after) { return none }
   gains = gains_between(before, after)
-  if gains.any(gain => gain.eases(problem, after)) { Suggestion { swap, gains } } else { none }
+  if not gains.any(gain => gain.eases(problem, after)) { return none }
+  Suggestion { swap, gains, mixes: newly_mixed(before.field, after.field) }
 }
 
 // The field once these swaps have been dug, in order.
