@@ -1,5 +1,5 @@
 import test_tabs { css }
-import ./driving { open_field, point_at_plot, press_on_map, saved_field }
+import ./driving { open_field, plot_position, point_at_plot, press_on_map, saved_field }
 import ./rules/sketch { sketch }
 
 with test_tabs
@@ -38,4 +38,27 @@ test "a move from or onto an established plant, or onto unusable ground, is expl
   tab.click("Move")
   press_on_map(tab, each("space right space", "right space left space", "right space right space"))
   expect saved_field(tab) == sketch(["1! 2 #"]) and tab.count(css(".toast")) == 1
+}
+
+test "a pinch moves no plant" {
+  tab = open_field(["1 2 3"])
+  tab.click("Move")
+  for finger in [1, 2] {
+    (x, y) = plot_position(0, finger)
+    tab.finger_down(css("#map"), x, y, finger: finger)
+  }
+
+  for finger in [2, 1] { tab.finger_up(finger: finger) }
+  expect tab.texts(css("#map .cone")) == ["1", "2", "3"]
+}
+
+test "a right click doesn't put down the plant that's in hand" {
+  tab = open_field(["1 2"])
+  tab.click("Move")
+  point_at_plot(tab, 0, 0)
+  tab.pointer_down()
+  tab.pointer_up()
+  point_at_plot(tab, 0, 1)
+  tab.right_click(css("#map"))
+  expect tab.texts(css("#map .cone")) == ["1", "2"]
 }

@@ -47,6 +47,16 @@ test "a second finger abandons the stroke, so a pinch paints nothing" {
   expect saved_field(tab) == sketch([". . ."])
 }
 
+test "a nudge of the mouse doesn't drag the keyboard's stroke across the field" {
+  tab = open_field(["1 2 3 4"])
+  tab.click("Clear")
+  press_on_map(tab, "")
+  tab.key_down("space")
+  point_at_plot(tab, 0, 3)
+  tab.key_up("space")
+  expect tab.texts(css("#map .cone")) == ["2", "3", "4"]
+}
+
 test "planting and clearing keep the list's counts up to date" {
   tab = open_field(["1 1 2 ."])
   tab.click("Plant")
