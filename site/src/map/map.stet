@@ -13,7 +13,8 @@ pub view FieldMap(children: view()) {
   live field = gesture.preview
 
   fn follow(pointer: PointerEvent) {
-    gesture.point_at(cell_at(@field, pointer.x / pointer.width, pointer.y / pointer.height))
+    cell = cell_at(@field, pointer.x / pointer.width, pointer.y / pointer.height)
+    gesture.point_at(:pointer(pointer.id), cell)
   }
 
   <div class="meadow">
@@ -29,18 +30,15 @@ pub view FieldMap(children: view()) {
       tabindex="0"
       on.pointerdown={
         follow(event)
-        if event.button == 0 { gesture.press() }
+        if event.button == 0 { gesture.press(:pointer(event.id)) }
       }
       on.pointermove={follow(event)}
-      on.pointerup={gesture.release()}
-      on.pointercancel={gesture.cancel()}
-      on.pointerleave={if not event.touch { gesture.point_away() }}
+      on.pointerup={gesture.release(:pointer(event.id))}
+      on.pointercancel={gesture.reset()}
+      on.pointerleave={if not event.touch { gesture.point_away(:pointer(event.id)) }}
       on.keydown={press_key(event)}
-      on.keyup={if event.key is " " | "Enter" { gesture.release() }}
-      on.blur={
-        gesture.cancel()
-        gesture.point_away()
-      }
+      on.keyup={if event.key is " " | "Enter" { gesture.release(:keys) }}
+      on.blur={gesture.reset()}
     >
       <Rulers field={@field}/>
       <Plots field={@field}/>
@@ -75,7 +73,7 @@ fn press_key(event: KeyEvent) {
     "ArrowDown" => gesture.step_cursor(1, 0)
     "ArrowLeft" => gesture.step_cursor(0, -1)
     "ArrowRight" => gesture.step_cursor(0, 1)
-    " " | "Enter" => if not event.repeat { gesture.press() }
+    " " | "Enter" => if not event.repeat { gesture.press(:keys) }
     "Escape" => gesture.cancel()
     else => return
   }

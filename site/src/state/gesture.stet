@@ -9,9 +9,13 @@ import ./tools
 
 type Gesture = idle | painting(Stroke) | carrying(from: Int)
 
+// What works the map: the keyboard, or one mouse, pen or finger.
+pub type Hand = keys | pointer(id: Int)
+
 var begun = Gesture.idle
 var begun_on: Trial? = none
 var cursor: Cell? = none
+var pressing = Set<Hand>()
 
 // A gesture is void if the trial changes under it, as it does by Undo or from another tab.
 live gesture: Gesture = if @begun_on == saved.trial { @begun } else { :idle }
@@ -35,26 +39,33 @@ pub fn change_tool(tool: tools.Tool) {
   tools.choose_tool(tool)
 }
 
-pub fn point_at(cell: Cell) {
-  if @cursor == cell { return }
+// While one hand is pressing, no other can move the cursor.
+fn may_steer(hand: Hand) -> Bool { @pressing.is_empty() or @pressing.has(hand) }
+
+pub fn point_at(hand: Hand, cell: Cell) {
+  if @cursor == cell or not may_steer(hand) { return }
   @cursor = cell
   if edit @begun is :painting(stroke) { stroke.extend(cell) }
 }
 
-pub fn point_away() { @cursor = none }
+pub fn point_away(hand: Hand) {
+  if may_steer(hand) { @cursor = none }
+}
 
 pub fn step_cursor(down: Int, across: Int) {
   field = saved.trial.field
-  from = @cursor else return point_at(Cell { row: 0, column: 0 })
-  point_at(Cell {
+  from = @cursor else return point_at(:keys, Cell { row: 0, column: 0 })
+  point_at(:keys, Cell {
     row: (from.row + down).clamp(0, field.rows - 1),
     column: (from.column + across).clamp(0, field.columns - 1),
   })
 }
 
-pub fn press() {
-  // A press in the middle of a stroke is a second finger, which is trying to pinch or scroll.
-  if @gesture is :painting(_) { return cancel() }
+pub fn press(hand: Hand) {
+  @pressing.add(hand)
+
+  // A second press is usually a second finger, which is trying to pinch or scroll.
+  if @pressing.size > 1 or @gesture is :painting(_) { return cancel() }
 
   cell = @cursor else return
   at = @cursor_plot else return
@@ -66,7 +77,8 @@ pub fn press() {
   begin(:painting(Stroke(brush, cell)))
 }
 
-pub fn release() {
+pub fn release(hand: Hand) {
+  if not @pressing.swap_remove(hand) { return }
   if copy @gesture is :painting(stroke) { finish_stroke(stroke) }
   if @carried_from is some(from) and @cursor_plot is some(to) {
     // After a click, the plant stays in hand until the next one.
@@ -78,6 +90,13 @@ pub fn release() {
 }
 
 pub fn cancel() { @begun = :idle }
+
+// For when the map loses the focus or a touch, and so may never hear a hand let go.
+pub fn reset() {
+  cancel()
+  @cursor = none
+  @pressing.clear()
+}
 
 fn begin(take started: Gesture) {
   @begun = started
