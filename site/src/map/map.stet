@@ -69,16 +69,21 @@ pub view FieldMap(children: view()) {
 // Space stands in for the pointer's button, so holding it down while moving makes a drag.
 fn press_key(event: KeyEvent) {
   match event.key {
-    "ArrowUp" => gesture.step_cursor(-1, 0)
-    "ArrowDown" => gesture.step_cursor(1, 0)
-    "ArrowLeft" => gesture.step_cursor(0, -1)
-    "ArrowRight" => gesture.step_cursor(0, 1)
+    "ArrowUp" => step(-1, 0)
+    "ArrowDown" => step(1, 0)
+    "ArrowLeft" => step(0, -1)
+    "ArrowRight" => step(0, 1)
     " " | "Enter" => if not event.repeat { gesture.press(:keys) }
     "Escape" => gesture.cancel()
     else => return
   }
 
   event.prevent_default()
+}
+
+fn step(down: Int, across: Int) {
+  gesture.step_cursor(down, across)
+  if gesture.cursor_plot is some(at) { Window.scroll_into_view("plot-{at}") }
 }
 
 fn describe(trial: Trial, at: Int) -> Text {
