@@ -54,6 +54,15 @@ test "a field can be resized, but not through an established plant" {
   expect saved_field(tab) == sketch(["1 2!", ". ."]) and saved_trial(tab).name == "Shorter"
 }
 
+test "renaming doesn't cut off the plots that another tab has just added" {
+  tab = open_field(["1 2"])
+  choose(tab, "Name and size…")
+  tab.store(:unsent, "trial", json.encode(trial_of(["1 2 3 4"])))
+  tab.type("Name", "Top Garden")
+  tab.click("Save")
+  expect tab.texts(css("h1, #map .cone")) == ["Top Garden", "1", "2", "3", "4"]
+}
+
 test "a trial comes back from its file, after the example has taken its place" {
   tab = open_field(["~A1! B2 #"])
   choose(tab, "Save to a file")
