@@ -2,8 +2,9 @@ import json
 import test_tabs { BrowserTab, css }
 import ./driving { open_field, saved_field, saved_trial }
 import ./rules/example { example_trial }
-import ./rules/samples { trial_of }
+import ./rules/samples { random_trial, trial_of }
 import ./rules/sketch { sketch }
+import ./rules/trial { Trial }
 
 with test_tabs
 
@@ -61,6 +62,22 @@ test "renaming doesn't cut off the plots that another tab has just added" {
   tab.type("Name", "Top Garden")
   tab.click("Save")
   expect tab.texts(css("h1, #map .cone")) == ["Top Garden", "1", "2", "3", "4"]
+}
+
+test "saving an untouched form changes nothing, whatever another tab did while it was open" {
+  set_time_limit(120s)
+  tab = open_field(["1 2 3", "1 2 3"])
+  (first, second) = each(("More", "Name and size…"), ("Varieties", "Edit V1"))
+  tab.click(first)
+  tab.click(second)
+  expect tab.is_visible("Save")
+
+  newer = Trial { ..random_trial(u32(each(0..6))), name: each("Test", "Renamed") }
+  tab.store(:unsent, "trial", json.encode(newer))
+
+  // A form may close instead of catching up.
+  if tab.is_visible("Save") { tab.click("Save") }
+  expect saved_trial(tab) == newer and tab.count(css("dialog")) == 0
 }
 
 test "a trial comes back from its file, after the example has taken its place" {
