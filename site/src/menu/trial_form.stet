@@ -42,11 +42,14 @@ pub view EditTrial(on.close) {
   }
 
   field = saved.trial.field
+  current = Outline { name: saved.trial.name, rows: field.rows, columns: field.columns }
 
+  // The form starts over if another tab changes these, or saving it would change them back.
   <OutlineForm
+    key={current}
     title="Name and size"
     accept="Save"
-    initial={Outline { name: saved.trial.name, rows: field.rows, columns: field.columns }}
+    initial={current}
     refusal={@refusal}
     on.submit={save(value)}
     on.close={on.close()}
