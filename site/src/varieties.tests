@@ -80,3 +80,12 @@ test "the form closes if another tab removes its variety" {
   tab.store(:unsent, "trial", json.encode(trial_of([". 2"])))
   expect tab.count(css("dialog")) == 0
 }
+
+test "a typed list outlasts Escape" {
+  tab = open_field(["."])
+  tab.click("Add your varieties")
+  tab.type(css("textarea"), "Fuggle\nGolding, 5")
+  tab.press("escape")
+  tab.click("Add your varieties")
+  expect tab.value(css("textarea")) == "Fuggle\nGolding, 5"
+}
