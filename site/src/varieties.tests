@@ -81,11 +81,22 @@ test "the form closes if another tab removes its variety" {
   expect tab.count(css("dialog")) == 0
 }
 
-test "a typed list outlasts Escape" {
+test "a typed list is kept until it's added, however its dialog goes" {
   tab = open_field(["."])
   tab.click("Add your varieties")
   tab.type(css("textarea"), "Fuggle\nGolding, 5")
-  tab.press("escape")
-  tab.click("Add your varieties")
+  match each("Escape", "Cancel", "a reload", "another tab") {
+    "Escape" => tab.press("escape")
+    "Cancel" => tab.click("Cancel")
+    "a reload" => tab.reload()
+    else => tab.store(:unsent, "trial", json.encode(trial_of(["1"])))
+  }
+
+  tab.click("Varieties")
+  tab.click("Add varieties")
   expect tab.value(css("textarea")) == "Fuggle\nGolding, 5"
+  tab.click("Add")
+  expect listed(tab) is [.., "Fuggle × 3", "Golding × 5"]
+  tab.click("Add varieties")
+  expect tab.value(css("textarea")) == ""
 }
