@@ -1,9 +1,13 @@
 // The dialogs that add, edit and remove varieties.
 import icons { Icon }
+import storage
 import widgets/toasts
 import ../form_dialog { FormDialog }
 import ../rules/trial { Stock, Variety }
 import ../state/saved
+
+// A list takes a while to type, so it outlasts its dialog, and a reload.
+live typed_names = storage.slot<Text>("typed-names", "", area: :tab)
 
 pub view AddButton(label: Str) {
   var is_adding = false
@@ -13,17 +17,17 @@ pub view AddButton(label: Str) {
 }
 
 view AddVarieties(on.close) {
-  var names = ""
   var plants: Stock? = 3
   var refusal = ""
 
   fn add() {
-    (list, usual_plants) = (copy @names, @plants else return)
+    (list, usual_plants) = (copy @typed_names.value, @plants else return)
     saved.change(trial => trial.add_varieties(list, usual_plants)) catch reason {
       @refusal = reason.message()
       return
     }
 
+    @typed_names.set("")
     on.close()
   }
 
@@ -41,7 +45,8 @@ view AddVarieties(on.close) {
         required
         autofocus
         placeholder={"Avocet\nBittern, 5"}
-        value={edit @names}
+        value={@typed_names.value}
+        on.input={@typed_names.set(value)}
       ></textarea>
       <small>
         "Put one on each line. A line may end with a comma and its own number of plants."
