@@ -11,6 +11,15 @@ test "a pasted list may give each variety its own number of plants" {
   expect listed(trial) == ["1 Wren ×3", "2 Teal ×5", "3 W 12/4 ×2", "4 East, late ×3", "5 2041 ×3"]
 }
 
+test "a spreadsheet's cells aren't run together, or cut in two" {
+  var trial = trial_of(["."])
+  expect trial.add_varieties("Wren\t5\tearly", 3) fails _
+  expect trial.add_varieties("Variety\tPlants\nWren\t5", 3) fails :bad_stock("Variety")
+  expect trial.add_varieties("\t5", 3) fails _
+  trial.add_varieties("Cross 12,4\t\nWren\t5\u{a0}\nTeal,", 3)
+  expect listed(trial) == ["1 Cross 12,4 ×3", "2 Wren ×5", "3 Teal ×3"]
+}
+
 test "a list with a mistake adds nothing" {
   var trial = trial_of(["1"])
   expect trial.add_varieties("Wren\nWREN", 3) fails :name_taken("Wren")
