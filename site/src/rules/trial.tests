@@ -20,6 +20,24 @@ test "a spreadsheet's cells aren't run together, or cut in two" {
   expect listed(trial) == ["1 Cross 12,4 ×3", "2 Wren ×5", "3 Teal ×3"]
 }
 
+test "a pasted row gives just the name and the number in its cells, or is refused" {
+  name = each("Wren", "2041", "East, late", "Cross 12,4", "Žatec,", "")
+  (count, plants) = each(("5", 5), ("900", 900), ("", 3), ("5.0", 0), ("1,200", 0), ("few", 0))
+  (space, rest) = (each("", " ", "\u{a0}"), each("", "\t", "\tearly", "\t2"))
+  row = "{space}{name}{space}\t{space}{count}{space}{rest}"
+
+  var trial = trial_of(["."])
+  if row.is_blank() {
+    trial.add_varieties(row, 3)
+    expect listed(trial) == []
+  } else if name != "" and plants > 0 and rest.is_blank() {
+    trial.add_varieties(row, 3)
+    expect listed(trial) == ["1 {name} ×{plants}"]
+  } else {
+    expect trial.add_varieties(row, 3) fails _
+  }
+}
+
 test "a list with a mistake adds nothing" {
   var trial = trial_of(["1"])
   expect trial.add_varieties("Wren\nWREN", 3) fails :name_taken("Wren")
