@@ -33,6 +33,7 @@ pub type Refusal =
   | bad_name
   | name_taken(Text)
   | bad_stock(Text)
+  | bad_columns
   | too_many
   | established(Text)
   | cuts_established
@@ -42,6 +43,7 @@ pub fn Refusal.message(self) -> Text {
     :bad_name => "A name needs 1 to 40 characters."
     :name_taken(name) => "There's already a variety called {name}."
     :bad_stock(name) => "{name} needs from 1 to 900 plants."
+    :bad_columns => "Paste just two columns: each name, and then its number of plants."
     :too_many => "A trial can have up to {max_varieties} varieties."
     :established(name) => "{name} has an established plant. Unmark that first."
     :cuts_established => "That would cut off an established plant."
@@ -103,19 +105,31 @@ fn Trial.add_variety(edit self, name: Str, plants: Stock) {
   @varieties.insert(at, variety)
 }
 
+// Gives a line's name, and its number of plants, which may be blank. A line with a tab is a row of
+// a spreadsheet, so a comma in it is part of a cell.
+fn split_line(line: Str) -> (Str, Str) {
+  if line.cut('\t') is (name, some(rest)) {
+    (count, extra) = rest.cut('\t')
+    if name.is_blank() or not (extra else "").is_blank() { fail Refusal.bad_columns }
+    return (name, unicode.trim(count))
+  }
+
+  (name, some(last)) = line.cut_last(',') else return (line, "")
+  count = unicode.trim(last)
+  if count.is_empty() or count.to_int() is not none { (name, count) } else { (line, "") }
+}
+
+fn read_stock(count: Str) -> Stock? { Stock.of(try count.to_int()) }
+
 // Adds a variety for each line, or none at all if one is refused. A line may end with its own
 // number of plants, after a comma or a tab, so that two columns can be pasted from a spreadsheet.
 pub fn Trial.add_varieties(edit self, list: Str, usual_plants: Stock) {
   var extended = self
   for line in list.lines() {
     if line.is_blank() { continue }
-    cells = line.trim().replace("\t", ",")
-    (name, last) = cells.cut_last(',')
-    if last?.trim().to_int() is some(plants) {
-      extended.add_variety(name, Stock.of(plants) else fail Refusal.bad_stock(name))
-    } else {
-      extended.add_variety(cells, usual_plants)
-    }
+    (name, count) = split_line(line)
+    plants = if count.is_empty() { usual_plants } else { read_stock(count) }
+    extended.add_variety(name, plants else fail Refusal.bad_stock(name))
   }
 
   self = extended

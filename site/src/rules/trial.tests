@@ -13,9 +13,9 @@ test "a pasted list may give each variety its own number of plants" {
 
 test "a spreadsheet's cells aren't run together, or cut in two" {
   var trial = trial_of(["."])
-  expect trial.add_varieties("Wren\t5\tearly", 3) fails _
+  expect trial.add_varieties("Wren\t5\tearly", 3) fails :bad_columns
   expect trial.add_varieties("Variety\tPlants\nWren\t5", 3) fails :bad_stock("Variety")
-  expect trial.add_varieties("\t5", 3) fails _
+  expect trial.add_varieties("\t5", 3) fails :bad_columns
   trial.add_varieties("Cross 12,4\t\nWren\t5\u{a0}\nTeal,", 3)
   expect listed(trial) == ["1 Cross 12,4 ×3", "2 Wren ×5", "3 Teal ×3"]
 }
