@@ -1,6 +1,6 @@
 // A seedling's name may be 40 characters long, with no space at which to break it.
-import test_tabs { BrowserTab, css }
-import ./driving { open_trial }
+import test_tabs { BrowserTab, css, wait }
+import ./driving { open_trial, wait_for_swaps }
 import ./rules/samples { trial_of }
 
 with test_tabs
@@ -19,4 +19,32 @@ test "on the printed map's key, no name runs over the next" {
   tab.resize(718, 1047)  // This is A4, less its margins.
   tab.set_printing(true)
   expect not tab.overflows_horizontally(css(".printed-key li"))
+}
+
+// The toolbox and the table cut a name short on purpose, and have none of these elements.
+fn spills(tab: BrowserTab) -> Bool {
+  tab.overflows_horizontally(css("html, dialog, h2, li, .alert, .toast"))
+}
+
+fn expect_no_spill(tab: BrowserTab, buttons: [Str]) {
+  for button in buttons {
+    wait(1s)  // A quicker click in the same place would be taken for a double one.
+    tab.click(button)
+    wait_for_swaps(tab)
+    expect not spills(tab)
+  }
+}
+
+test "no name spills out of its place, on a phone or on the labels" {
+  set_time_limit(120s)
+  tab = open_long_names()
+  tab.resize(360, 740)
+  expect_no_spill(tab, ["Suggest swaps for all", "Close", "Compare", "Varieties"])
+  expect_no_spill(tab, ["More", "New trial…", "Cancel", "More", "Open the example", "Cancel"])
+  expect_no_spill(tab, ["Edit {long_name(1)}", "Remove this variety", "Cancel"])
+  expect_no_spill(tab, ["Edit {long_name(5)}", "Remove this variety", "Labels", "Print 6 labels"])
+
+  tab.resize(718, 1047)
+  tab.set_printing(true)
+  expect not spills(tab)
 }
