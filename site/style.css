@@ -8,3 +8,6 @@
   --swap: light-dark(#1743c4, #9db5ff);
   --grass: #446633;
 }
+
+/* A name may be long, with no space at which to break it. */
+dialog, .toast, .printed-key { overflow-wrap: anywhere }
