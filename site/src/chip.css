@@ -11,4 +11,5 @@
   font-size: 0.8em;
   font-weight: 700;
   line-height: 1;
+  white-space: nowrap;
 }
