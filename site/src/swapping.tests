@@ -9,6 +9,7 @@ import ./rules/trial { Trial }
 with test_tabs
 
 const two_groups = ["A1! A2! A1 # B4 B3! B4!"]
+const no_swap = "No harmless swap was found. Try adding plants, or redrawing the blocks."
 
 test "a suggestion names its plots and its gains, is drawn, and can be made and undone" {
   tab = open_field(two_groups)
@@ -67,8 +68,7 @@ test "a group that's all established is linked by a plant from outside it" {
 test "an established group with no empty plot has no swap" {
   tab = open_field(["A1 A2 A1 A2 A", "B3! B4! # B3! B4!"])
   wait_for_swaps(tab)
-  expect tab.texts(css(".no-swap, .swap"))
-    == ["No harmless swap was found. Try adding plants, or redrawing the blocks."]
+  expect tab.texts(css(".no-swap, .swap")) == [no_swap]
 }
 
 test "a swap that frees one of two neighbors says which stays beside the other, in a plan too" {
@@ -93,17 +93,43 @@ test "a plant isn't moved to a dry block's wet plot, if a dry plot would do" {
   expect tab.texts(css(".headline")) == []
 }
 
-test "a swap says so if it would mix a block's wet and dry ground, in a plan too" {
+test "no swap is offered that would mix a block's wet and dry ground, nor is it planned" {
   tab = open_field(["B1 B B", "B1! ~B B", "B B B"])
-  words: List<Text> = ["Moves V1 off the edge.", "Block B would then mix wet and dry ground."]
   wait_for_swaps(tab)
-  expect tab.texts(css(".swap p")) == words
+  expect tab.texts(css(".headline, .no-swap, .swap")) == ["V1 is crowded onto the edge", no_swap]
 
   tab.click("Suggest swaps for all")
   wait_for_swaps(tab)
-  expect tab.texts(css("dialog .swap p")) == words
-  tab.click("Make 1 swap")
-  expect tab.texts(css(".headline")) == ["Block B mixes wet and dry ground"]
+  expect tab.has_text(css("dialog"), "No swap was found") and tab.count(css(".swap")) == 0
+}
+
+test "a block's only plant may move to its wet ground" {
+  tab = open_field(["B1 B B", "A1! ~B B", "B B B"])
+  wait_for_swaps(tab)
+  expect tab.texts(css(".swap b, .swap small, .swap p"))
+    == ["V1", "row 1, plot 1", "Empty plot", "row 2, plot 2", "Moves V1 off the edge."]
+}
+
+test "a block isn't mixed even if that's the only way to link a group" {
+  tab = open_field(["A1 A2 A1 A2 #", "B3! B4! ~B B3! B4!"])
+  wait_for_swaps(tab)
+  expect tab.texts(css(".open .headline, .no-swap, .swap"))
+    == ["2 varieties are cut off from the rest", no_swap]
+
+  tab.click("Suggest swaps for all")
+  wait_for_swaps(tab)
+  tab.click(css("dialog .primary"))
+  expect tab.texts(css(".verdict p")) == ["Shared blocks link 2 of 6 pairs of varieties."]
+  expect not tab.texts(css(".headline")).any(it => it.contains("mixes wet and dry ground"))
+}
+
+test "a block that's already mixed may take another plant" {
+  tab = open_field(["A1 A2 A1 A2 #", "~B3! B4! ~B B3! B4!"])
+  wait_for_swaps(tab)
+  expect tab.is_visible("Block B mixes wet and dry ground")
+  expect tab.texts(css(".swap b, .swap small"))
+    == ["V1", "row 1, plot 1", "Empty plot", "row 2, plot 3"]
+  expect tab.texts(css(".swap p")) is [gains] and gains.starts_with("Links 4 more pairs.")
 }
 
 test "painting doesn't wait for the search, and the old answer isn't shown meanwhile" {
