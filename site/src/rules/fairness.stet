@@ -79,10 +79,18 @@ spec fn has_plant_on(field: Field, block: Block, ground: Ground) -> Bool {
   }
 }
 
-// No comparison is lost, and no variety is worse off.
+// No comparison is lost, no block is newly mixed, and no variety is worse off.
 pub spec fn is_harmless(before: Field, after: Field) -> Bool {
   opaque
-  keeps_links(before, after) and every entry: Entry { is_no_worse_off(before, after, entry) }
+  keeps_links(before, after)
+    and mixes_no_block(before, after)
+    and every entry: Entry { is_no_worse_off(before, after, entry) }
+}
+
+pub spec fn mixes_no_block(before: Field, after: Field) -> Bool {
+  every block: Block {
+    if is_mixed(after, block) { is_mixed(before, block) }
+  }
 }
 
 pub spec fn keeps_links(before: Field, after: Field) -> Bool {

@@ -39,7 +39,8 @@ pub fn judge(field: Field, swap: Swap) -> Outcome? {
 
 fn outcome_if_harmless(field: Field, before: Map<Entry, Standing>, swap: Swap) -> Outcome? {
   after = standings(try dig(field, swap))
-  if is_harmless(before, after) { Outcome { swap, before, after } } else { none }
+  if not is_harmless(before, after) or not blocks_mixed_by(field, swap).is_empty() { return none }
+  Outcome { swap, before, after }
 }
 
 // It's none if the swap isn't allowed.
@@ -57,7 +58,7 @@ pub fn dig(field: Field, swap: Swap) -> Field? {
 }
 
 // The blocks that have plants on both kinds of ground after the swap, and didn't before.
-pub fn blocks_mixed_by(field: Field, swap: Swap) -> List<Block> {
+fn blocks_mixed_by(field: Field, swap: Swap) -> List<Block> {
   before = mixed_in(field)
   mixed_in(dig(field, swap) else panic("the swap isn't allowed")).filter(it => not before.has(it))
 }

@@ -3,7 +3,7 @@ import ./samples {
   clumped_trial, established_example, large_trial, random_trial, side_by_side_trial, trial_of,
   trial_on,
 }
-import ./swap_model { blocks_mixed_by, dig, harmless_swaps, judge }
+import ./swap_model { dig, harmless_swaps, judge }
 
 fn suggestions_for(problem: Problem, lines: [Str]) -> List<Suggestion> {
   trial = trial_of(lines)
@@ -86,7 +86,9 @@ test "a plant outside the blocks is brought in" {
   expect suggestions_for(:unblocked, ["1 A A2"])[0].gains == [:links(1), :into_block(1)]
 }
 
-test "no step of a plan loses a comparison, or gives a variety a new problem" (seed: u32) {
+test "no step of a plan loses a comparison, mixes a block, or gives a variety a new problem" (
+  seed: u32,
+) {
   var trial = random_trial(seed)
   for step in plan_swaps(trial) {
     before = Survey(trial)
@@ -102,7 +104,10 @@ test "no step of a plan loses a comparison, or gives a variety a new problem" (s
     }
 
     for finding in find_problems(trial, after) {
-      if finding.problem is :crowded(_, _) { expect old_problems.has(finding.problem) }
+      if finding.problem is :crowded(_, _) | :mixed_block(_) {
+        expect old_problems.has(finding.problem)
+      }
+
       if finding.problem is :same_neighbor(a, b) {
         expect before.tally(a).constant_neighbors.has(b)
       }
@@ -128,11 +133,6 @@ fn expect_just_the_helpful_swaps(trial: Trial) {
 
     found = suggest(trial, survey, finding, every_swap)
     expect found.map(it => in_order(it.swap)).sorted() == wanted.map(it => in_order(it.swap))
-
-    // Those that would mix a block say so, and come after all that wouldn't.
-    mixed = found.map(it => blocks_mixed_by(trial.field, it.swap))
-    expect found.map(it => it.mixes) == mixed
-    expect mixed == mixed.sorted_by(it => it.size)
 
     // A plan asks for one swap, and the page for two.
     for most in 1..=2 {
