@@ -43,11 +43,11 @@ test "the map shows whichever suggestion has the focus, and that's the one that'
 }
 
 test "a double click doesn't also make the swap that takes the first one's place" {
-  tab = open_field(["~A1 ~A1 ~A1 ~A1 A A"])
+  tab = open_field(["~A1 ~A1 ~A1 ~A1 B B"])
   tab.resize(1366, 800)
   wait_for_swaps(tab)
   tab.double_click("Make swap 1")
-  expect saved_field(tab) == sketch(["~A1 ~A1 ~A1 ~A A1 A"])
+  expect saved_field(tab) == sketch(["~A1 ~A1 ~A1 ~A B1 B"])
 }
 
 test "it says so when established plants leave nothing to swap" {

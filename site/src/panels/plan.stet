@@ -68,7 +68,7 @@ view PlanDialog(on.close) {
 view Steps(plan: Plan) {
   if not is_searched_in_full(plan.start.field) { <p>{partial_search_note}</p> }
   if plan.steps.is_empty() {
-    <p>"No swap was found that helps without leaving a variety worse off."</p>
+    <p>"No swap was found that helps without mixing a block or leaving a variety worse off."</p>
     return
   }
 

@@ -1,7 +1,6 @@
 // A suggested swap, in words.
 import ../chip { EntryChip }
 import ../rules/effects { Gain }
-import ../rules/plot { block_name }
 import ../rules/swaps { Suggestion }
 import ../rules/trial { Trial }
 
@@ -11,9 +10,6 @@ pub view SwapSummary(trial: Trial, suggestion: Suggestion) {
     <SwapEnd trial={trial} at={suggestion.swap.from}/>
     <SwapEnd trial={trial} at={suggestion.swap.to}/>
     <p class="gains">{suggestion.gains.map(gain => describe(trial, gain)).join(" ")}</p>
-    for block in suggestion.mixes {
-      <p class="drawback">"Block {block_name(block)} would then mix wet and dry ground."</p>
-    }
   </div>
 }
 

@@ -1,11 +1,11 @@
 // Judges a swap, by comparing the surveys from before it and after it.
 import ./fairness {
-  have_same_totals, is_always_beside, is_crowded, is_harmless, is_mixed, is_no_worse_off,
-  keeps_links, plants_on, plants_outside_blocks,
+  have_same_totals, is_always_beside, is_crowded, is_harmless, is_no_worse_off, keeps_links,
+  mixes_no_block, plants_on, plants_outside_blocks,
 }
 import ./field { Field }
 import ./findings { Problem, mixes_ground }
-import ./plot { Block, Entry, max_blocks }
+import ./plot { Entry, max_blocks }
 import ./survey { Hazard, Survey, Tally }
 
 pub type Gain =
@@ -87,20 +87,7 @@ fn is_about_neighbors(problem: Problem, a: Entry, b: Entry) -> Bool {
   problem == :same_neighbor(a, b) or problem == :same_neighbor(b, a)
 }
 
-pub fn newly_mixed(before: Field, after: Field) -> List<Block> {
-  claim every block: Block {
-    result.has(block) == (is_mixed(after, block) and not is_mixed(before, block))
-  }
-
-  var blocks = List<Block>()
-  for block in 0..max_blocks {
-    if mixes_ground(after, block) and not mixes_ground(before, block) { blocks.push(block) }
-  }
-
-  blocks
-}
-
-// Whether any variety is worse off in any way, however much another has gained.
+// Whether any variety or block is worse off in any way, however much another has gained.
 pub fn does_harm(before: Survey, after: Survey) -> Bool {
   proved require have_same_totals(before.field, after.field)
   claim result == not is_harmless(before.field, after.field)
@@ -111,7 +98,19 @@ pub fn does_harm(before: Survey, after: Survey) -> Bool {
     fairness.unplanted_is_unharmed(before.field, after.field, entry)
   }
 
-  before.tallies.any((entry, _) => is_worse(before, after, entry)) or loses_a_link(before, after)
+  before.tallies.any((entry, _) => is_worse(before, after, entry))
+    or loses_a_link(before, after)
+    or mixes_a_block(before.field, after.field)
+}
+
+fn mixes_a_block(before: Field, after: Field) -> Bool {
+  claim result == not mixes_no_block(before, after)
+
+  for block in 0..max_blocks {
+    if mixes_ground(after, block) and not mixes_ground(before, block) { return true }
+  }
+
+  false
 }
 
 fn loses_a_link(before: Survey, after: Survey) -> Bool {

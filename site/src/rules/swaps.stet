@@ -1,20 +1,18 @@
-// Suggests swaps. Each one eases a problem, and leaves no variety worse off.
+// Suggests swaps. Each one eases a problem, and leaves no variety or block worse off.
 import ./chains { linked_pairs }
-import ./effects { Gain, does_harm, gains_between, newly_mixed }
-import ./fairness { is_harmless, is_mixed }
+import ./effects { Gain, does_harm, gains_between }
+import ./fairness { is_harmless }
 import ./field { Field, Swap, keeps_counts, keeps_established, keeps_ground }
 import ./findings { Finding, Problem, find_problems }
-import ./plot { Block, Entry }
+import ./plot { Entry }
 import ./screening { is_ruled_out }
 import ./shortlist { likely_swaps }
 import ./survey { Survey }
 import ./trial { Trial }
 
-// `mixes` has any block that would newly have plants on both wet and dry ground.
-pub data Suggestion { swap: Swap, gains: List<Gain>, mixes: List<Block> = [] }
+pub data Suggestion { swap: Swap, gains: List<Gain> }
 
-// The swap is allowed on this field, it leaves no variety worse off, and all that it says is true.
-// It mixes no block without saying so.
+// The swap is allowed on this field, it does no harm, and all that it says is true.
 spec fn Suggestion.is_sound(self, field: Field, entries: [Entry]) -> Bool {
   opaque
   after = field.traded(@swap)
@@ -23,13 +21,10 @@ spec fn Suggestion.is_sound(self, field: Field, entries: [Entry]) -> Bool {
     and is_harmless(field, after)
     and @gains.size > 0
     and (every gain in @gains { gain.is_true(field, after, new_pairs) })
-    and every block: Block {
-      @mixes.has(block) == (is_mixed(after, block) and not is_mixed(field, block))
-    }
 }
 
 // Up to `most` different ways to ease one problem. Swaps that free just one of two neighbors are
-// given only if none is found that frees both. Those that would mix a block come last.
+// given only if none is found that frees both.
 pub fn suggest(trial: Trial, survey: Survey, finding: Finding, most: Size) -> List<Suggestion> {
   proved require survey.is_of(trial)
   claim every suggestion in result { trial.field.allows(suggestion.swap) }
@@ -47,7 +42,7 @@ pub fn suggest(trial: Trial, survey: Survey, finding: Finding, most: Size) -> Li
     invariant every it in found { it.is_sound(trial.field, trial.entries()) }
     invariant every it in halfway { it.is_sound(trial.field, trial.entries()) }
 
-    if found.count(it => it.mixes.is_empty()) == most { break }
+    if found.size == most { break }
     if not trial.field.allows(swap) or is_ruled_out(survey, finding.problem, swap) { continue }
     suggestion = suggestion_if_helpful(trial, survey, finding.problem, swap) else continue
     if suggestion.gains.any(gain => gain.half_mends(finding.problem)) {
@@ -57,8 +52,7 @@ pub fn suggest(trial: Trial, survey: Survey, finding: Finding, most: Size) -> Li
     }
   }
 
-  offered = if found.is_empty() { halfway } else { found }
-  offered.sorted_by(it => it.mixes.size).first_items(most)
+  if found.is_empty() { halfway.first_items(most) } else { found }
 }
 
 // It's none if the swap does any harm, or doesn't ease the problem.
@@ -81,7 +75,7 @@ fn suggestion_if_helpful(
   if does_harm(before, after) { return none }
   gains = gains_between(before, after)
   if not gains.any(gain => gain.eases(problem, after)) { return none }
-  Suggestion { swap, gains, mixes: newly_mixed(before.field, after.field) }
+  Suggestion { swap, gains }
 }
 
 // The field once these swaps have been dug, in order.
