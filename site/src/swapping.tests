@@ -2,7 +2,7 @@ import json
 import test_tabs { becomes_true, css, open_tab }
 import ./driving { open_field, open_trial, press_on_map, saved_field, wait_for_swaps }
 import ./rules/example { example_trial }
-import ./rules/samples { established_example, trial_of, trial_on }
+import ./rules/samples { established_example, forty_pairs, trial_of, trial_on }
 import ./rules/sketch { sketch }
 import ./rules/trial { Trial }
 
@@ -214,4 +214,14 @@ test "past 200 usable plots, swaps are still found, and the page says that there
   wait_for_swaps(tab)
   expect tab.texts(css("dialog .gains")) == ["Links 2 more pairs."]
   expect tab.has_text(css("dialog"), not_every_swap) == (usable > 200)
+}
+
+test "bare rows that make a field 208 plots don't cut its plan short" {
+  set_time_limit(120s)
+  tab = open_trial(forty_pairs(each(10, 26)))
+  tab.click("Suggest swaps for all")
+  wait_for_swaps(tab)
+  expect not tab.has_text(css("body"), not_every_swap)
+  tab.click(css("dialog .primary"))
+  expect tab.texts(css(".verdict p")) == ["Shared blocks link 180 of 780 pairs of varieties."]
 }

@@ -43,16 +43,23 @@ pub fn established_example() -> Trial {
   Trial { ..example_trial(), field }
 }
 
-// Forty varieties, with each one's two plants side by side, in blocks of 2 by 2. Two rows are wet.
-pub fn side_by_side_trial() -> Trial {
-  var field = Field(10, 8)
-  for at in 0..80 {
+// Each variety's two plants are side by side, in blocks of two rows. The last two rows are wet.
+pub fn side_by_side_trial(rows: Side, columns: Side, block_width: Side) -> Trial {
+  var field = Field(rows, columns)
+  blocks_across = columns / block_width
+  for at in 0..field.plots.size {
+    (row, column) = (field.row_of(at), field.column_of(at))
     field.paint(at, :variety(at / 2 + 1))
-    field.paint(at, :block(field.row_of(at) / 2 * 4 + field.column_of(at) / 2))
-    if field.row_of(at) >= 8 { field.paint(at, :ground(:wet)) }
+    field.paint(at, :block(row / 2 * blocks_across + column / block_width))
+    if row >= rows - 2 { field.paint(at, :ground(:wet)) }
   }
 
   trial_on(field)
+}
+
+// Forty varieties in pairs fill the first ten rows, and any others are bare.
+pub fn forty_pairs(rows: Side) -> Trial {
+  trial_on(side_by_side_trial(10, 8, 2).field.resized(rows, 8) else panic("no plant is cut off"))
 }
 
 // A field as a breeder might first paint it, with each variety's plants together and each block a

@@ -1,7 +1,7 @@
 import ./example { example_trial }
 import ./samples {
-  clumped_trial, established_example, large_trial, random_trial, side_by_side_trial, trial_of,
-  trial_on,
+  clumped_trial, established_example, forty_pairs, large_trial, random_trial, side_by_side_trial,
+  trial_of, trial_on,
 }
 import ./swap_model { dig, harmless_swaps, judge }
 
@@ -186,12 +186,24 @@ test "a plan ends only when no harmless swap eases a problem" (seed: u32) {
 
 test "the plan for forty varieties that are planted in pairs leaves nothing to ease" {
   set_time_limit(120s)
-  expect left_by_plan(side_by_side_trial()).size == 0
+  expect left_by_plan(forty_pairs(each(10, 26))).size == 0
+}
+
+test "each of 49 cut-off groups gets a suggestion, on a field of 400 plots" {
+  set_time_limit(120s)
+  trial = side_by_side_trial(20, 20, 4)
+  survey = Survey(trial)
+  groups = find_problems(trial, survey).filter(it => it.problem is :cut_off(_))
+  expect groups.size == 49
+  for finding in groups {
+    expect suggest(trial, survey, finding, 1) is [only]
+      and judge(trial.field, only.swap)?.eases(finding.problem) == true
+  }
 }
 
 // The first harmless swap here comes after a hundred likelier ones. Bare ground adds no others.
 test "the search goes on past the likely swaps, on a field of just 200 usable plots" {
-  trial = trial_on(side_by_side_trial().field.resized(25, 8) else panic("no plant is cut off"))
+  trial = forty_pairs(25)
   survey = Survey(trial)
   finding = find_problems(trial, survey)[0]
   expect suggest(trial, survey, finding, 1) is [only]
