@@ -1,3 +1,4 @@
+import random
 import ./example { example_trial }
 import ./samples {
   clumped_trial, established_example, forty_pairs, large_trial, random_trial, side_by_side_trial,
@@ -153,6 +154,36 @@ test "no helpful swap is missed on a field of just 200 usable plots" {
   trial = large_trial(u32(seed), rows, columns, 0.15)
   expect trial.field.plots.count(it => it.ground != :unusable) == 200
   expect_just_the_helpful_swaps(trial)
+}
+
+// Establishes all but 50 plants, so that the model has time to try every swap. Up to half of those
+// are picked from the plants that have a problem.
+fn mostly_established(trial: Trial, seed: u32) -> Trial {
+  var rng = random.new(seed), field = trial.field
+  var troubled = find_problems(trial, Survey(trial)).flat_map(it => it.plots)
+  var planted = field.indexes_where(it => it.is_planted())
+  rng.shuffle(edit troubled)
+  rng.shuffle(edit planted)
+  free = troubled.first_items(25) + planted.first_items(25)
+  for at in planted { field.paint(at, :established(not free.has(at))) }
+  trial_on(field)
+}
+
+test "no helpful swap is missed on a larger field, up to 30 by 30" {
+  set_time_limit(120s)
+  seed = u32(each(1..=3))
+  (rows, columns) = each((15, 15), (8, 30), (30, 14), (30, 30))
+  trial = mostly_established(large_trial(seed, rows, columns, 0.99), seed)
+  expect_just_the_helpful_swaps(trial)
+  expect left_by_plan(trial) == []
+}
+
+test "no helpful swap is missed on a larger field whose groups are all cut off" {
+  set_time_limit(120s)
+  (rows, columns, block_width) = each((14, 16, 4), (20, 20, 4), (12, 30, 6))
+  trial = mostly_established(side_by_side_trial(rows, columns, block_width), u32(each(1..=3)))
+  expect_just_the_helpful_swaps(trial)
+  expect left_by_plan(trial) == []
 }
 
 test "all that a swap says is true once it's made" (seed: u32) {
