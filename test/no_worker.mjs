@@ -1,6 +1,7 @@
 #!/usr/bin/env node
-// The built page has to find the same swaps when its worker can't be loaded. A page test can't show
-// that, since its worker always starts, even offline. So this serves the site to Chromium itself.
+// The built page has to find swaps when its worker can't be loaded, and to say so if it then leaves
+// some untried. A page test can't show that, since its worker always starts, even offline. So this
+// serves the site to Chromium itself.
 import assert from "node:assert/strict"
 import { spawn, spawnSync } from "node:child_process"
 import { once } from "node:events"
@@ -90,11 +91,11 @@ async function openTab(browser, url) {
 
   const all = selector => `[...document.querySelectorAll("${selector}")]`
 
-  // Waits until something matches.
-  async function texts(selector) {
+  // Waits until something matches, and has these words.
+  async function texts(selector, words = "") {
     for (let tries = 0; tries < 300; tries += 1) {
       const found = await evaluate(`${all(selector)}.map(it => it.textContent)`)
-      if (found.length > 0) return found
+      if (found.some(it => it.includes(words))) return found
       await sleep(100)
     }
 
@@ -102,17 +103,44 @@ async function openTab(browser, url) {
   }
 
   const click = label => evaluate(`${all("button")}.find(it => ${label}.test(it.textContent)).click()`)
-  return { texts, click }
+
+  async function open(trial) {
+    await texts("input[type=file]")
+    await evaluate(`{
+      const input = document.querySelector("input[type=file]"), picked = new DataTransfer()
+      picked.items.add(new File([${JSON.stringify(JSON.stringify(trial))}], "trial.json"))
+      input.files = picked.files
+      input.dispatchEvent(new Event("change", { bubbles: true }))
+    }`)
+
+    await texts("dialog button")
+    await click(/^Open$/)
+    await texts("h1", trial.name)
+  }
+
+  return { texts, click, open }
 }
 
-// What the example is offered for its first problem, and as a plan.
-async function swapsShown(browser, worker) {
+// A row of plants, each as [block, entry], in the largest grid. Only `usable` plots can be used.
+function trialOfSize(usable, row) {
+  const plots = Array.from({ length: 900 }, (_, at) => ({ ground: at < usable ? "dry" : "unusable" }))
+  row.forEach(([block, entry], at) => Object.assign(plots[at], { block, plant: { entry } }))
+  const varieties = [...new Set(row.map(([, entry]) => entry))]
+    .map(entry => ({ entry, name: `V${entry}`, plants: 2 }))
+  return { name: "Sized", varieties, field: { rows: 30, columns: 30, plots } }
+}
+
+const notEverySwap = "The search didn't try every swap, since this field has over 200 usable plots."
+
+// What a trial, or else the example, is offered for its first problem, and as a plan.
+async function swapsShown(browser, worker, trial) {
   const server = await serve(worker)
   try {
     const tab = await openTab(browser, `http://127.0.0.1:${server.address().port}/`)
-    const suggestions = await tab.texts(".suggestion .swap")
+    if (trial) await tab.open(trial)
+    const suggestions = await tab.texts(".no-swap, .partial, .suggestion .swap")
     await tab.click(/Suggest swaps for all/)
-    const plan = await tab.texts("dialog .swap")
+    const plan = await tab.texts("dialog p:not([aria-busy], .gains), dialog .swap")
     assert.ok(server.workerRequests > 0, "The page never asked for its worker.")
     return { suggestions, plan }
   } finally {
@@ -126,10 +154,29 @@ try {
   const usual = await swapsShown(browser, "served")
   assert.equal(usual.suggestions.length, 2)
   assert.match(usual.suggestions[0], /Links 231 more pairs\./)
-  assert.ok(usual.plan.length > 1)
+  assert.ok(usual.plan.length > 2)
 
   assert.deepEqual(await swapsShown(browser, "missing"), usual)
   assert.deepEqual(await swapsShown(browser, "dropped"), usual)
+
+  // On a field of over 200 usable plots, it says that its search was shorter.
+  for (const usable of [200, 201]) {
+    const notes = usable > 200 ? [notEverySwap] : []
+    const linkable = trialOfSize(usable, [[0, 1], [0, 1], [0, 2], [1, 3], [1, 4]])
+    const full = await swapsShown(browser, "served", linkable)
+    assert.match(full.suggestions[0], /Links 4 more pairs\./)
+    assert.deepEqual(await swapsShown(browser, "missing", linkable), {
+      suggestions: [...notes, ...full.suggestions],
+      plan: [...notes, ...full.plan],
+    })
+
+    const stuck = trialOfSize(usable, [[0, 1], [0, 2], [1, 3], [1, 4]])
+    const ending = notes[0] ?? "Try adding plants, or redrawing the blocks."
+    assert.deepEqual(await swapsShown(browser, "missing", stuck), {
+      suggestions: [`No harmless swap was found. ${ending}`],
+      plan: [...notes, "No swap was found that helps without mixing a block or leaving a variety worse off."],
+    })
+  }
 } finally {
   await browser.stop()
 }

@@ -188,32 +188,29 @@ fn trial_of_size(usable: Int, row: Str) -> Trial {
   trial_on(field)
 }
 
-const not_every_swap =
-  "The search didn't try every swap, since this field has over 200 usable plots."
+// The page says this only if it has no worker, which test/no_worker.mjs tries.
+const not_every_swap = "The search didn't try every swap"
 
-test "past 200 usable plots, finding no swap isn't a reason to add plants" {
-  (usable, ending) =
-    each((200, "Try adding plants, or redrawing the blocks."), (201, not_every_swap))
-  tab = open_trial(trial_of_size(usable, "A1 A2 B3 B4"))
+test "on a field of any size, finding no swap is a reason to add plants" {
+  tab = open_trial(trial_of_size(each(200, 201, 900), "A1 A2 B3 B4"))
   wait_for_swaps(tab)
-  expect tab.texts(css(".no-swap")) == ["No harmless swap was found. {ending}"]
+  expect tab.texts(css(".no-swap")) == [no_swap]
 
   tab.click("Suggest swaps for all")
   wait_for_swaps(tab)
   expect tab.has_text(css("dialog"), "No swap was found")
-  expect tab.has_text(css("dialog"), not_every_swap) == (usable > 200)
+  expect not tab.has_text(css("dialog"), not_every_swap)
 }
 
-test "past 200 usable plots, swaps are still found, and the page says that there may be more" {
-  usable = each(200, 201)
-  tab = open_trial(trial_of_size(usable, "A1 A1 A2 B3! B"))
+test "on a field of any size, swaps are found, and none is said to be left untried" {
+  tab = open_trial(trial_of_size(each(200, 201, 900), "A1 A1 A2 B3! B"))
   wait_for_swaps(tab)
-  expect tab.count(css(".swap")) == 2 and tab.is_visible(not_every_swap) == (usable > 200)
+  expect tab.count(css(".swap")) == 2 and not tab.has_text(css(".findings"), not_every_swap)
 
   tab.click("Suggest swaps for all")
   wait_for_swaps(tab)
   expect tab.texts(css("dialog .gains")) == ["Links 2 more pairs."]
-  expect tab.has_text(css("dialog"), not_every_swap) == (usable > 200)
+  expect not tab.has_text(css("dialog"), not_every_swap)
 }
 
 test "bare rows that make a field 208 plots don't cut its plan short" {
@@ -221,7 +218,7 @@ test "bare rows that make a field 208 plots don't cut its plan short" {
   tab = open_trial(forty_pairs(each(10, 26)))
   tab.click("Suggest swaps for all")
   wait_for_swaps(tab)
-  expect not tab.has_text(css("body"), not_every_swap)
+  expect not tab.has_text(css("dialog"), not_every_swap)
   tab.click(css("dialog .primary"))
   expect tab.texts(css(".verdict p")) == ["Shared blocks link 180 of 780 pairs of varieties."]
 }

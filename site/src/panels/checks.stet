@@ -4,7 +4,7 @@ import worker
 import ../map/marks { Outline, Tie }
 import ../rules/field { Swap }
 import ../rules/findings { Finding, Problem, find_problems }
-import ../rules/shortlist { is_searched_in_full }
+import ../rules/shortlist { Reach, reach_without_worker }
 import ../rules/survey { Survey }
 import ../rules/swaps { Suggestion, after_swaps, suggest }
 import ../rules/trial { Trial }
@@ -15,7 +15,11 @@ import ./suggestions { SwapSummary }
 import ./verdict { Verdict }
 import ./wording { explanation, headline, partial_search_note }
 
-data Search { trial: Trial, finding: Finding, found: List<Suggestion> }
+data Search { trial: Trial, finding: Finding, reach: Reach, found: List<Suggestion> }
+
+fn Search.new(trial: Trial, finding: Finding, reach: Reach) -> Search {
+  Search { trial, finding, reach, found: suggest(trial, Survey(trial), finding, 2, reach: reach) }
+}
 
 var chosen: Problem? = none
 var is_folded = false
@@ -44,10 +48,6 @@ live suggestions: List<Suggestion> = @current_search?.found else []
 
 live drawn_swap: Swap? =
   (@suggestions.first_where(it => it.swap == @pointed_at) else @suggestions.first())?.swap
-
-fn best_swaps(trial: Trial, finding: Finding) -> List<Suggestion> {
-  suggest(trial, Survey(trial), finding, 2)
-}
 
 fn make_swap(swap: Swap) {
   seen = copy saved.trial
@@ -99,8 +99,8 @@ view Suggestions(finding: Finding) {
     asked = copy finding
 
     // A worker keeps painting quick through a long search, but it can't be loaded offline.
-    found = await worker.run(() => best_swaps(trial, asked)) else best_swaps(trial, asked)
-    @last_search = Search { trial, finding: asked, found }
+    @last_search = await worker.run(() => Search(trial, asked, :full))
+      else Search(trial, asked, reach_without_worker(trial.field))
   }
 
   if @current_search is none {
@@ -108,7 +108,7 @@ view Suggestions(finding: Finding) {
     return
   }
 
-  is_in_full = is_searched_in_full(saved.trial.field)
+  is_in_full = @current_search?.reach == :full
 
   if @suggestions.is_empty() {
     <p class="no-swap">

@@ -2,7 +2,7 @@
 import icons { Icon }
 import worker
 import widgets/dialog
-import ../rules/shortlist { is_searched_in_full }
+import ../rules/shortlist { Reach, reach_without_worker }
 import ../rules/swaps { Suggestion, after_swaps, dug, plan_swaps }
 import ../rules/trial { Trial }
 import ../state/saved
@@ -18,7 +18,11 @@ pub view PlanButton() {
   if @is_open { <PlanDialog on.close={@is_open = false}/> }
 }
 
-data Plan { start: Trial, steps: List<Suggestion> }
+data Plan { start: Trial, reach: Reach, steps: List<Suggestion> }
+
+fn Plan.new(start: Trial, reach: Reach) -> Plan {
+  Plan { start, reach, steps: plan_swaps(start, reach: reach) }
+}
 
 fn Plan.after(self, step_count: Int) -> Trial {
   claim if 0 <= step_count <= @steps.size {
@@ -39,8 +43,8 @@ view PlanDialog(on.close) {
     start = copy saved.trial
 
     // A worker keeps the page alive through a long search, but it can't be loaded offline.
-    steps = await worker.run(() => plan_swaps(start)) else plan_swaps(start)
-    @plan = Plan { start, steps }
+    @plan = await worker.run(() => Plan(start, :full))
+      else Plan(start, reach_without_worker(start.field))
   }
 
   fn accept(found: Plan) {
@@ -66,7 +70,7 @@ view PlanDialog(on.close) {
 }
 
 view Steps(plan: Plan) {
-  if not is_searched_in_full(plan.start.field) { <p>{partial_search_note}</p> }
+  if plan.reach == :short { <p>{partial_search_note}</p> }
   if plan.steps.is_empty() {
     <p>"No swap was found that helps without mixing a block or leaving a variety worse off."</p>
     return

@@ -6,22 +6,27 @@ import ./findings { Finding, Problem }
 import ./plot { Block, Entry }
 import ./survey { Hazard, Survey, Tally }
 
+// A short search tries only the likeliest swaps, so it may miss one that would help.
+pub type Reach = full | short
+
 pub const full_search_plots = 200
 
-// On a larger field, only the likeliest swaps are listed.
+// These limit a short search.
 const swaps_per_plant = 24
 const shortlist_size = 48
 
 // Linking two groups is worth more than any one variety's gain.
 const link_worth = 10
 
-pub fn is_searched_in_full(field: Field) -> Bool {
-  field.plots.count(plot => plot.ground != :unusable) <= full_search_plots
+// With no worker, the page is frozen while it searches, and on a large field that's too long.
+pub fn reach_without_worker(field: Field) -> Reach {
+  usable = field.plots.count(plot => plot.ground != :unusable)
+  if usable <= full_search_plots { :full } else { :short }
 }
 
-pub fn likely_swaps(survey: Survey, finding: Finding) -> List<Swap> {
+pub fn likely_swaps(survey: Survey, finding: Finding, reach: Reach) -> List<Swap> {
   field = survey.field
-  guesser = Guesser { survey, residents: residents_of(survey) }
+  guesser = Guesser { survey, reach, residents: residents_of(survey) }
   free = field.indexes_where(plot => plot.is_free())
   outward =
     guesser.swaps_between(finding.plots, free.filter(to => guesser.could_ease(finding.problem, to)))
@@ -39,7 +44,7 @@ data Guess { cost: Int, distance: Int, from: Int, to: Int }
 Guess is Ordered
 
 // `residents` has one variety from each block, which tells what group the block belongs to.
-type Guesser { survey: read Survey, residents: Map<Block, Entry> }
+type Guesser { survey: read Survey, reach: Reach, residents: Map<Block, Entry> }
 
 fn residents_of(survey: Survey) -> Map<Block, Entry> {
   var residents = Map<Block, Entry>()
@@ -52,17 +57,16 @@ fn residents_of(survey: Survey) -> Map<Block, Entry> {
 
 // The likeliest swaps come first, and among equals the shortest.
 fn Guesser.swaps_between(self, sources: [Int], targets: [Int]) -> List<Swap> {
-  is_in_full = is_searched_in_full(@survey.field)
   var guesses = List<Guess>(), later_targets: List<Int> = targets
   for from in sources.sorted() {
     // A plot may be on both lists, and its swaps shouldn't come again from their other ends.
     later_targets.retain(to => to != from)
     own = @guesses_from(from, later_targets).sorted()
-    guesses.extend(if is_in_full { own } else { own.first_items(swaps_per_plant) })
+    guesses.extend(if @reach == :full { own } else { own.first_items(swaps_per_plant) })
   }
 
   guesses.sort()
-  if not is_in_full { guesses.truncate(shortlist_size) }
+  if @reach == :short { guesses.truncate(shortlist_size) }
   guesses.map(guess => Swap { from: guess.from, to: guess.to })
 }
 

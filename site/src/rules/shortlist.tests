@@ -1,8 +1,8 @@
 import ./samples { large_trial }
 
-test "a larger field gets the 48 likeliest swaps, with at most 24 for one plant" (seed: u32) {
+test "a short search gets the 48 likeliest swaps, with at most 24 for one plant" (seed: u32) {
   survey = Survey(large_trial(seed, 15, 15, 0.7))
-  guesser = Guesser { survey, residents: residents_of(survey) }
+  guesser = Guesser { survey, reach: :short, residents: residents_of(survey) }
   sources = survey.field.indexes_where(it => it.is_planted()).first_items(1 + Int(seed % 6))
   targets = List.filled_by(225, at => at).filter(at => not sources.has(at))
 

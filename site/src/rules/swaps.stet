@@ -6,7 +6,7 @@ import ./field { Field, Swap, keeps_counts, keeps_established, keeps_ground }
 import ./findings { Finding, Problem, find_problems }
 import ./plot { Entry }
 import ./screening { is_ruled_out }
-import ./shortlist { likely_swaps }
+import ./shortlist { Reach, likely_swaps }
 import ./survey { Survey }
 import ./trial { Trial }
 
@@ -25,7 +25,7 @@ spec fn Suggestion.is_sound(self, field: Field, entries: [Entry]) -> Bool {
 
 // Up to `most` different ways to ease one problem. Swaps that free just one of two neighbors are
 // given only if none is found that frees both.
-pub fn suggest(trial: Trial, survey: Survey, finding: Finding, most: Size) -> List<Suggestion> {
+pub fn suggest(trial: Trial, survey: Survey, finding: Finding, most: Size, reach: Reach = :full) -> List<Suggestion> {
   proved require survey.is_of(trial)
   claim every suggestion in result { trial.field.allows(suggestion.swap) }
   claim every suggestion in result { suggestion.is_sound(trial.field, trial.entries()) }
@@ -38,7 +38,7 @@ pub fn suggest(trial: Trial, survey: Survey, finding: Finding, most: Size) -> Li
   }
 
   var found = List<Suggestion>(), halfway = List<Suggestion>()
-  for swap in likely_swaps(survey, finding) {
+  for swap in likely_swaps(survey, finding, reach) {
     invariant every it in found { it.is_sound(trial.field, trial.entries()) }
     invariant every it in halfway { it.is_sound(trial.field, trial.entries()) }
 
@@ -122,7 +122,7 @@ proof fn plan_grows(steps: [Suggestion], step: Suggestion, trial: Trial, field: 
 
 // Takes the first suggestion for each problem in turn, until there are no more. That has to end,
 // since each swap makes something better and nothing worse.
-pub fn plan_swaps(trial: Trial) -> List<Suggestion> {
+pub fn plan_swaps(trial: Trial, reach: Reach = :full) -> List<Suggestion> {
   claim can_be_followed(result, trial)
 
   // Whoever follows the list with a spade never digs in an established or unusable plot.
@@ -148,7 +148,7 @@ pub fn plan_swaps(trial: Trial) -> List<Suggestion> {
       invariant every step in steps { digs_only_where_free(trial.field, step.swap) }
 
       tried.push(finding.problem)
-      step = suggest(planned, survey, finding, 1).pop() else continue
+      step = suggest(planned, survey, finding, 1, reach: reach).pop() else continue
       proof plan_grows(steps, step, trial, planned.field)
 
       // allow(slow-guard): The survey below goes over every plot anyway.

@@ -238,7 +238,7 @@ test "the search goes on past the likely swaps, on a field of just 200 usable pl
   survey = Survey(trial)
   finding = find_problems(trial, survey)[0]
   expect suggest(trial, survey, finding, 1) is [only]
-    and not likely_swaps(survey, finding)[..100].has(only.swap)
+    and not likely_swaps(survey, finding, :full)[..100].has(only.swap)
 }
 
 test "past 200 usable plots, each swap that's offered is helpful, and is there once" (seed: u32) {
@@ -247,9 +247,9 @@ test "past 200 usable plots, each swap that's offered is helpful, and is there o
   survey = Survey(trial)
   findings = find_problems(trial, survey).filter(it => it.problem.calls_for_swap())
   finding = findings[Int(seed) % findings.size]
-  found = suggest(trial, survey, finding, 6)
+  found = suggest(trial, survey, finding, 6, reach: each(Reach.all))
 
-  expect not shortlist.is_searched_in_full(trial.field)
+  expect shortlist.reach_without_worker(trial.field) == :short
   expect Set.of(found.map(it => in_order(it.swap))).size == found.size
   for suggestion in found {
     expect judge(trial.field, suggestion.swap) is some(outcome)
@@ -262,7 +262,8 @@ test "past 200 usable plots, each step of a plan eases a problem that's still th
   set_time_limit(120s)
   (rows, columns, fullness) = each((15, 15, 1.0), (30, 8, 0.8), (10, 30, 0.5), (30, 30, 0.3))
   var trial = large_trial(1, rows, columns, fullness)
-  steps = plan_swaps(trial)
+  reach = each(Reach.all)
+  steps = plan_swaps(trial, reach: reach)
   for step in steps {
     findings = find_problems(trial, Survey(trial))
     expect judge(trial.field, step.swap) is some(outcome)
@@ -272,14 +273,14 @@ test "past 200 usable plots, each step of a plan eases a problem that's still th
     trial.field = dig(trial.field, step.swap) else panic("it was judged to be allowed")
   }
 
-  expect steps.size > 10 and plan_swaps(trial).is_empty()
+  expect steps.size > 10 and plan_swaps(trial, reach: reach).is_empty()
 }
 
 // Nothing promises this of every field, but a search that tried the wrong swaps would fail here.
 test "the shorter search still mends the example, if it's in the corner of the largest field" {
   var trial = example_trial()
   trial.reshape("Large", 30, 30)
-  trial.field = after_swaps(trial.field, plan_swaps(trial).map(it => it.swap))
+  trial.field = after_swaps(trial.field, plan_swaps(trial, reach: :short).map(it => it.swap))
   expect find_problems(trial, Survey(trial)).map(it => it.problem) == [:mixed_block(6)]
 }
 
@@ -290,5 +291,6 @@ test "the shorter search reaches the one dry plot, at the far end of the largest
   field.paint(0, :variety(1))
   trial = trial_on(field)
   survey = Survey(trial)
-  expect moves(suggest(trial, survey, find_problems(trial, survey)[0], 2)) == [(0, 899)]
+  finding = find_problems(trial, survey)[0]
+  expect moves(suggest(trial, survey, finding, 2, reach: :short)) == [(0, 899)]
 }
