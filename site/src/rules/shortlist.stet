@@ -3,7 +3,7 @@
 // a swap may be ruled out here only if it's certain to do harm, or not to help.
 import ./field { Field, Swap }
 import ./findings { Finding, Problem }
-import ./plot { Block, Entry }
+import ./plot { Block, Entry, Ground, max_blocks }
 import ./survey { Hazard, Survey, Tally }
 
 // A short search tries only the likeliest swaps, so it may miss one that would help.
@@ -26,7 +26,7 @@ pub fn reach_without_worker(field: Field) -> Reach {
 
 pub fn likely_swaps(survey: Survey, finding: Finding, reach: Reach) -> List<Swap> {
   field = survey.field
-  guesser = Guesser { survey, reach, residents: residents_of(survey) }
+  guesser = Guesser(survey, reach)
   free = field.indexes_where(plot => plot.is_free())
   outward =
     guesser.swaps_between(finding.plots, free.filter(to => guesser.could_ease(finding.problem, to)))
@@ -43,16 +43,37 @@ pub fn likely_swaps(survey: Survey, finding: Finding, reach: Reach) -> List<Swap
 data Guess { cost: Int, distance: Int, from: Int, to: Int }
 Guess is Ordered
 
-// `residents` has one variety from each block, which tells what group the block belongs to.
-type Guesser { survey: read Survey, reach: Reach, residents: Map<Block, Entry> }
+type Guesser {
+  survey: read Survey,
+  reach: Reach,
+  // One variety from each block, which tells what group the block belongs to.
+  residents: Map<Block, Entry>,
+  // There's one of these for each block.
+  plantings: List<Planting>,
+}
 
-fn residents_of(survey: Survey) -> Map<Block, Entry> {
-  var residents = Map<Block, Entry>()
-  for entry, tally in survey.tallies {
-    for block in tally.blocks { residents[block] = entry }
+// How many plants a block has on each ground.
+data Planting { wet: Int = 0, dry: Int = 0 }
+
+fn Planting.plus(self, plants: Int, ground: Ground) -> Planting {
+  if ground == :wet {
+    Planting { ..self, wet: @wet + plants }
+  } else {
+    Planting { ..self, dry: @dry + plants }
+  }
+}
+
+fn Planting.is_mixed(self) -> Bool { @wet > 0 and @dry > 0 }
+
+fn Guesser.new(survey: Survey, reach: Reach) -> Guesser {
+  var residents = Map<Block, Entry>(), plantings = List.filled(max_blocks, Planting {})
+  for plot in survey.field.plots {
+    block = plot.block else continue
+    residents[block] = plot.entry() else continue
+    plantings[block] = plantings[block].plus(1, plot.ground)
   }
 
-  residents
+  Guesser { survey, reach, residents, plantings }
 }
 
 // The likeliest swaps come first, and among equals the shortest.
@@ -74,13 +95,22 @@ fn Guesser.guesses_from(self, from: Int, targets: [Int]) -> List<Guess> {
   field = @survey.field
   var guesses = List<Guess>()
   for to in targets {
-    if not field.allows(Swap { from, to }) { continue }
+    if not field.allows(Swap { from, to }) or @would_mix(from, to) { continue }
     there = @worth_of_move(from, to) else continue
     back = @worth_of_move(to, from) else continue
     guesses.push(Guess { cost: -(there + back), distance: field.distance(from, to), from, to })
   }
 
   guesses
+}
+
+// Only a move to an empty plot changes which ground has plants.
+fn Guesser.would_mix(self, from: Int, to: Int) -> Bool {
+  (left, joined) = (@survey.field.plots[from], @survey.field.plots[to])
+  if joined.is_planted() { return false }
+  before = @plantings[joined.block else return false]
+  staying = if left.block == joined.block { before.plus(-1, left.ground) } else { before }
+  staying.plus(1, joined.ground).is_mixed() and not before.is_mixed()
 }
 
 fn Guesser.could_ease(self, problem: Problem, to: Int) -> Bool {

@@ -2,7 +2,7 @@ import ./samples { large_trial }
 
 test "a short search gets the 48 likeliest swaps, with at most 24 for one plant" (seed: u32) {
   survey = Survey(large_trial(seed, 15, 15, 0.7))
-  guesser = Guesser { survey, reach: :short, residents: residents_of(survey) }
+  guesser = Guesser(survey, :short)
   sources = survey.field.indexes_where(it => it.is_planted()).first_items(1 + Int(seed % 6))
   targets = List.filled_by(225, at => at).filter(at => not sources.has(at))
 

@@ -25,7 +25,13 @@ spec fn Suggestion.is_sound(self, field: Field, entries: [Entry]) -> Bool {
 
 // Up to `most` different ways to ease one problem. Swaps that free just one of two neighbors are
 // given only if none is found that frees both.
-pub fn suggest(trial: Trial, survey: Survey, finding: Finding, most: Size, reach: Reach = :full) -> List<Suggestion> {
+pub fn suggest(
+  trial: Trial,
+  survey: Survey,
+  finding: Finding,
+  most: Size,
+  reach: Reach = :full,
+) -> List<Suggestion> {
   proved require survey.is_of(trial)
   claim every suggestion in result { trial.field.allows(suggestion.swap) }
   claim every suggestion in result { suggestion.is_sound(trial.field, trial.entries()) }

@@ -294,3 +294,14 @@ test "the shorter search reaches the one dry plot, at the far end of the largest
   finding = find_problems(trial, survey)[0]
   expect moves(suggest(trial, survey, finding, 2, reach: :short)) == [(0, 899)]
 }
+
+test "the shorter search isn't used up by swaps that would mix a block" {
+  var field = Field(30, 30)
+  for at in 0..900 { field.paint(at, :block(0)) }
+  for at in 30..868 { field.paint(at, :ground(:wet)) }
+  for at in 0..2 { field.paint(at, :variety(1)) }
+  trial = trial_on(field)
+  survey = Survey(trial)
+  finding = find_problems(trial, survey)[0]
+  expect moves(suggest(trial, survey, finding, 2, reach: :short)) == [(1, 868), (0, 868)]
+}
