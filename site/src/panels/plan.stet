@@ -43,8 +43,8 @@ view PlanDialog(on.close) {
     start = copy saved.trial
 
     // A worker keeps the page alive through a long search, but it can't be loaded offline.
-    @plan = await worker.run(() => Plan(start, :full))
-      else Plan(start, reach_without_worker(start.field))
+    @plan =
+      await worker.run(() => Plan(start, :full)) else Plan(start, reach_without_worker(start.field))
   }
 
   fn accept(found: Plan) {

@@ -5,9 +5,23 @@ import ./findings { Problem }
 import ./plot { Entry, max_blocks, max_varieties }
 import ./survey { Survey, Tally }
 
-pub fn is_ruled_out(before: Survey, problem: Problem, swap: Swap) -> Bool {
+// With `must_free_both`, it isn't enough to free one of two constant neighbors from the other.
+pub fn is_ruled_out(before: Survey, problem: Problem, swap: Swap, must_free_both: Bool) -> Bool {
   field = before.field
   after = Preview { field, swap }
+  nearby = [swap.from, swap.to] + field.neighbors(swap.from) + field.neighbors(swap.to)
+  if problem is :same_neighbor(a, b) {
+    ties = [(a, b), (b, a)].filter(it => before.tally(it.0).constant_neighbors.has(it.1))
+    freed = ties.count(it => after.frees(it.0, it.1, nearby))
+    if freed == 0 or (must_free_both and freed < ties.size) { return true }
+  }
+
+  for at in nearby {
+    entry = field.plots[at].entry() else continue
+    if after.has_new_constant_neighbor(before.tally(entry)) { return true }
+  }
+
+  // This comes last, since it goes over every plant.
   groups = after.group_numbers(before.tallies)
   if problem is :cut_off(group) and groups.count(it => it == groups[group[0]]) <= group.size {
     return true
@@ -22,10 +36,7 @@ pub fn is_ruled_out(before: Survey, problem: Problem, swap: Swap) -> Bool {
     }
   }
 
-  nearby = [swap.from, swap.to] + field.neighbors(swap.from) + field.neighbors(swap.to)
-  nearby
-    .filter_map(at => field.plots[at].entry())
-    .any(entry => after.has_new_constant_neighbor(before.tally(entry)))
+  false
 }
 
 // The field as it would be after a swap, without the cost of copying it.
@@ -58,6 +69,11 @@ fn last_from(leads_to: [Int], start: Int) -> Int {
   var at = start
   while leads_to[at] != at { at = leads_to[at] }
   at
+}
+
+// Whether a plant of this entry, in one of these plots, would be away from the neighbor.
+fn Preview.frees(self, entry: Entry, neighbor: Entry, plots: [Int]) -> Bool {
+  plots.any(at => @field.plots[at].entry() == entry and not @entries_beside(at).has(neighbor))
 }
 
 fn Preview.has_new_constant_neighbor(self, was: Tally) -> Bool {

@@ -49,7 +49,9 @@ pub fn suggest(
     invariant every it in halfway { it.is_sound(trial.field, trial.entries()) }
 
     if found.size == most { break }
-    if not trial.field.allows(swap) or is_ruled_out(survey, finding.problem, swap) { continue }
+    if not trial.field.allows(swap) { continue }
+    must_free_both = not found.is_empty() or halfway.size >= most
+    if is_ruled_out(survey, finding.problem, swap, must_free_both) { continue }
     suggestion = suggestion_if_helpful(trial, survey, finding.problem, swap) else continue
     if suggestion.gains.any(gain => gain.half_mends(finding.problem)) {
       halfway.push(suggestion)
