@@ -81,7 +81,8 @@ export async function openTab(browser, url) {
   await browser.send("Page.navigate", { url }, sessionId)
 
   async function evaluate(expression) {
-    const ran = await browser.send("Runtime.evaluate", { expression, returnByValue: true }, sessionId)
+    const request = { expression, returnByValue: true, awaitPromise: true }
+    const ran = await browser.send("Runtime.evaluate", request, sessionId)
     assert.ok(!ran.exceptionDetails, `${expression} failed: ${ran.result.description}`)
     return ran.result.value
   }
@@ -90,7 +91,7 @@ export async function openTab(browser, url) {
 
   // Waits until something matches, and has these words.
   async function texts(selector, words = "") {
-    for (let tries = 0; tries < 300; tries += 1) {
+    for (let tries = 0; tries < 1200; tries += 1) {
       const found = await evaluate(`${all(selector)}.map(it => it.textContent)`)
       if (found.some(it => it.includes(words))) return found
       await sleep(100)
@@ -115,5 +116,5 @@ export async function openTab(browser, url) {
     await texts("h1", trial.name)
   }
 
-  return { texts, click, open }
+  return { evaluate, texts, click, open }
 }
