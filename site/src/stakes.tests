@@ -75,6 +75,32 @@ test "the spreadsheet has the same labels, and no name in it runs as a formula" 
   ]
 }
 
+// One plant of each, walked in this order.
+fn open_labels_of(names: [Str]) -> BrowserTab {
+  var field = Field(1, names.size)
+  for at in 0..names.size { field.paint(at, :variety(at + 1)) }
+  var trial = trial_on(field)
+  for i, name in names { trial.varieties[i].name = name }
+  tab = open_trial(trial)
+  tab.click("Labels")
+  tab
+}
+
+fn names_in_download(tab: BrowserTab, button: Str) -> List<Text> {
+  tab.click(button)
+  file = tab.downloads().last() else panic("nothing was downloaded")
+  csv.rows(file.text(), ',')[1..].map(row => row[2])
+}
+
+test "a label printer gets a seedling's code as it is, and a spreadsheet gets it guarded" {
+  tab = open_labels_of(["12-04", "007", "1E5", "East, late", "=A1"])
+  expect names_in_download(tab, "CSV for a label printer")
+    == ["12-04", "007", "1E5", "East, late", "'=A1"]
+  expect names_in_download(tab, "CSV for a spreadsheet")
+    == ["'12-04", "'007", "'1E5", "East, late", "'=A1"]
+  expect tab.downloads().map(it => it.name) == ["Test label printer.csv", "Test labels.csv"]
+}
+
 const awkward_names = ["East, late", `"Old" Wye`, "12-04", "=A1", "Žatec", "'tis"]
 
 test "the sheet and the spreadsheet each have every planted plot once, in one order" (
