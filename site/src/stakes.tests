@@ -63,7 +63,7 @@ test "the spreadsheet has the same labels, and no name in it runs as a formula" 
   trial.edit_variety(4, "=1+1", 1)
   tab = open_trial(trial)
   tab.click("Labels")
-  tab.click("Download CSV")
+  tab.click("CSV for a spreadsheet")
   expect tab.downloads()[0].name == "Test labels.csv"
   expect tab.downloads()[0].body.starts_with("\u{feff}")
   expect tab.downloads()[0].text().lines() == [
@@ -76,9 +76,13 @@ test "the spreadsheet has the same labels, and no name in it runs as a formula" 
 }
 
 // One plant of each, walked in this order.
-fn open_labels_of(names: [Str]) -> BrowserTab {
-  var field = Field(1, names.size)
-  for at in 0..names.size { field.paint(at, :variety(at + 1)) }
+fn open_labels_of(names: [Text]) -> BrowserTab {
+  var field = Field(10, 20)
+  for i in 0..names.size {
+    (row, step) = (i / 20, i % 20)
+    field.paint(row * 20 + if row % 2 == 0 { step } else { 19 - step }, :variety(i + 1))
+  }
+
   var trial = trial_on(field)
   for i, name in names { trial.varieties[i].name = name }
   tab = open_trial(trial)
@@ -101,9 +105,36 @@ test "a label printer gets a seedling's code as it is, and a spreadsheet gets it
   expect tab.downloads().map(it => it.name) == ["Test label printer.csv", "Test labels.csv"]
 }
 
-const awkward_names = ["East, late", `"Old" Wye`, "12-04", "=A1", "Žatec", "'tis"]
+// Where a spreadsheet may take a cell to begin, whichever separator it's set to.
+fn cell_starts(name: Str) -> List<Text> {
+  name.replace(`"`, "").replace(";", ",").replace("\t", ",").split(',').list().map(it => "{it}")
+}
 
-test "the sheet and the spreadsheet each have every planted plot once, in one order" (
+const name_pieces = ["", "A1", "07", "E5", "'", `"`, ",", ";", "\t", " ", "=", "@", "+", "-"]
+
+test "a label printer gets each name exactly, unless it could run as a formula" {
+  set_time_limit(120s)
+  first = each(name_pieces)
+  names = name_pieces
+    .flat_map(second => name_pieces.map(third => "{first}{second}{third}"))
+    .filter(it => it != "")
+  tab = open_labels_of(names)
+  cells = names_in_download(tab, "CSV for a label printer")
+  guarded = names_in_download(tab, "CSV for a spreadsheet")
+
+  expect cells.size == names.size and guarded.map(it => csv.unescape_formula(it)) == names
+  for i, name in names {
+    has_sign = cell_starts(name).any(it => ["=", "@", "+", "-"].any(sign => it.starts_with(sign)))
+    expect cells[i] == name or ((has_sign or name.starts_with("\t")) and cells[i] == guarded[i])
+    for start in cell_starts(cells[i]) {
+      expect not ["=", "@", "+A1", "-A1"].any(formula => start.starts_with(formula))
+    }
+  }
+}
+
+const awkward_names = ["East, late", `"Old" Wye`, "12-04", "=A1", "Žatec", "'tis", "'07"]
+
+test "the sheet and both files each have every planted plot once, in one order" (
   seed: u32,
   walk: Walk,
 ) {
@@ -125,12 +156,21 @@ test "the sheet and the spreadsheet each have every planted plot once, in one or
   if planted.is_empty() { return }
   tab = open_trial(trial)
   tab.click("Labels")
-  tab.click("Download CSV")
+  tab.click("CSV for a spreadsheet")
+  tab.click("CSV for a label printer")
   tab.click("Print {planted.size.with_noun("label", "labels")}")
   expect on_sheet(tab).sorted() == planted.sorted()
   expect in_spreadsheet(tab) == on_sheet(tab)
   expect tab.texts(css("dialog .stakes small"))
     == List.filled_by(planted.size, i => "Stake {i + 1} of {planted.size} · Test")
+
+  // The printer's file differs from the spreadsheet's only in the names that it doesn't guard.
+  var rows = csv.rows(tab.downloads()[0].text(), ',')
+  for edit row in rows {
+    if row[2] != "'=A1" { row[2] = csv.unescape_formula(row[2]) }
+  }
+
+  expect csv.rows(tab.downloads()[1].text(), ',') == rows
 }
 
 fn on_sheet(tab: BrowserTab) -> List<Text> {
