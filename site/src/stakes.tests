@@ -37,6 +37,12 @@ test "the walk can be changed, and is saved with the trial" {
   expect tab.texts(css(".stakes .name")) == ["V3", "V1", "V4", "V2"]
 }
 
+test "the buttons fit their panel, on a phone too" {
+  tab = open_labels()
+  tab.resize(each(320, 1366), 800)
+  expect not tab.overflows_horizontally(css(".outputs"))
+}
+
 test "clearing the last plant leaves nothing to print" {
   tab = open_field(["1"])
   tab.click("Labels")
@@ -63,7 +69,7 @@ test "the spreadsheet has the same labels, and no name in it runs as a formula" 
   trial.edit_variety(4, "=1+1", 1)
   tab = open_trial(trial)
   tab.click("Labels")
-  tab.click("CSV for a spreadsheet")
+  tab.click("Spreadsheet CSV")
   expect tab.downloads()[0].name == "Test labels.csv"
   expect tab.downloads()[0].body.starts_with("\u{feff}")
   expect tab.downloads()[0].text().lines() == [
@@ -98,9 +104,9 @@ fn names_in_download(tab: BrowserTab, button: Str) -> List<Text> {
 
 test "a label printer gets a seedling's code as it is, and a spreadsheet gets it guarded" {
   tab = open_labels_of(["12-04", "007", "1E5", "East, late", "=A1"])
-  expect names_in_download(tab, "CSV for a label printer")
+  expect names_in_download(tab, "Label printer CSV")
     == ["12-04", "007", "1E5", "East, late", "'=A1"]
-  expect names_in_download(tab, "CSV for a spreadsheet")
+  expect names_in_download(tab, "Spreadsheet CSV")
     == ["'12-04", "'007", "'1E5", "East, late", "'=A1"]
   expect tab.downloads().map(it => it.name) == ["Test label printer.csv", "Test labels.csv"]
 }
@@ -119,8 +125,8 @@ test "a label printer gets each name exactly, unless it could run as a formula" 
     .flat_map(second => name_pieces.map(third => "{first}{second}{third}"))
     .filter(it => it != "")
   tab = open_labels_of(names)
-  cells = names_in_download(tab, "CSV for a label printer")
-  guarded = names_in_download(tab, "CSV for a spreadsheet")
+  cells = names_in_download(tab, "Label printer CSV")
+  guarded = names_in_download(tab, "Spreadsheet CSV")
 
   expect cells.size == names.size and guarded.map(it => csv.unescape_formula(it)) == names
   for i, name in names {
@@ -156,8 +162,8 @@ test "the sheet and both files each have every planted plot once, in one order" 
   if planted.is_empty() { return }
   tab = open_trial(trial)
   tab.click("Labels")
-  tab.click("CSV for a spreadsheet")
-  tab.click("CSV for a label printer")
+  tab.click("Spreadsheet CSV")
+  tab.click("Label printer CSV")
   tab.click("Print {planted.size.with_noun("label", "labels")}")
   expect on_sheet(tab).sorted() == planted.sorted()
   expect in_spreadsheet(tab) == on_sheet(tab)

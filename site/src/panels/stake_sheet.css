@@ -26,7 +26,8 @@ li {
   print-color-adjust: exact;
 }
 
-.name { font-family: var(--font-heading); font-size: 15pt; line-height: 1.15 }
+/* A name keeps its spaces, as it does in the label printer's file. */
+.name { font-family: var(--font-heading); font-size: 15pt; line-height: 1.15; white-space: pre-wrap }
 .place { font-size: 9pt }
 small { color: #57534a; font-size: 7.5pt }
 

@@ -2,7 +2,7 @@
 import browser
 import icons { Icon }
 import ../map/marks { Route }
-import ../rules/label_sheet { labels_as_csv, stakes_for }
+import ../rules/label_sheet { csv_for_printer, csv_for_spreadsheet, stakes_for }
 import ../rules/labels { Corner, Lanes, Walk }
 import ../state/saved
 import ./stake_sheet { PrintDialog, StakeList }
@@ -18,12 +18,17 @@ pub view Stakes() {
   }
 
   <WalkChoices walk={saved.trial.walk}/>
-  <div class="halves">
+  <div class="outputs">
     <button class="primary" on.click={@is_previewing = true}>
       <Icon name={icons.printer}/>
       "Print {@stakes.size.with_noun("label", "labels")}"
     </button>
-    <button on.click={download()}><Icon name={icons.download}/>"Download CSV"</button>
+    <button on.click={download(csv_for_spreadsheet(saved.trial), "labels")}>
+      <Icon name={icons.download}/>"Spreadsheet CSV"
+    </button>
+    <button on.click={download(csv_for_printer(saved.trial), "label printer")}>
+      <Icon name={icons.download}/>"Label printer CSV"
+    </button>
   </div>
   if @is_previewing {
     <PrintDialog trial_name={saved.trial.name} stakes={@stakes} on.close={@is_previewing = false}/>
@@ -49,8 +54,8 @@ view WalkChoices(walk: Walk) {
   </div>
 }
 
-fn download() {
-  Files.download(File([labels_as_csv(saved.trial)], "{saved.trial.name} labels.csv"))
+fn download(text: Str, title: Str) {
+  Files.download(File([text], "{saved.trial.name} {title}.csv"))
 }
 
 pub view StakesMarks() {

@@ -1,5 +1,4 @@
-// The labels in words: as stakes to print, and as a spreadsheet for a label printer or a field
-// book.
+// The labels in words: as stakes to print, and as CSV for a spreadsheet or a label printer.
 import csv
 import ./field { Field }
 import ./labels { Label, labels_for }
@@ -63,7 +62,7 @@ const headings: List<Text> = [
 // Excel needs this mark to read accents.
 const byte_order_mark = "\u{feff}"
 
-pub fn labels_as_csv(trial: Trial) -> Text {
+pub fn csv_for_spreadsheet(trial: Trial) -> Text {
   // The file reads back as just these rows, whatever commas, quotes or line breaks a name has.
   claim result.starts_with(byte_order_mark)
     and csv.is_written_table(
@@ -73,15 +72,20 @@ pub fn labels_as_csv(trial: Trial) -> Text {
       true,
     )
 
-  byte_order_mark + written([headings] + label_rows(trial))
+  byte_order_mark + written([headings] + label_rows(trial), is_guarded: true)
 }
 
-fn written(rows: [List<Text>]) -> Text {
+fn written(rows: [List<Text>], is_guarded: Bool) -> Text {
   proved require every row in rows { row.size > 0 }
-  claim csv.is_written_table(result, rows, ',', true)
+  claim csv.is_written_table(result, rows, ',', is_guarded)
 
-  // A breeder's name for a seedling, such as 12-04, mustn't be read as a date.
-  var writer = csv.Writer.for_people(',', columns: [:general, :general, :words])
+  var writer = if is_guarded {
+    // A breeder's name for a seedling, such as 12-04, mustn't be read as a date.
+    csv.Writer.for_people(',', columns: [:general, :general, :words])
+  } else {
+    csv.Writer.for_programs(',')
+  }
+
   for done, row in rows {
     spec earlier = writer.pending_text()
     writer.write_row(row)
@@ -89,6 +93,30 @@ fn written(rows: [List<Text>]) -> Text {
   }
 
   writer.take_text()
+}
+
+pub fn csv_for_printer(trial: Trial) -> Text {
+  byte_order_mark + printer_lines(trial).join("")
+}
+
+fn printer_lines(trial: Trial) -> List<Text> {
+  spec rows = [headings] + label_rows(trial)
+
+  // Each row has a line that reads back as it. Only a formula has a guard to take off first.
+  claim result.size == rows.size and every i, row in rows {
+    csv.is_written_table(result[i], [row], ',', could_run_as_formula(row[2]))
+  }
+
+  all_rows = [headings] + label_rows(trial)
+  all_rows.map(row => written([row], is_guarded: could_run_as_formula(row[2])))
+}
+
+// The writer knows, and marks such a name with a '. It also doubles the ' of a name such as '07,
+// which is no formula, so those are hidden from it.
+fn could_run_as_formula(name: Str) -> Bool {
+  var writer = csv.Writer.for_people(',')
+  writer.write_row([name.replace("'", "x")])
+  writer.take_text().contains("'")
 }
 
 // The row's Row and Plot cells lead to this plot.
