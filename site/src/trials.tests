@@ -1,6 +1,6 @@
 import json
 import test_tabs { BrowserTab, css }
-import ./driving { open_field, saved_field, saved_trial }
+import ./driving { open_field, open_trial, saved_field, saved_trial }
 import ./rules/example { example_trial }
 import ./rules/samples { random_trial, trial_of }
 import ./rules/sketch { sketch }
@@ -113,4 +113,33 @@ test "a file that isn't a sound trial is refused" {
 
   expect tab.is_visible("That file isn't a trial that this page saved.")
   expect saved_trial(tab) == trial_of(["A1"])
+}
+
+// A trial as someone might leave it after editing its file.
+fn trial_naming(names: [Str]) -> Trial {
+  var trial = trial_of(["A1 A2 A3 A4"])
+  for i, name in names { trial.varieties[i].name = name }
+  trial
+}
+
+test "a file that gives two varieties one name is refused" {
+  tab = open_field(["A1"])
+  open_file(tab, json.encode(trial_naming(["Wren", "wren"])))
+  expect tab.is_visible("That file has two varieties called Wren, so it wasn't opened.")
+  expect saved_trial(tab) == trial_of(["A1"]) and tab.count(css("dialog")) == 0
+
+  open_file(tab, json.encode(trial_naming(["Wren", "Wren 2"])))
+  tab.click("Open")
+  expect saved_trial(tab) == trial_naming(["Wren", "Wren 2"])
+}
+
+test "a saved trial with two Wrens still loads, and one can be renamed" {
+  tab = open_trial(trial_naming(["Wren", "Wren"]))
+  tab.reload()
+  tab.click("Varieties")
+  expect tab.texts(css(".variety-table .name")) == ["Wren", "Wren", "V3", "V4"]
+  tab.click(css(".variety-table button", text: "2 Wren"))
+  tab.type("Name", "Teal")
+  tab.click("Save")
+  expect saved_trial(tab) == trial_naming(["Wren", "Teal"])
 }
