@@ -133,6 +133,37 @@ test "a file that gives two varieties one name is refused" {
   expect saved_trial(tab) == trial_naming(["Wren", "Wren 2"])
 }
 
+test "a file's names are refused just when they would be if they were typed" {
+  set_time_limit(120s)
+  (name, other) = each(
+    ("Wren", "Wren"),
+    ("Wren", "WREN"),
+    ("Wren", " Wren\u{a0}"),
+    ("Wren", "\u{feff}wren"),
+    ("Žatec", "z\u{30c}atec"),
+    ("Žatec", "Zatec"),
+    ("Wren 2", "Wren  2"),
+    ("007", "7"),
+  )
+
+  (first, second) = each((1, 2), (1, 4), (3, 4))
+  var typed = trial_naming([])
+  typed.edit_variety(first, name, 1)
+  var edited = copy typed
+  edited.varieties[second - 1].name = other
+
+  tab = open_field(["A1"])
+  open_file(tab, json.encode(edited))
+  typed.edit_variety(second, other, 1) catch _ {
+    expect tab.has_text(css(".toast"), "called {name},") and tab.count(css("dialog")) == 0
+    expect saved_trial(tab) == trial_of(["A1"])
+    return
+  }
+
+  tab.click("Open")
+  expect saved_trial(tab) == edited
+}
+
 test "a saved trial with two Wrens still loads, and one can be renamed" {
   tab = open_trial(trial_naming(["Wren", "Wren"]))
   tab.reload()
