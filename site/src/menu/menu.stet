@@ -59,10 +59,17 @@ fn save_file() {
 action open_file(file: File) {
   queue if running
 
-  match json.try_decode<Trial>(await Files.read_text(file) else "") {
-    some(trial) => open_trial(trial)
-    none => toasts.show("That file isn't a trial that this page saved.", kind: :error)
+  trial = json.try_decode<Trial>(await Files.read_text(file) else "") else {
+    toasts.show("That file isn't a trial that this page saved.", kind: :error)
+    return
   }
+
+  if trial.shared_name() is some(name) {
+    toasts.show("That file has two varieties called {name}, so it wasn't opened.", kind: :error)
+    return
+  }
+
+  open_trial(trial)
 }
 
 // Undo doesn't outlast a reload, so it isn't enough to protect a season's work.

@@ -96,6 +96,19 @@ fn Trial.free_name(self, typed: Str, entry: Entry) -> Name {
   name
 }
 
+// A name that two varieties have. The type allows that, so that a trial which was saved with one
+// still loads.
+pub fn Trial.shared_name(self) -> Name? {
+  claim (result is none) == @varieties.all_distinct(variety => unicode.name_key(variety.name))
+
+  keys = @varieties.map(variety => unicode.name_key(variety.name))
+  for later, key in keys {
+    if keys[..later].find(key) is some(earlier) { return @varieties[earlier].name }
+  }
+
+  none
+}
+
 // The variety gets the lowest number that's free.
 fn Trial.add_variety(edit self, name: Str, plants: Stock) {
   var at = 0
