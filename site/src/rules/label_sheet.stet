@@ -95,9 +95,7 @@ fn written(rows: [List<Text>], is_guarded: Bool) -> Text {
   writer.take_text()
 }
 
-pub fn csv_for_printer(trial: Trial) -> Text {
-  byte_order_mark + printer_lines(trial).join("")
-}
+pub fn csv_for_printer(trial: Trial) -> Text { byte_order_mark + printer_lines(trial).join("") }
 
 fn printer_lines(trial: Trial) -> List<Text> {
   spec rows = [headings] + label_rows(trial)
