@@ -1,6 +1,6 @@
 import test_tabs { css, open_tab }
 import ./driving { open_field, open_trial, press_on_map, saved_field }
-import ./rules/samples { trial_of }
+import ./rules/samples { forty_pairs, trial_of }
 import ./rules/sketch { sketch }
 
 with test_tabs
@@ -13,13 +13,19 @@ test "the example's verdict and problems" {
 
   expect tab.attribute(css(".verdict .bar div"), "style")?.contains("70%") == true
   expect tab.texts(css(".headline")) == [
-    "7 varieties are cut off from the rest",
+    "Shrike, Siskin and 5 more are cut off from the rest",
     "Block G mixes wet and dry ground",
     "Heron is crowded onto wet ground",
     "Curlew is crowded onto the edge",
     "Kestrel is crowded onto the edge",
     "Firecrest is always beside Pipit",
   ]
+}
+
+test "forty varieties in pairs have a different headline for each cut-off group" {
+  headlines = open_trial(forty_pairs(10)).texts(css(".headline"))
+  expect headlines[0] == "V2 and V6 are cut off from the rest"
+  expect headlines.size == 71 and Set.of(headlines).size == 71
 }
 
 test "a problem opens to give its figures, and folds away again" {

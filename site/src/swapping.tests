@@ -114,7 +114,7 @@ test "a block isn't mixed even if that's the only way to link a group" {
   tab = open_field(["A1 A2 A1 A2 #", "B3! B4! ~B B3! B4!"])
   wait_for_swaps(tab)
   expect tab.texts(css(".open .headline, .no-swap, .swap"))
-    == ["2 varieties are cut off from the rest", no_swap]
+    == ["V3 and V4 are cut off from the rest", no_swap]
 
   tab.click("Suggest swaps for all")
   wait_for_swaps(tab)

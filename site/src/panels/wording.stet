@@ -4,13 +4,14 @@ import ../rules/plot { Entry, block_name }
 import ../rules/shortlist { full_search_plots }
 import ../rules/trial { Trial }
 
-const most_names = 8
+const names_in_explanation = 8
+const names_in_headline = 3
 
 pub const partial_search_note =
   "The search didn't try every swap, since this field has over {full_search_plots} usable plots."
 
 // Gives "Avocet, Bittern and Chough". A long list ends with how many more there are.
-pub fn listing(trial: Trial, entries: [Entry]) -> Text {
+pub fn listing(trial: Trial, entries: [Entry], most_names: Size = names_in_explanation) -> Text {
   var names = entries.map(entry => trial.name_of(entry))
   if names.size > most_names {
     names.truncate(most_names - 1)
@@ -21,9 +22,10 @@ pub fn listing(trial: Trial, entries: [Entry]) -> Text {
   if names.is_empty() { last } else { "{names.join(", ")} and {last}" }
 }
 
-// Gives "Avocet is" or "3 varieties are".
+// Gives "Avocet is" or "Avocet, Bittern and 5 more are".
 fn subject(trial: Trial, entries: [Entry]) -> Text {
-  if entries is [only] { "{trial.name_of(only)} is" } else { "{entries.size} varieties are" }
+  names = listing(trial, entries, most_names: names_in_headline)
+  if entries.size == 1 { "{names} is" } else { "{names} are" }
 }
 
 pub fn headline(trial: Trial, finding: Finding) -> Text {
