@@ -7,6 +7,7 @@
   --trouble: light-dark(#b8281a, #ff9585);
   --swap: light-dark(#1743c4, #9db5ff);
   --grass: #446633;
+  --star: #ffd43b;
 }
 
 /* A name may be long, with no space at which to break it. */

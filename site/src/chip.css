@@ -1,4 +1,5 @@
 .entry-chip {
+  position: relative;
   display: inline-grid;
   flex: none;
   place-items: center;
@@ -13,3 +14,6 @@
   line-height: 1;
   white-space: nowrap;
 }
+
+.star { position: absolute; top: -0.25em; right: -0.45em }
+.star :global(svg) { display: block; width: 1.15em; height: 1.15em; fill: var(--star) }

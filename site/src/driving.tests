@@ -13,6 +13,16 @@ pub fn open_trial(trial: Trial) -> BrowserTab {
 
 pub fn open_field(lines: [Str]) -> BrowserTab { open_trial(trial_of(lines)) }
 
+pub fn choose(tab: BrowserTab, item: Str) {
+  tab.click("More")
+  tab.click(item)
+}
+
+pub fn open_file(tab: BrowserTab, text: Str) {
+  tab.add_file("trial.json", "application/json", text.bytes)
+  tab.type(css("input[type=file]"), "trial.json")
+}
+
 pub fn wait_for_swaps(tab: BrowserTab) {
   expect becomes_true(30s, () => not tab.is_visible("Looking for swaps…"))
 }

@@ -41,9 +41,10 @@ view VarietyChoices() {
   <div class="varieties" role="group" aria-label="Varieties to paint">
     for variety in saved.trial.varieties {
       placed = saved.survey.tally(variety.entry).plots.size
+      mark = if variety.is_standard { ", standard" } else { "" }
       <button
         class="plain"
-        aria-label="{variety.name}, {placed} of {variety.plants} placed"
+        aria-label="{variety.name}{mark}, {placed} of {variety.plants} placed"
         aria-pressed={tools.entry == variety.entry}
         on.click={tools.choose_variety(variety.entry)}
       >

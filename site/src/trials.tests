@@ -1,22 +1,12 @@
 import json
-import test_tabs { BrowserTab, css }
-import ./driving { open_field, open_trial, saved_field, saved_trial }
+import test_tabs { css }
+import ./driving { choose, open_field, open_file, open_trial, saved_field, saved_trial }
 import ./rules/example { example_trial }
 import ./rules/samples { random_trial, trial_of }
 import ./rules/sketch { sketch }
 import ./rules/trial { Trial }
 
 with test_tabs
-
-fn choose(tab: BrowserTab, item: Str) {
-  tab.click("More")
-  tab.click(item)
-}
-
-fn open_file(tab: BrowserTab, text: Str) {
-  tab.add_file("trial.json", "application/json", text.bytes)
-  tab.type(css("input[type=file]"), "trial.json")
-}
 
 test "a new trial is an empty field, and Undo brings back the old one" {
   tab = open_field(["A1!"])

@@ -25,6 +25,8 @@ text { text-anchor: middle; dominant-baseline: central; font-weight: 700 }
 .cone.established .body { fill: oklch(0.42 0.1 var(--hue)); stroke-width: 2 }
 .cone.established text { fill: white }
 
+.star { fill: var(--star); stroke: #1d2117; stroke-linejoin: round }
+
 .block-border { stroke: #4a3a24; stroke-width: 2 }
 .block-tag rect { fill: #4a3a24 }
 .block-tag text { font-size: 9px; fill: #fff8e8 }

@@ -1,11 +1,12 @@
 // The parts of the map that show what's in the field.
 import ../rules/field { Field }
-import ../rules/plot { Plant, Plot, block_name, max_blocks }
+import ../rules/plot { Entry, Plant, Plot, block_name, max_blocks }
 import ./geometry { center, hue_of, margin, middle_of, outline }
 
 const cone_path = "M0-13C9-14 14-8 13 0C12 8 5 14 0 17C-5 14-12 8-13 0C-14-8-9-14 0-13Z"
 const bracts_path = "M-11 5Q-6 11 0 9Q6 11 11 5M-5 13Q-1 13 0 9Q1 13 5 13M0-13Q0-16 3-17"
 const ripples_path = "M-19-12q3-3 6 0t6 0M7-16q3-3 6 0t6 0M-19 16q3-3 6 0t6 0M7 13q3-3 6 0t6 0"
+const star_path = "M12-19l2.1 4.5 4.9.6-3.6 3.4.9 4.9-4.3-2.4-4.3 2.4.9-4.9-3.6-3.4 4.9-.6z"
 const tufts_path = "M-11-3l-2-5M-9-3v-7M-7-3l2-5M6 12l-2-5M8 12v-7M10 12l2-5"
 
 pub view Rulers(field: Field) {
@@ -19,17 +20,17 @@ pub view Rulers(field: Field) {
   </g>
 }
 
-pub view Plots(field: Field) {
+pub view Plots(field: Field, standards: [Entry]) {
   for at, plot in field.plots key at {
     middle = center(field, at)
     <g class="plot" id="plot-{at}" transform="translate({middle.x} {middle.y})">
-      <PlotPicture plot={plot}/>
+      <PlotPicture plot={plot} is_standard={plot.entry() is some(it) and standards.has(it)}/>
     </g>
   }
 }
 
 // It's drawn round the origin.
-pub view PlotPicture(plot: Plot) {
+pub view PlotPicture(plot: Plot, is_standard: Bool) {
   <rect
     class="ground ground-{plot.ground.name}"
     class.in-block={plot.block is not none}
@@ -44,6 +45,7 @@ pub view PlotPicture(plot: Plot) {
     <path class="tufts" d={tufts_path}/>
   } else if plot.plant is some(plant) {
     <Cone key={plant.entry} plant={plant}/>
+    if is_standard { <path class="star" d={star_path}/> }
   } else {
     <circle class="hole" r="2.5"/>
   }

@@ -41,7 +41,7 @@ pub view FieldMap(children: view()) {
       on.blur={gesture.reset()}
     >
       <Rulers field={@field}/>
-      <Plots field={@field}/>
+      <Plots field={@field} standards={saved.standards}/>
       <Blocks field={@field}>children()</Blocks>
       if tools.entry is some(entry) {
         plots = @field.indexes_where(plot => plot.entry() == entry)
@@ -97,5 +97,6 @@ fn describe(trial: Trial, at: Int) -> Text {
   if plot.ground == :wet { facts.push("wet") }
   if trial.field.is_edge(at) { facts.push("edge") }
   if plot.is_established() { facts.push("established") }
+  if plot.entry() is some(entry) and trial.standards().has(entry) { facts.push("standard") }
   facts.join(" · ")
 }

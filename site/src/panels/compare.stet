@@ -59,7 +59,9 @@ fn answer(link_count: Int?) -> Text {
 view Picker(label: Str, entry: Entry, on.pick: Entry) {
   <select aria-label={label} value={entry} on.change={on.pick(value)}>
     for variety in saved.trial.varieties {
-      <option value={variety.entry}>{variety.name}</option>
+      <option value={variety.entry}>
+        if variety.is_standard { "{variety.name} ★" } else { {variety.name} }
+      </option>
     }
   </select>
 }

@@ -28,6 +28,9 @@ pub view Varieties() {
 
   <AddButton label="Add varieties"/>
   <Spares/>
+  if not saved.trial.varieties.is_empty() {
+    <small class="muted">"Pick a name to edit it, or to mark it as a standard."</small>
+  }
   <VarietyTable on.pick={@editing = saved.trial.variety(value)}/>
 
   // Another tab may remove the variety, and even give its number to a new one.

@@ -59,11 +59,15 @@ view AddVarieties(on.close) {
 pub view EditVariety(variety: Variety, on.close) {
   var name: Text = variety.name
   var plants: Stock? = variety.plants
+  var is_standard = variety.is_standard
   var refusal = ""
 
   fn save() {
-    (new_name, new_plants) = (copy @name, @plants else return)
-    saved.change(trial => trial.edit_variety(variety.entry, new_name, new_plants)) catch reason {
+    (new_name, new_plants, new_mark) = (copy @name, @plants else return, @is_standard)
+    saved.change(trial => {
+      trial.edit_variety(variety.entry, new_name, new_plants)
+      trial.mark_standard(variety.entry, new_mark)
+    }) catch reason {
       @refusal = reason.message()
       return
     }
@@ -90,6 +94,10 @@ pub view EditVariety(variety: Variety, on.close) {
   >
     <label>"Name" <input required autofocus value={edit @name}/></label>
     <label>"Plants you have" <input inputmode="numeric" required value={edit @plants}/></label>
+    <label>
+      <input type="checkbox" checked={edit @is_standard}/>
+      "A standard, to grow in every block"
+    </label>
     <button type="button" class="ghost danger" on.click={remove()}>"Remove this variety"</button>
   </FormDialog>
 }

@@ -1,6 +1,7 @@
 import random
 import ./example { example_trial }
 import ./field { Field, Side }
+import ./plot { Entry }
 import ./sketch { sketch }
 import ./trial { Trial, Variety }
 
@@ -16,6 +17,12 @@ pub fn trial_on(field: Field) -> Trial {
 }
 
 pub fn trial_of(lines: [Str]) -> Trial { trial_on(sketch(lines)) }
+
+pub fn with_standards(trial: Trial, standards: [Entry]) -> Trial {
+  var marked = trial
+  for entry in standards { marked.mark_standard(entry, true) }
+  marked
+}
 
 // A small field with a bit of everything, which is the same for the same seed.
 pub fn random_trial(seed: u32) -> Trial {

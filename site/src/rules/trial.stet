@@ -8,8 +8,9 @@ import ./plot { Entry, max_varieties }
 pub type Name = Text where 1 <= it.char_count() <= 40
 pub type Stock = Int where 1 <= it <= 900, "Enter a number from 1 to 900."
 
-// `plants` is how many the breeder has, whether or not they're on the map.
-pub data Variety { key entry: Entry, name: Name, plants: Stock }
+// `plants` is how many the breeder has, whether or not they're on the map. A standard is a known
+// hop, which the others are judged against in every block.
+pub data Variety { key entry: Entry, name: Name, plants: Stock, is_standard: Bool = false }
 
 pub data Trial { name: Name, varieties: List<Variety>, field: Field, walk: Walk = Walk {} }
   where are_in_order(varieties) and lists_every_plant(varieties, field)
@@ -59,6 +60,15 @@ pub fn Trial.entries(self) -> List<Entry> {
   }
 
   @varieties.map(variety => variety.entry)
+}
+
+pub fn Trial.standards(self) -> List<Entry> {
+  claim every entry: Entry {
+    result.has(entry)
+      == any variety in @varieties { variety.entry == entry and variety.is_standard }
+  }
+
+  @varieties.filter(variety => variety.is_standard).map(variety => variety.entry)
 }
 
 pub fn Trial.variety(self, entry: Entry) -> Variety? {
@@ -151,7 +161,12 @@ pub fn Trial.add_varieties(edit self, list: Str, usual_plants: Stock) {
 // allow(slow-guard): One pass over the trial is cheap for an edit that's made by hand.
 pub fn Trial.edit_variety(edit self, entry: Entry, name: Str, plants: Stock) {
   at = @entries().find(entry) else return
-  @varieties[at] = Variety { entry, name: @free_name(name, entry), plants }
+  @varieties[at] = Variety { ..@varieties[at], name: @free_name(name, entry), plants }
+}
+
+pub fn Trial.mark_standard(edit self, entry: Entry, is_standard: Bool) {
+  at = @entries().find(entry) else return
+  @varieties[at].is_standard = is_standard
 }
 
 // Its plots are left empty, and the other varieties keep their numbers.

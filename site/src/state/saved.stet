@@ -14,6 +14,7 @@ live store =
 
 pub live trial = @store.value
 pub live survey = Survey(@trial)
+pub live standards = @trial.standards()
 pub live is_unreadable = @store.is_unreadable
 pub live can_undo = @history.can_undo()
 pub live can_redo = @history.can_redo()

@@ -1,0 +1,79 @@
+import test_tabs { BrowserTab, css }
+import ./driving { choose, open_field, open_file, open_trial, press_on_map, saved_trial }
+import ./rules/samples { trial_of, with_standards }
+
+with test_tabs
+
+fn toggle_standard(tab: BrowserTab, name: Str) {
+  tab.click("Varieties")
+  tab.click("Edit {name}")
+  tab.click("A standard, to grow in every block")
+  tab.click("Save")
+}
+
+test "a standard has a star in the lists, and on each of its plots" {
+  tab = open_field(["A1 A2 A3 A2!"])
+  expect tab.count(css("#map .star, .entry-chip .star")) == 0
+  toggle_standard(tab, "V2")
+  expect tab.count(css("#map .star")) == 2 and tab.count(css("#plot-1 .star, #plot-3 .star")) == 2
+  expect tab.texts(css(".toolbox button:has(.star) .name, tbody button:has(.star) .name"))
+    == ["V2", "V2"]
+  expect tab.is_visible("V2, standard, 2 of 2 placed")
+
+  press_on_map(tab, "right")
+  expect tab.texts(css("#readout")) == ["V2 · row 1, plot 2 · block A · edge · standard"]
+  tab.click("Compare")
+  expect tab.texts(css("option"))[..3] == ["V1", "V2 ★", "V3"]
+}
+
+test "the printed map and its key have the stars too" {
+  tab = open_trial(with_standards(trial_of(["A1 A2"]), [2]))
+  tab.set_printing(true)
+  expect tab.is_visible(css("#plot-1 .star")) and tab.is_visible(css(".legend .star"))
+  expect tab.is_visible(css(".printed-key li:last-child .star"))
+  expect tab.count(css(".printed-key .star")) == 1
+}
+
+test "any varieties can be marked or unmarked, and each change is undone by itself" {
+  tab = open_field(["A1 A2 A3"])
+  for name in ["V1", "V3", "V1"] { toggle_standard(tab, name) }
+  expect saved_trial(tab).standards() == [3]
+  tab.click("Undo")
+  expect saved_trial(tab).standards() == [1, 3]
+}
+
+test "a mark survives a reload, a rename, and saving to a file and opening it" {
+  tab = open_field(["A1 A2"])
+  toggle_standard(tab, "V2")
+  tab.reload()
+  tab.click("Varieties")
+  tab.click("Edit V2")
+  tab.type("Name", "Cascade")
+  tab.click("Save")
+  choose(tab, "Save to a file")
+  choose(tab, "Open the example")
+  tab.click("Open")
+  expect tab.count(css("#map .star")) == 0
+
+  open_file(tab, tab.downloads()[0].text())
+  tab.click("Open")
+  expect tab.texts(css(".toolbox button:has(.star) .name")) == ["Cascade"]
+}
+
+const before_standards = `{"name":"Test","varieties":[{"entry":1,"name":"V1","plants":1}],`
+  + `"field":{"rows":1,"columns":1,"plots":[{"ground":"dry","block":0,`
+  + `"plant":{"entry":1,"is_established":true}}]},"walk":{"start":"top_left","lanes":"rows"}}`
+
+test "a file or a save from before there were standards opens with none" {
+  tab = open_trial(with_standards(trial_of(["A1 A2"]), [1]))
+  if each(true, false) {
+    open_file(tab, before_standards)
+    tab.click("Open")
+  } else {
+    tab.store(:unsent, "trial", before_standards)
+    tab.reload()
+  }
+
+  expect saved_trial(tab) == trial_of(["A1!"])
+  expect tab.texts(css("#map .cone")) == ["1"] and tab.count(css("#map .star")) == 0
+}
