@@ -60,6 +60,20 @@ test "a mark survives a reload, a rename, and saving to a file and opening it" {
   expect tab.texts(css(".toolbox button:has(.star) .name")) == ["Cascade"]
 }
 
+test "a missing standard's problem counts the blocks that lack it, and outlines them" {
+  var trial = with_standards(trial_of(["A1 A2 B2 B C D2"]), [1])
+  trial.edit_variety(1, "Cascade", 1)
+  tab = open_trial(trial)
+  expect tab.texts(css(".headline, .explanation")) == [
+    "Cascade is missing from 2 blocks",
+    "The plants in blocks B and D have no Cascade to be judged against.",
+  ]
+
+  expect tab.attribute(css(".outline-trouble .line"), "d")
+    == "M106 26h40M106 66h40M106 26v40M146 26h40M146 66h40M186 26v40"
+      + "M226 26h40M226 66h40M226 26v40M266 26v40"
+}
+
 const before_standards = `{"name":"Test","varieties":[{"entry":1,"name":"V1","plants":1}],`
   + `"field":{"rows":1,"columns":1,"plots":[{"ground":"dry","block":0,`
   + `"plant":{"entry":1,"is_established":true}}]},"walk":{"start":"top_left","lanes":"rows"}}`

@@ -138,6 +138,7 @@ view ProblemIcon(problem: Problem) {
     :unplanted(_) | :overplanted(_) => <Icon name={icons.sprout}/>
     :cut_off(_) => <Icon name={icons.unlink}/>
     :unblocked | :mixed_block(_) => <Icon name={icons.layout_dashboard}/>
+    :missing_standard(_) => <Icon name={icons.star}/>
     :crowded(_, :wet) => <Icon name={icons.droplets}/>
     :crowded(_, :edge) => <Icon name={icons.wind}/>
     :same_neighbor(_, _) => <Icon name={icons.magnet}/>

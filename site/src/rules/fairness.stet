@@ -67,6 +67,23 @@ pub spec fn plants_outside_blocks(field: Field, entry: Entry) -> Int {
   plots_of(field, entry).count(at => field.plots.get(at)?.block is none)
 }
 
+pub spec fn has_plants(field: Field, block: Int) -> Bool {
+  any plot in field.plots { plot.block is some(it) and it == block and plot.plant is not none }
+}
+
+// The variety is on the map, and this block has plants, but none of that variety's.
+pub spec fn is_missing_from(field: Field, entry: Entry, block: Int) -> Bool {
+  opaque
+  0 <= block < max_blocks
+    and not plots_of(field, entry).is_empty()
+    and has_plants(field, block)
+    and not grows_in(field.plots, entry, block)
+}
+
+pub spec fn missing_count(field: Field, entry: Entry) -> Int {
+  range_list(0, max_blocks).count(block => is_missing_from(field, entry, block))
+}
+
 // The block has plants on wet ground and on dry.
 pub spec fn is_mixed(field: Field, block: Block) -> Bool {
   opaque

@@ -4,8 +4,8 @@ import ./fairness { is_always_beside, is_crowded, is_in_a_block, is_mixed }
 import ./field { Field }
 import ./plot { Block, Entry, max_blocks }
 import ./reporting {
-  are_real, is_cut_off, misses_no_crowding, misses_no_group, misses_no_neighbors, reports,
-  reports_as_cut_off, reports_neighbors_of,
+  are_real, is_cut_off, misses_no_crowding, misses_no_group, misses_no_neighbors,
+  misses_no_standard, reports, reports_as_cut_off, reports_neighbors_of,
 }
 import ./survey { Hazard, Survey }
 import ./trial { Trial }
@@ -18,6 +18,8 @@ pub type Problem =
   | unblocked
   // The block has plants on wet ground and on dry, so its soil isn't similar after all.
   | mixed_block(Block)
+  // Some blocks have plants, but none of this standard's.
+  | missing_standard(Entry)
   | crowded(Entry, Hazard)
   | same_neighbor(entry: Entry, neighbor: Entry)
   // The variety has more plots than there are plants of it.
@@ -27,7 +29,7 @@ pub fn Problem.calls_for_swap(self) -> Bool {
   self is :cut_off(_) | :unblocked | :crowded(_, _) | :same_neighbor(_, _)
 }
 
-// `plots` are those that hold the plants concerned.
+// `plots` are those that hold the plants concerned, or else the blocks that lack a standard.
 pub data Finding { problem: Problem, plots: List<Int> }
 
 pub fn find_problems(trial: Trial, survey: Survey) -> List<Finding> {
@@ -36,11 +38,13 @@ pub fn find_problems(trial: Trial, survey: Survey) -> List<Finding> {
   claim if field == trial.field { misses_no_group(result, field) }
   claim misses_no_crowding(result, field, :wet) and misses_no_crowding(result, field, :edge)
   claim misses_no_neighbors(result, field)
+  claim misses_no_standard(result, field, survey.standards)
 
   unplanted(trial, survey)
     + cut_off(trial, survey)
     + unblocked(survey)
     + mixed_blocks(survey)
+    + missing_standards(survey)
     + crowded(survey, :wet)
     + crowded(survey, :edge)
     + same_neighbors(survey)
@@ -151,6 +155,24 @@ pub fn mixes_ground(field: Field, block: Block) -> Bool {
 
   field.plots.any(plot => plot.block == block and plot.is_planted() and plot.ground == :wet)
     and field.plots.any(plot => plot.block == block and plot.is_planted() and plot.ground == :dry)
+}
+
+fn missing_standards(survey: Survey) -> List<Finding> {
+  claim are_real(result, survey.field)
+  claim misses_no_standard(result, survey.field, survey.standards)
+
+  var found = List<Finding>()
+  for done, entry in survey.standards {
+    invariant are_real(found, survey.field)
+    invariant misses_no_standard(found, survey.field, survey.standards[..done])
+
+    lacking = survey.blocks_lacking(entry)
+    if lacking.is_empty() { continue }
+    plots = survey.field.indexes_where(plot => plot.block is some(block) and lacking.has(block))
+    found.push(Finding { problem: :missing_standard(entry), plots })
+  }
+
+  found
 }
 
 fn crowded(survey: Survey, hazard: Hazard) -> List<Finding> {

@@ -1,4 +1,4 @@
-import ./samples { trial_of }
+import ./samples { trial_of, with_standards }
 
 fn findings_in(trial: Trial) -> List<Finding> { find_problems(trial, Survey(trial)) }
 
@@ -22,6 +22,24 @@ test "plants outside the blocks are one problem, and not a group each" {
 test "a block is mixed only if it has plants on both kinds of ground" {
   expect problems(["~A1 A A1"]) == [:mixed_block(0)]
   expect problems(["A1 ~A A1"]).is_empty()
+}
+
+test "a standard is missing from the blocks that have plants but lack it, with all their plots" {
+  trial = with_standards(trial_of(["A1 A2 A3 . B2 B . C . D3"]), [1])
+  expect findings_in(trial) == [Finding { problem: :missing_standard(1), plots: [4, 5, 9] }]
+}
+
+test "a standard is missing even if it's only outside the blocks, but not if it's off the map" {
+  var trial = trial_of(["1 . A2"])
+  trial.add_varieties("Cascade", 3)
+  expect findings_in(with_standards(trial, [1, 3])).map(it => it.problem)
+    == [:unplanted([3]), :unblocked, :missing_standard(1)]
+}
+
+test "missing standards are listed after mixed blocks, and before crowding" {
+  trial = with_standards(trial_of(["~A1 A2 . B2 . B3"]), [1, 2, 3])
+  expect findings_in(trial).map(it => it.problem)
+    == [:mixed_block(0), :missing_standard(1), :missing_standard(3), :crowded(1, :wet)]
 }
 
 test "over half of a variety's plots on wet ground is a problem, but half isn't" {

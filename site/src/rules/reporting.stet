@@ -1,7 +1,8 @@
 // What it means for a list of findings to be right about a field. Nothing here runs. It covers the
-// kinds of problem that SPEC.md names: cut-off groups, crowding and constant neighbors.
+// kinds of problem that SPEC.md names: cut-off groups, crowding and constant neighbors. It also
+// covers missing standards.
 import ./chains { are_linked }
-import ./fairness { is_always_beside, is_crowded, is_in_a_block }
+import ./fairness { is_always_beside, is_crowded, is_in_a_block, missing_count }
 import ./field { Field }
 import ./findings { Finding, Problem }
 import ./plot { Entry }
@@ -14,6 +15,7 @@ pub spec fn are_real(findings: [Finding], field: Field) -> Bool {
 spec fn is_real(problem: Problem, field: Field) -> Bool {
   match problem {
     :cut_off(group) => is_cut_off(field, group)
+    :missing_standard(entry) => missing_count(field, entry) > 0
     :crowded(entry, hazard) => is_crowded(field, entry, hazard)
     :same_neighbor(entry, neighbor) => is_always_beside(field, entry, neighbor)
     :unplanted(_) | :unblocked | :mixed_block(_) | :overplanted(_) => true
@@ -44,6 +46,12 @@ pub spec fn misses_no_group(findings: [Finding], field: Field) -> Bool {
         reports_as_cut_off(findings, a) or reports_as_cut_off(findings, b)
       }
     }
+  }
+}
+
+pub spec fn misses_no_standard(findings: [Finding], field: Field, standards: [Entry]) -> Bool {
+  every entry in standards {
+    if missing_count(field, entry) > 0 { reports(findings, :missing_standard(entry)) }
   }
 }
 

@@ -119,7 +119,7 @@ fn Guesser.could_ease(self, problem: Problem, to: Int) -> Bool {
     :unblocked => @survey.field.plots[to].block is not none
     :crowded(_, hazard) => not @survey.is_exposed(to, hazard)
     :same_neighbor(_, _) => true
-    :unplanted(_) | :mixed_block(_) | :overplanted(_) => false
+    :unplanted(_) | :mixed_block(_) | :missing_standard(_) | :overplanted(_) => false
   }
 }
 

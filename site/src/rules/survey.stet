@@ -2,12 +2,12 @@
 // this.
 import ./chains { are_all_linked, grows_in, linked_pairs }
 import ./fairness {
-  blocks_of, grows_at, grows_beside, has_hazard, hazard_area, is_always_beside, is_crowded,
-  plants_on, plants_outside_blocks, plots_of, usable_area,
+  blocks_of, grows_at, grows_beside, has_hazard, has_plants, hazard_area, is_always_beside,
+  is_crowded, is_missing_from, missing_count, plants_on, plants_outside_blocks, plots_of, usable_area,
 }
 import ./field { Field }
 import ./linking { Groups, find_groups, pair_count }
-import ./plot { Block, Entry }
+import ./plot { Block, Entry, max_blocks }
 import ./trial { Trial }
 
 // Something about a plot that changes the yield of whatever grows there.
@@ -56,7 +56,9 @@ spec fn fair_share(plots: Int, exposed_area: Int, area: Int) -> Int {
 
 pub type Survey {
   pub readonly field: Field,
+  pub readonly standards: List<Entry>,
   edges: List<Bool>,
+  planted_blocks: Set<Block>,
   pub readonly groups: Groups,
   pub readonly tallies: Map<Entry, Tally>,
   pub readonly comparable_pairs: Int,
@@ -65,6 +67,7 @@ pub type Survey {
   claim every entry, tally in @tallies { tally.entry == entry and tally.is_of(@field) }
   claim every entry: Entry { @tallies.has(entry) or plots_of(@field, entry).is_empty() }
   claim are_edges_of(@edges, @field)
+  claim every block: Block { @planted_blocks.has(block) == has_plants(@field, block) }
 
 spec fn are_edges_of(edges: [Bool], field: Field) -> Bool {
   edges.size == field.plots.size
@@ -72,7 +75,9 @@ spec fn are_edges_of(edges: [Bool], field: Field) -> Bool {
 }
 
 pub spec fn Survey.is_of(self, trial: Trial) -> Bool {
-  @field == trial.field and @comparable_pairs == linked_pairs(trial.field.plots, trial.entries())
+  @field == trial.field
+    and @standards == trial.standards()
+    and @comparable_pairs == linked_pairs(trial.field.plots, trial.entries())
 }
 
 pub fn Survey.new(trial: Trial) -> Survey {
@@ -121,7 +126,9 @@ pub fn Survey.new(trial: Trial) -> Survey {
   groups = find_groups(field.plots)
   Survey {
     field,
+    standards: trial.standards(),
     edges,
+    planted_blocks: planted_blocks(field),
     groups,
     tallies,
     comparable_pairs: groups.comparable_pairs(trial.entries()),
@@ -141,6 +148,27 @@ pub fn Survey.is_exposed(self, at: Int, hazard: Hazard) -> Bool {
     :wet => @field.plots[at].ground == :wet
     :edge => @edges[at]
   }
+}
+
+// The blocks that have plants, but none of this variety. There are none if it isn't on the map.
+pub fn Survey.blocks_lacking(self, entry: Entry) -> List<Block> {
+  claim result.size == missing_count(@field, entry)
+  claim every block: Block { result.has(block) == is_missing_from(@field, entry, block) }
+
+  tally = @tally(entry)
+  var lacking = List<Block>()
+  for block in 0..max_blocks {
+    invariant lacking.size == range_list(0, block).count(it => is_missing_from(@field, entry, it))
+    invariant every it: Block {
+      lacking.has(it) == (it < block and is_missing_from(@field, entry, it))
+    }
+
+    if not tally.plots.is_empty() and @planted_blocks.has(block) and not tally.blocks.has(block) {
+      lacking.push(block)
+    }
+  }
+
+  lacking
 }
 
 pub fn Tally.exposure(self, hazard: Hazard) -> Exposure {
@@ -176,6 +204,17 @@ fn plots_by_entry(trial: Trial) -> Map<Entry, List<Int>> {
   }
 
   found
+}
+
+fn planted_blocks(field: Field) -> Set<Block> {
+  claim every block: Block { result.has(block) == has_plants(field, block) }
+
+  var planted = Set<Block>()
+  for plot in field.plots {
+    if plot.is_planted() and plot.block is some(block) { planted.add(block) }
+  }
+
+  planted
 }
 
 fn blocks_at(field: Field, plots: [Int]) -> List<Block> {

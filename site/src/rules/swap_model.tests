@@ -78,7 +78,7 @@ pub fn Outcome.eases(self, problem: Problem) -> Bool {
     :unblocked => @before.any((entry, was) => @after[entry].outside_blocks < was.outside_blocks)
     :crowded(entry, hazard) => @after[entry].crowding[hazard] < @before[entry].crowding[hazard]
     :same_neighbor(a, b) => @frees(a, b) or @frees(b, a)
-    :unplanted(_) | :mixed_block(_) | :overplanted(_) => false
+    :unplanted(_) | :mixed_block(_) | :missing_standard(_) | :overplanted(_) => false
   }
 }
 
