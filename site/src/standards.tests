@@ -1,5 +1,7 @@
 import test_tabs { BrowserTab, css }
-import ./driving { choose, open_field, open_file, open_trial, press_on_map, saved_trial }
+import ./driving {
+  choose, open_field, open_file, open_trial, press_on_map, saved_trial, wait_for_swaps,
+}
 import ./rules/samples { trial_of, with_standards }
 
 with test_tabs
@@ -72,6 +74,36 @@ test "a missing standard's problem counts the blocks that lack it, and outlines 
   expect tab.attribute(css(".outline-trouble .line"), "d")
     == "M106 26h40M106 66h40M106 26v40M146 26h40M146 66h40M186 26v40"
       + "M226 26h40M226 66h40M226 26v40M266 26v40"
+}
+
+test "a swap brings a standard into a block that lacks it, and says so" {
+  trial = trial_of(["A1! A2! A3! A1 B4! B B5! B2!"])
+  expect open_trial(trial).count(css(".headline")) == 0
+
+  tab = open_trial(with_standards(trial, [1]))
+  wait_for_swaps(tab)
+  expect tab.texts(css(".headline, .swap b, .swap small, .gains")) == [
+    "V1 is missing from 1 block",
+    "V1",
+    "row 1, plot 4",
+    "Empty plot",
+    "row 1, plot 6",
+    "Leaves V1 missing from fewer blocks.",
+  ]
+
+  tab.click("Make swap 1")
+  expect tab.count(css(".headline")) == 0
+}
+
+test "no swap is offered that would start a block without the standard" {
+  is_marked = each(true, false)
+  var trial = trial_of(["A1! A2 A2", "A B A", "A A A"])
+  trial.mark_standard(1, is_marked)
+  tab = open_trial(trial)
+  tab.click("V2 is crowded onto the edge")
+  wait_for_swaps(tab)
+  expect tab.count(css(".no-swap")) == Int(is_marked)
+  expect tab.texts(css(".swap small")).has("row 2, plot 2") == not is_marked
 }
 
 const before_standards = `{"name":"Test","varieties":[{"entry":1,"name":"V1","plants":1}],`

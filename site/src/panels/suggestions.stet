@@ -29,6 +29,7 @@ fn describe(trial: Trial, gain: Gain) -> Text {
   match gain {
     :links(pairs) => "Links {pairs.with_noun("more pair", "more pairs")}."
     :into_block(entry) => "Brings {trial.name_of(entry)} into a block."
+    :less_missing(entry) => "Leaves {trial.name_of(entry)} missing from fewer blocks."
     :less_crowded(entry, :wet) => "Moves {trial.name_of(entry)} off wet ground."
     :less_crowded(entry, :edge) => "Moves {trial.name_of(entry)} off the edge."
     :parted(a, b) => "Parts {trial.name_of(a)} from {trial.name_of(b)}."

@@ -1,7 +1,7 @@
 // Judges a swap, by comparing the surveys from before it and after it.
 import ./fairness {
   have_same_totals, is_always_beside, is_crowded, is_harmless, is_no_worse_off, keeps_links,
-  mixes_no_block, plants_on, plants_outside_blocks,
+  keeps_standards, missing_count, mixes_no_block, plants_on, plants_outside_blocks,
 }
 import ./field { Field }
 import ./findings { Problem, mixes_ground }
@@ -11,6 +11,8 @@ import ./survey { Hazard, Survey, Tally }
 pub type Gain =
   | links(pairs: Int)
   | into_block(Entry)
+  // The standard is missing from fewer blocks.
+  | less_missing(Entry)
   | less_crowded(Entry, Hazard)
   | parted(entry: Entry, neighbor: Entry)
   // One is no longer always beside the other, which stays always beside it.
@@ -22,6 +24,7 @@ pub spec fn Gain.is_true(self, before: Field, after: Field, new_pairs: Int) -> B
   match self {
     :links(pairs) => pairs > 0 and pairs == new_pairs
     :into_block(entry) => plants_outside_blocks(after, entry) < plants_outside_blocks(before, entry)
+    :less_missing(entry) => missing_count(after, entry) < missing_count(before, entry)
     :less_crowded(entry, hazard) => is_crowded(before, entry, hazard)
       and plants_on(after, entry, hazard) < plants_on(before, entry, hazard)
     :parted(a, b) => is_freed(before, after, a, b) and not is_always_beside(after, b, a)
@@ -42,6 +45,14 @@ pub fn gains_between(before: Survey, after: Survey) -> List<Gain> {
   var gains = List<Gain>()
   new_pairs = after.comparable_pairs - before.comparable_pairs
   if new_pairs > 0 { gains.push(:links(new_pairs)) }
+
+  for entry in before.standards {
+    invariant every gain in gains { gain.is_true(before.field, after.field, new_pairs) }
+
+    if after.blocks_lacking(entry).size < before.blocks_lacking(entry).size {
+      gains.push(:less_missing(entry))
+    }
+  }
 
   for entry, was in before.tallies {
     invariant every gain in gains { gain.is_true(before.field, after.field, new_pairs) }
@@ -74,6 +85,7 @@ pub fn Gain.eases(self, problem: Problem, after: Survey) -> Bool {
       and after.tallies.count((entry, _) => after.groups.are_comparable(entry, group[0]))
         > group.size
     :into_block(_) => problem is :unblocked
+    :less_missing(entry) => problem == :missing_standard(entry)
     :less_crowded(entry, hazard) => problem == :crowded(entry, hazard)
     :parted(a, b) | :half_parted(a, b) => is_about_neighbors(problem, a, b)
   }
@@ -90,7 +102,7 @@ fn is_about_neighbors(problem: Problem, a: Entry, b: Entry) -> Bool {
 // Whether any variety or block is worse off in any way, however much another has gained.
 pub fn does_harm(before: Survey, after: Survey) -> Bool {
   proved require have_same_totals(before.field, after.field)
-  claim result == not is_harmless(before.field, after.field)
+  claim result == not is_harmless(before.field, after.field, before.standards)
 
   prove every entry: Entry {
     if not before.tallies.has(entry) { is_no_worse_off(before.field, after.field, entry) }
@@ -101,6 +113,13 @@ pub fn does_harm(before: Survey, after: Survey) -> Bool {
   before.tallies.any((entry, _) => is_worse(before, after, entry))
     or loses_a_link(before, after)
     or mixes_a_block(before.field, after.field)
+    or sets_back_a_standard(before, after)
+}
+
+fn sets_back_a_standard(before: Survey, after: Survey) -> Bool {
+  claim result == not keeps_standards(before.field, after.field, before.standards)
+
+  before.standards.any(it => after.blocks_lacking(it).size > before.blocks_lacking(it).size)
 }
 
 fn mixes_a_block(before: Field, after: Field) -> Bool {

@@ -96,11 +96,13 @@ spec fn has_plant_on(field: Field, block: Block, ground: Ground) -> Bool {
   }
 }
 
-// No comparison is lost, no block is newly mixed, and no variety is worse off.
-pub spec fn is_harmless(before: Field, after: Field) -> Bool {
+// No comparison is lost, no block is newly mixed, no standard is missing from more blocks, and no
+// variety is worse off.
+pub spec fn is_harmless(before: Field, after: Field, standards: [Entry]) -> Bool {
   opaque
   keeps_links(before, after)
     and mixes_no_block(before, after)
+    and keeps_standards(before, after, standards)
     and every entry: Entry { is_no_worse_off(before, after, entry) }
 }
 
@@ -108,6 +110,10 @@ pub spec fn mixes_no_block(before: Field, after: Field) -> Bool {
   every block: Block {
     if is_mixed(after, block) { is_mixed(before, block) }
   }
+}
+
+pub spec fn keeps_standards(before: Field, after: Field, standards: [Entry]) -> Bool {
+  every entry in standards { missing_count(after, entry) <= missing_count(before, entry) }
 }
 
 pub spec fn keeps_links(before: Field, after: Field) -> Bool {

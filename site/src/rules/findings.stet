@@ -26,7 +26,7 @@ pub type Problem =
   | overplanted(Entry)
 
 pub fn Problem.calls_for_swap(self) -> Bool {
-  self is :cut_off(_) | :unblocked | :crowded(_, _) | :same_neighbor(_, _)
+  self is :cut_off(_) | :unblocked | :missing_standard(_) | :crowded(_, _) | :same_neighbor(_, _)
 }
 
 // `plots` are those that hold the plants concerned, or else the blocks that lack a standard.

@@ -24,6 +24,13 @@ pub fn with_standards(trial: Trial, standards: [Entry]) -> Trial {
   marked
 }
 
+// Marks up to three varieties, which are the same for the same seed.
+pub fn with_drawn_standards(trial: Trial, seed: u32) -> Trial {
+  var rng = random.new(seed)
+  count = rng.between(1, 3)
+  with_standards(trial, rng.sample(trial.entries(), count))
+}
+
 // A small field with a bit of everything, which is the same for the same seed.
 pub fn random_trial(seed: u32) -> Trial {
   var rng = random.new(seed)

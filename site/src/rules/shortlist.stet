@@ -27,6 +27,10 @@ pub fn reach_without_worker(field: Field) -> Reach {
 pub fn likely_swaps(survey: Survey, finding: Finding, reach: Reach) -> List<Swap> {
   field = survey.field
   guesser = Guesser(survey, reach)
+  if finding.problem is :missing_standard(entry) {
+    return guesser.swaps_for_standard(entry, finding)
+  }
+
   free = field.indexes_where(plot => plot.is_free())
   outward =
     guesser.swaps_between(finding.plots, free.filter(to => guesser.could_ease(finding.problem, to)))
@@ -63,6 +67,8 @@ fn Planting.plus(self, plants: Int, ground: Ground) -> Planting {
   }
 }
 
+fn Planting.size(self) -> Int { @wet + @dry }
+
 fn Planting.is_mixed(self) -> Bool { @wet > 0 and @dry > 0 }
 
 fn Guesser.new(survey: Survey, reach: Reach) -> Guesser {
@@ -74,6 +80,31 @@ fn Guesser.new(survey: Survey, reach: Reach) -> Guesser {
   }
 
   Guesser { survey, reach, residents, plantings }
+}
+
+// Either the standard comes into a block that lacks it, or such a block's only plant leaves.
+fn Guesser.swaps_for_standard(self, entry: Entry, finding: Finding) -> List<Swap> {
+  field = @survey.field
+  tally = @survey.tally(entry)
+  gaps = field.indexes_where(plot => plot.is_free() and not plot.is_planted())
+
+  // It's no use to leave other plants without the standard.
+  spare = tally.plots.filter(at => not is_last_in(tally, field.plots[at].block))
+  alone = tally.plots.filter(at => @is_alone(at))
+  strays = finding.plots.filter(at => @is_alone(at))
+  @swaps_between(spare, finding.plots)
+    + @swaps_between(alone, finding.plots.filter(at => not field.plots[at].is_planted()))
+    + @swaps_between(strays, gaps.filter(at => not @is_in_empty_block(at)))
+}
+
+// Whether this plot has the only plant in its block.
+fn Guesser.is_alone(self, at: Int) -> Bool {
+  plot = @survey.field.plots[at]
+  plot.is_planted() and plot.block is some(block) and @plantings[block].size() == 1
+}
+
+fn Guesser.is_in_empty_block(self, at: Int) -> Bool {
+  @survey.field.plots[at].block is some(block) and @plantings[block].size() == 0
 }
 
 // The likeliest swaps come first, and among equals the shortest.
@@ -96,6 +127,7 @@ fn Guesser.guesses_from(self, from: Int, targets: [Int]) -> List<Guess> {
   var guesses = List<Guess>()
   for to in targets {
     if not field.allows(Swap { from, to }) or @would_mix(from, to) { continue }
+    if @would_outrun_a_standard(from, to) { continue }
     there = @worth_of_move(from, to) else continue
     back = @worth_of_move(to, from) else continue
     guesses.push(Guess { cost: -(there + back), distance: field.distance(from, to), from, to })
@@ -113,13 +145,23 @@ fn Guesser.would_mix(self, from: Int, to: Int) -> Bool {
   staying.plus(1, joined.ground).is_mixed() and not before.is_mixed()
 }
 
+// A move that makes one more block with plants harms each standard that doesn't gain a block by it.
+fn Guesser.would_outrun_a_standard(self, from: Int, to: Int) -> Bool {
+  if not @is_in_empty_block(to) or @is_alone(from) { return false }
+  left = @survey.field.plots[from]
+  @survey.standards.any(entry => {
+    tally = @survey.tally(entry)
+    not tally.plots.is_empty() and (left.entry() != entry or is_last_in(tally, left.block))
+  })
+}
+
 fn Guesser.could_ease(self, problem: Problem, to: Int) -> Bool {
   match problem {
     :cut_off(group) => @is_in_another_group(to, group[0])
     :unblocked => @survey.field.plots[to].block is not none
     :crowded(_, hazard) => not @survey.is_exposed(to, hazard)
-    :same_neighbor(_, _) => true
-    :unplanted(_) | :mixed_block(_) | :missing_standard(_) | :overplanted(_) => false
+    :missing_standard(_) | :same_neighbor(_, _) => true
+    :unplanted(_) | :mixed_block(_) | :overplanted(_) => false
   }
 }
 
@@ -150,7 +192,8 @@ fn Guesser.worth_of_move(self, from: Int, to: Int) -> Int? {
 fn worth_of_blocks(tally: Tally, leaves: Block?, joins: Block?) -> Int? {
   if leaves == joins { return 0 }
   new_block = try joins
-  old_block = leaves else return 1
-  is_last_there = tally.blocks.count(block => block == old_block) == 1
-  if is_last_there and tally.blocks.has(new_block) { none } else { 0 }
+  if leaves is none { return 1 }
+  if is_last_in(tally, leaves) and tally.blocks.has(new_block) { none } else { 0 }
 }
+
+fn is_last_in(tally: Tally, block: Block?) -> Bool { tally.blocks.count(it => it == block) == 1 }

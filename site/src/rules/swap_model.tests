@@ -5,6 +5,7 @@ import ./field { Field, Swap }
 import ./findings { Problem }
 import ./plot { Block, Entry, Plot }
 import ./survey { Hazard }
+import ./trial { Trial }
 
 // How one variety fares.
 pub data Standing {
@@ -12,6 +13,8 @@ pub data Standing {
   group: Int,
   blocks: Int,
   outside_blocks: Int,
+  // How many blocks have plants but lack it, or 0 if it isn't a standard.
+  missing_from: Int,
   // How many of its plots have each hazard, or 0 if it isn't crowded onto it.
   crowding: Map<Hazard, Int>,
   always_beside: List<Entry>,
@@ -20,12 +23,13 @@ pub data Standing {
 pub data Outcome { swap: Swap, before: Map<Entry, Standing>, after: Map<Entry, Standing> }
 
 // Each swap is here once, with its earlier plot first.
-pub fn harmless_swaps(field: Field) -> List<Outcome> {
-  before = standings(field)
+pub fn harmless_swaps(trial: Trial) -> List<Outcome> {
+  field = trial.field
+  before = standings(field, trial)
   var found = List<Outcome>()
   for from in 0..field.plots.size {
     for to in from + 1..field.plots.size {
-      found.push(outcome_if_harmless(field, before, Swap { from, to }) else continue)
+      found.push(outcome_if_harmless(trial, before, Swap { from, to }) else continue)
     }
   }
 
@@ -33,12 +37,13 @@ pub fn harmless_swaps(field: Field) -> List<Outcome> {
 }
 
 // It's none if the swap isn't allowed, or does harm.
-pub fn judge(field: Field, swap: Swap) -> Outcome? {
-  outcome_if_harmless(field, standings(field), swap)
+pub fn judge(trial: Trial, swap: Swap) -> Outcome? {
+  outcome_if_harmless(trial, standings(trial.field, trial), swap)
 }
 
-fn outcome_if_harmless(field: Field, before: Map<Entry, Standing>, swap: Swap) -> Outcome? {
-  after = standings(try dig(field, swap))
+fn outcome_if_harmless(trial: Trial, before: Map<Entry, Standing>, swap: Swap) -> Outcome? {
+  field = trial.field
+  after = standings(try dig(field, swap), trial)
   if not is_harmless(before, after) or not blocks_mixed_by(field, swap).is_empty() { return none }
   Outcome { swap, before, after }
 }
@@ -76,9 +81,10 @@ pub fn Outcome.eases(self, problem: Problem) -> Bool {
   match problem {
     :cut_off(group) => @after.count((_, it) => it.group == @after[group[0]].group) > group.size
     :unblocked => @before.any((entry, was) => @after[entry].outside_blocks < was.outside_blocks)
+    :missing_standard(entry) => @after[entry].missing_from < @before[entry].missing_from
     :crowded(entry, hazard) => @after[entry].crowding[hazard] < @before[entry].crowding[hazard]
     :same_neighbor(a, b) => @frees(a, b) or @frees(b, a)
-    :unplanted(_) | :mixed_block(_) | :missing_standard(_) | :overplanted(_) => false
+    :unplanted(_) | :mixed_block(_) | :overplanted(_) => false
   }
 }
 
@@ -87,6 +93,7 @@ pub fn Outcome.bears_out(self, gain: Gain) -> Bool {
   match gain {
     :links(pairs) => pairs > 0 and linked_pairs(@after) == linked_pairs(@before) + pairs
     :into_block(entry) => @after[entry].outside_blocks < @before[entry].outside_blocks
+    :less_missing(entry) => @eases(:missing_standard(entry))
     :less_crowded(entry, hazard) => @eases(:crowded(entry, hazard))
     :parted(a, b) => @parts(a, b)
     :half_parted(freed, stays) => @frees(freed, stays) and @after[stays].always_beside.has(freed)
@@ -115,6 +122,7 @@ fn is_harmless(before: Map<Entry, Standing>, after: Map<Entry, Standing>) -> Boo
       and now.always_beside.all(other => was.always_beside.has(other))
       and now.blocks >= was.blocks
       and now.outside_blocks <= was.outside_blocks
+      and now.missing_from <= was.missing_from
   })
 }
 
@@ -148,10 +156,12 @@ fn Site.has(self, hazard: Hazard) -> Bool {
   }
 }
 
-fn standings(field: Field) -> Map<Entry, Standing> {
+// The trial only says which varieties are standards.
+fn standings(field: Field, trial: Trial) -> Map<Entry, Standing> {
   sites = sites_in(field)
   areas = Map.of(Hazard.all, hazard => (hazard, sites.count(it => it.has(hazard))))
   by_entry = sites.filter(it => it.plot.plant is not none).group_by(it => it.plot.plant?.entry)
+  standards = trial.varieties.filter(it => it.is_standard).map(it => it.entry)
 
   var found = Map<Entry, Standing>()
   for entry, group in lowest_linked(field) {
@@ -160,6 +170,7 @@ fn standings(field: Field) -> Map<Entry, Standing> {
       group,
       blocks: Set.of(own.filter_map(it => it.plot.block)).size,
       outside_blocks: own.count(it => it.plot.block is none),
+      missing_from: if standards.has(entry) { blocks_without(field, own) } else { 0 },
       crowding: Map.of(Hazard.all, it => (it, crowded_plots(own, it, areas[it], sites.size))),
       always_beside: own[0].beside.filter_map(it => it.plant?.entry).filter(other => {
         other != entry
@@ -170,6 +181,11 @@ fn standings(field: Field) -> Map<Entry, Standing> {
   }
 
   found
+}
+
+fn blocks_without(field: Field, own: [Site]) -> Int {
+  planted = Set.of(field.plots.filter(it => it.plant is not none).filter_map(it => it.block))
+  planted.count(block => not own.any(it => it.plot.block == block))
 }
 
 fn crowded_plots(own: [Site], hazard: Hazard, hazard_area: Int, field_area: Int) -> Int {

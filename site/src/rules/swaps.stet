@@ -13,12 +13,12 @@ import ./trial { Trial }
 pub data Suggestion { swap: Swap, gains: List<Gain> }
 
 // The swap is allowed on this field, it does no harm, and all that it says is true.
-spec fn Suggestion.is_sound(self, field: Field, entries: [Entry]) -> Bool {
+spec fn Suggestion.is_sound(self, field: Field, entries: [Entry], standards: [Entry]) -> Bool {
   opaque
   after = field.traded(@swap)
   new_pairs = linked_pairs(after.plots, entries) - linked_pairs(field.plots, entries)
   field.allows(@swap)
-    and is_harmless(field, after)
+    and is_harmless(field, after, standards)
     and @gains.size > 0
     and (every gain in @gains { gain.is_true(field, after, new_pairs) })
 }
@@ -34,7 +34,9 @@ pub fn suggest(
 ) -> List<Suggestion> {
   proved require survey.is_of(trial)
   claim every suggestion in result { trial.field.allows(suggestion.swap) }
-  claim every suggestion in result { suggestion.is_sound(trial.field, trial.entries()) }
+  claim every suggestion in result {
+    suggestion.is_sound(trial.field, trial.entries(), trial.standards())
+  }
 
   // Nobody is told to dig up an established plant, even if they make the swap with a spade.
   claim every suggestion in result {
@@ -45,8 +47,8 @@ pub fn suggest(
 
   var found = List<Suggestion>(), halfway = List<Suggestion>()
   for swap in likely_swaps(survey, finding, reach) {
-    invariant every it in found { it.is_sound(trial.field, trial.entries()) }
-    invariant every it in halfway { it.is_sound(trial.field, trial.entries()) }
+    invariant every it in found { it.is_sound(trial.field, trial.entries(), trial.standards()) }
+    invariant every it in halfway { it.is_sound(trial.field, trial.entries(), trial.standards()) }
 
     if found.size == most { break }
     if not trial.field.allows(swap) { continue }
@@ -72,7 +74,7 @@ fn suggestion_if_helpful(
 ) -> Suggestion? {
   proved require before.is_of(trial) and trial.field.allows(swap)
   claim if result is some(it) {
-    it.swap == swap and it.is_sound(trial.field, trial.entries())
+    it.swap == swap and it.is_sound(trial.field, trial.entries(), trial.standards())
   }
 
   var field = trial.field
@@ -111,7 +113,11 @@ pub fn after_swaps(field: Field, swaps: [Swap]) -> Field {
 spec fn can_be_followed(steps: [Suggestion], trial: Trial) -> Bool {
   opaque
   every done, step in steps {
-    step.is_sound(dug(trial.field, steps[..done].map(it => it.swap)), trial.entries())
+    step.is_sound(
+      dug(trial.field, steps[..done].map(it => it.swap)),
+      trial.entries(),
+      trial.standards(),
+    )
   }
 }
 
@@ -121,7 +127,7 @@ spec fn digs_only_where_free(field: Field, swap: Swap) -> Bool {
 
 proof fn plan_grows(steps: [Suggestion], step: Suggestion, trial: Trial, field: Field) {
   require can_be_followed(steps, trial) and field == dug(trial.field, steps.map(it => it.swap))
-  require step.is_sound(field, trial.entries())
+  require step.is_sound(field, trial.entries(), trial.standards())
   claim can_be_followed(steps + [step], trial)
   claim field.traded(step.swap) == dug(trial.field, (steps + [step]).map(it => it.swap))
 

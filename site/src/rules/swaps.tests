@@ -2,12 +2,12 @@ import random
 import ./example { example_trial }
 import ./samples {
   clumped_trial, established_example, forty_pairs, large_trial, random_trial, side_by_side_trial,
-  trial_of, trial_on,
+  trial_of, trial_on, with_drawn_standards, with_standards,
 }
 import ./swap_model { dig, harmless_swaps, judge }
 
-fn suggestions_for(problem: Problem, lines: [Str]) -> List<Suggestion> {
-  trial = trial_of(lines)
+fn suggestions_for(problem: Problem, lines: [Str], standards: [Entry] = []) -> List<Suggestion> {
+  trial = with_standards(trial_of(lines), standards)
   survey = Survey(trial)
   findings = find_problems(trial, survey)
   finding =
@@ -87,6 +87,17 @@ test "a plant outside the blocks is brought in" {
   expect suggestions_for(:unblocked, ["1 A A2"])[0].gains == [:links(1), :into_block(1)]
 }
 
+test "a standard's problem is also eased by emptying a block that lacks it" {
+  found = suggestions_for(:missing_standard(1), ["A1! A B2 C"], standards: [1])
+  expect moves(found) == [(2, 1)] and found[0].gains == [:links(1), :less_missing(1)]
+}
+
+test "a standard that isn't on the map holds no swap back" {
+  var trial = trial_of(["A1! A2 A2", "A B A", "A A A"])
+  trial.add_varieties("Cascade", 3)
+  expect plan_swaps(with_standards(trial, [3])).map(it => it.swap.to) == [4]
+}
+
 test "no step of a plan loses a comparison, mixes a block, or gives a variety a new problem" (
   seed: u32,
 ) {
@@ -125,7 +136,7 @@ fn in_order(swap: Swap) -> (Int, Int) { (min(swap.from, swap.to), max(swap.from,
 
 fn expect_just_the_helpful_swaps(trial: Trial) {
   survey = Survey(trial)
-  harmless = harmless_swaps(trial.field)
+  harmless = harmless_swaps(trial)
   for finding in find_problems(trial, survey) {
     var wanted = harmless.filter(it => it.eases(finding.problem))
     if finding.problem is :same_neighbor(a, b) and wanted.any(it => it.parts(a, b)) {
@@ -146,6 +157,26 @@ test "a problem is offered just the harmless swaps that ease it, each once" (see
   set_time_limit(120s)
   expect_just_the_helpful_swaps(random_trial(seed))
   expect_just_the_helpful_swaps(clumped_trial(seed))
+}
+
+test "with standards too, a problem is offered just the harmless swaps that ease it" (seed: u32) {
+  set_time_limit(120s)
+  for trial in [random_trial(seed), clumped_trial(seed), thinned(random_trial(seed))] {
+    marked = with_drawn_standards(trial, seed)
+    expect_just_the_helpful_swaps(marked)
+    expect_true_gains(marked)
+    expect left_by_plan(marked) == []
+  }
+}
+
+// Leaves a third of the plants, so that a swap is likely to start a block or to empty one.
+fn thinned(trial: Trial) -> Trial {
+  var field = trial.field
+  for at in 0..field.plots.size {
+    if at % 3 != 0 { field.paint(at, :variety(none)) }
+  }
+
+  trial_on(field)
 }
 
 test "no helpful swap is missed on a field of just 200 usable plots" {
@@ -178,6 +209,14 @@ test "no helpful swap is missed on a larger field, up to 30 by 30" {
   expect left_by_plan(trial) == []
 }
 
+test "no helpful swap is missed on a larger field that has standards" {
+  set_time_limit(120s)
+  seed = u32(each(1..=3))
+  trial = with_drawn_standards(mostly_established(large_trial(seed, 15, 15, 0.99), seed), seed)
+  expect_just_the_helpful_swaps(trial)
+  expect left_by_plan(trial) == []
+}
+
 test "no helpful swap is missed on a larger field whose groups are all cut off" {
   set_time_limit(120s)
   (rows, columns, block_width) = each((14, 16, 4), (20, 20, 4), (12, 30, 6))
@@ -186,25 +225,28 @@ test "no helpful swap is missed on a larger field whose groups are all cut off" 
   expect left_by_plan(trial) == []
 }
 
-test "all that a swap says is true once it's made" (seed: u32) {
-  set_time_limit(120s)
-  for trial in [random_trial(seed), clumped_trial(seed)] {
-    survey = Survey(trial)
-    outcomes = Map.of(harmless_swaps(trial.field), it => (in_order(it.swap), it))
-    for finding in find_problems(trial, survey) {
-      for suggestion in suggest(trial, survey, finding, every_swap) {
-        outcome = outcomes[in_order(suggestion.swap)]
-        expect suggestion.gains.filter(gain => not outcome.bears_out(gain)) == []
-      }
+fn expect_true_gains(trial: Trial) {
+  survey = Survey(trial)
+  outcomes = Map.of(harmless_swaps(trial), it => (in_order(it.swap), it))
+  for finding in find_problems(trial, survey) {
+    for suggestion in suggest(trial, survey, finding, every_swap) {
+      outcome = outcomes[in_order(suggestion.swap)]
+      expect suggestion.gains.filter(gain => not outcome.bears_out(gain)) == []
     }
   }
+}
+
+test "all that a swap says is true once it's made" (seed: u32) {
+  set_time_limit(120s)
+  expect_true_gains(random_trial(seed))
+  expect_true_gains(clumped_trial(seed))
 }
 
 // The harmless swaps that would still ease a problem, once the whole plan has been made.
 fn left_by_plan(trial: Trial) -> List<Swap> {
   planned = Trial { ..trial, field: after_swaps(trial.field, plan_swaps(trial).map(it => it.swap)) }
   findings = find_problems(planned, Survey(planned))
-  harmless_swaps(planned.field)
+  harmless_swaps(planned)
     .filter(outcome => findings.any(it => outcome.eases(it.problem)))
     .map(outcome => outcome.swap)
 }
@@ -228,7 +270,7 @@ test "each of 49 cut-off groups gets a suggestion, on a field of 400 plots" {
   expect groups.size == 49
   for finding in groups {
     expect suggest(trial, survey, finding, 1) is [only]
-      and judge(trial.field, only.swap)?.eases(finding.problem) == true
+      and judge(trial, only.swap)?.eases(finding.problem) == true
   }
 }
 
@@ -252,7 +294,7 @@ test "past 200 usable plots, each swap that's offered is helpful, and is there o
   expect shortlist.reach_without_worker(trial.field) == :short
   expect Set.of(found.map(it => in_order(it.swap))).size == found.size
   for suggestion in found {
-    expect judge(trial.field, suggestion.swap) is some(outcome)
+    expect judge(trial, suggestion.swap) is some(outcome)
       and outcome.eases(finding.problem)
       and suggestion.gains.all(gain => outcome.bears_out(gain))
   }
@@ -266,7 +308,7 @@ test "past 200 usable plots, each step of a plan eases a problem that's still th
   steps = plan_swaps(trial, reach: reach)
   for step in steps {
     findings = find_problems(trial, Survey(trial))
-    expect judge(trial.field, step.swap) is some(outcome)
+    expect judge(trial, step.swap) is some(outcome)
       and findings.any(it => outcome.eases(it.problem))
       and step.gains.all(gain => outcome.bears_out(gain))
 
