@@ -49,7 +49,7 @@ spec fn keeps_plants(before: Field, after: Field) -> Bool {
     and every at, plot in before.plots { plot.plant is none or after.plots[at] == plot }
 }
 
-fn counts_by_block(field: Field, entry: Entry) -> Map<Block?, Int> {
+pub fn counts_by_block(field: Field, entry: Entry) -> Map<Block?, Int> {
   var counts = Map<Block?, Int>()
   for plot in field.plots {
     if plot.entry() == entry { counts.get_or_insert(plot.block, 0) += 1 }

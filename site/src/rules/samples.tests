@@ -85,6 +85,26 @@ pub fn forty_pairs(rows: Side) -> Trial {
   trial_on(side_by_side_trial(10, 8, 2).field.resized(rows, 8) else panic("no plant is cut off"))
 }
 
+// Five empty rows, each a block, for forty seedlings and five plants of a standard.
+pub fn rows_with_a_standard() -> Trial {
+  var field = Field(5, 9)
+  for at in 0..45 { field.paint(at, :block(at / 9)) }
+  var trial = stocked_on(field, List.filled(40, 1))
+  trial.add_varieties("Cascade", 5)
+  with_standards(trial, [41])
+}
+
+// The largest field, empty, in 48 blocks of 5 rows by 4 plots. The last five rows are wet.
+pub fn largest_field() -> Field {
+  var field = Field(30, 30)
+  for at in 0..900 {
+    field.paint(at, :block(at / 150 * 8 + at % 30 / 4))
+    if at >= 750 { field.paint(at, :ground(:wet)) }
+  }
+
+  field
+}
+
 // A field as a breeder might first paint it, with each variety's plants together and each block a
 // rectangle. It's likelier than a random one to have cut-off groups and constant neighbors.
 pub fn clumped_trial(seed: u32) -> Trial {

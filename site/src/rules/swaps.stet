@@ -31,6 +31,7 @@ pub fn suggest(
   finding: Finding,
   most: Size,
   reach: Reach = :full,
+  off_limits: Set<Int> = Set(),
 ) -> List<Suggestion> {
   proved require survey.is_of(trial)
   claim every suggestion in result { trial.field.allows(suggestion.swap) }
@@ -51,7 +52,7 @@ pub fn suggest(
     invariant every it in halfway { it.is_sound(trial.field, trial.entries(), trial.standards()) }
 
     if found.size == most { break }
-    if not trial.field.allows(swap) { continue }
+    if not trial.field.allows(swap) or off_limits.has(swap.from) or off_limits.has(swap.to) { continue }
     must_free_both = not found.is_empty() or halfway.size >= most
     if is_ruled_out(survey, finding.problem, swap, must_free_both) { continue }
     suggestion = suggestion_if_helpful(trial, survey, finding.problem, swap) else continue
@@ -136,7 +137,7 @@ proof fn plan_grows(steps: [Suggestion], step: Suggestion, trial: Trial, field: 
 
 // Takes the first suggestion for each problem in turn, until there are no more. That has to end,
 // since each swap makes something better and nothing worse.
-pub fn plan_swaps(trial: Trial, reach: Reach = :full) -> List<Suggestion> {
+pub fn plan_swaps(trial: Trial, reach: Reach = :full, off_limits: Set<Int> = Set()) -> List<Suggestion> {
   claim can_be_followed(result, trial)
 
   // Whoever follows the list with a spade never digs in an established or unusable plot.
@@ -162,7 +163,7 @@ pub fn plan_swaps(trial: Trial, reach: Reach = :full) -> List<Suggestion> {
       invariant every step in steps { digs_only_where_free(trial.field, step.swap) }
 
       tried.push(finding.problem)
-      step = suggest(planned, survey, finding, 1, reach: reach).pop() else continue
+      step = suggest(planned, survey, finding, 1, reach: reach, off_limits: off_limits).pop() else continue
       proof plan_grows(steps, step, trial, planned.field)
 
       // allow(slow-guard): The survey below goes over every plot anyway.
