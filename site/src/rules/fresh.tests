@@ -1,9 +1,12 @@
 import ./example { example_trial }
 import ./findings { Problem, find_problems }
+import ./fresh_model { is_fairly_shared, usable_plots }
 import ./samples {
-  forty_pairs, largest_field, rows_with_a_standard, stocked, stocked_on, with_standards,
+  clumped_trial, forty_pairs, large_trial, largest_field, random_trial, rows_with_a_standard,
+  stocked, stocked_on, with_drawn_standards, with_standards,
 }
 import ./sketch { sketch }
+import ./swap_model { harmless_swaps }
 
 fn laid_out(trial: Trial, draw: Draw) -> Trial { Trial { ..trial, field: lay_out(trial, draw) } }
 
@@ -73,4 +76,87 @@ test "two hundred varieties are all linked in the largest field, with no problem
   after = laid_out(stocked_on(largest_field(), List.filled(200, 4)), 1)
   expect Survey(after).comparable_pairs == 19900 and problems(after) == []
   expect plot_counts(after) == List.filled(200, 4)
+}
+
+test "a standard with too few plants for every block gathers the others into its own" {
+  field = Field { ..largest_field(), rows: 5, plots: largest_field().plots[..150] }
+  after = laid_out(with_standards(stocked_on(field, List.filled(12, 3)), [1, 2]), each(1..=5))
+  expect problems(after) == [] and block_counts(after) == List.filled(12, 3)
+}
+
+// Each variety gets from 1 to 5 plants, so some have too many plots, and room may run out.
+fn restocked(trial: Trial, seed: u32) -> Trial {
+  var rng = random.new(seed), changed = with_drawn_standards(trial, seed)
+  for variety in trial.varieties {
+    changed.edit_variety(variety.entry, variety.name, rng.between(1, 5))
+  }
+
+  changed
+}
+
+fn drawn_trials(seed: u32) -> List<Trial> {
+  trials = [
+    clumped_trial(seed),
+    restocked(clumped_trial(seed), seed),
+    restocked(random_trial(seed), seed),
+  ]
+  trials.filter(trial => obstacle_to(trial) is none)
+}
+
+fn expect_the_rules_kept(trial: Trial, after: Trial) {
+  usable = usable_plots(trial.field)
+  for at, was in trial.field.plots {
+    now = after.field.plots[at]
+    expect now.ground == was.ground and now.block == was.block
+    expect if was.is_established() { now == was } else { not now.is_established() }
+    expect was.is_established() or not now.is_planted() or usable.has(at)
+  }
+
+  expect is_fairly_shared(trial, after.field)
+  left = problems(after)
+  for problem in left {
+    if problem is :mixed_block(_) { expect problems(cleared(trial)).has(problem) }
+  }
+
+  expect not harmless_swaps(after).any(outcome => {
+    usable.has(outcome.swap.from)
+      and usable.has(outcome.swap.to)
+      and left.any(it => outcome.eases(it))
+  })
+}
+
+test "a layout keeps the rules, and leaves no problem that a harmless swap would ease" (
+  seed: u32,
+  draw: Draw,
+) {
+  set_time_limit(120s)
+  for trial in drawn_trials(seed) { expect_the_rules_kept(trial, laid_out(trial, draw)) }
+}
+
+test "it keeps them on a field that's too large for a second start" {
+  set_time_limit(120s)
+  seed = u32(each(1..=2))
+  var trial = with_drawn_standards(large_trial(seed, 16, 30, 0.99), seed)
+  for at in 40..480 { trial.field.paint(at, :established(true)) }
+  expect_the_rules_kept(trial, laid_out(trial, 1))
+}
+
+test "a draw gives the same layout wherever the plants are now" (seed: u32, draw: Draw) {
+  set_time_limit(120s)
+  var rng = random.new(seed)
+  for trial in drawn_trials(seed).first_items(1) {
+    var repainted = copy trial
+    for at in 0..trial.field.plots.size {
+      repainted.field.paint(
+        at,
+        :variety(if rng.chance(0.5) { rng.choice(trial.entries()) } else { none }),
+      )
+    }
+
+    expect lay_out(repainted, draw) == lay_out(trial, draw)
+  }
+}
+
+test "each draw gives another layout" {
+  expect Set.of(List.filled_by(20, i => lay_out(forty_pairs(10), i + 1))).size == 20
 }
