@@ -15,5 +15,5 @@
   white-space: nowrap;
 }
 
-.star { position: absolute; top: -0.25em; right: -0.45em }
+.star { position: absolute; top: -0.45em; right: -0.5em }
 .star :global(svg) { display: block; width: 1.15em; height: 1.15em; fill: var(--star) }

@@ -27,6 +27,10 @@ pub fn wait_for_swaps(tab: BrowserTab) {
   expect becomes_true(30s, () => not tab.is_visible("Looking for swaps…"))
 }
 
+pub fn wait_for_layout(tab: BrowserTab) {
+  expect becomes_true(30s, () => not tab.is_visible("Laying out…"))
+}
+
 pub fn saved_trial(tab: BrowserTab) -> Trial {
   json.try_decode<Trial>(tab.stored(:unsent, "trial") else "") else panic("no trial is saved")
 }

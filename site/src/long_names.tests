@@ -1,6 +1,6 @@
 // A seedling's name may be 40 characters long, with no space at which to break it.
 import test_tabs { BrowserTab, css, wait }
-import ./driving { open_trial, wait_for_swaps }
+import ./driving { open_trial, wait_for_layout, wait_for_swaps }
 import ./rules/samples { trial_of }
 
 with test_tabs
@@ -47,4 +47,12 @@ test "no name spills out of its place, on a phone or on the labels" {
   tab.resize(718, 1047)
   tab.set_printing(true)
   expect not spills(tab)
+}
+
+test "no name spills out of a fresh layout's preview, on a phone" {
+  tab = open_long_names()
+  tab.resize(360, 740)
+  tab.click("Lay out afresh")
+  wait_for_layout(tab)
+  expect tab.is_visible(css(".left-out")) and not spills(tab)
 }

@@ -20,10 +20,12 @@ pub view Rulers(field: Field) {
   </g>
 }
 
-pub view Plots(field: Field, standards: [Entry]) {
+// Only one map on the page can have the ids, by which the cursor scrolls to a plot.
+pub view Plots(field: Field, standards: [Entry], has_ids: Bool = true) {
   for at, plot in field.plots key at {
     middle = center(field, at)
-    <g class="plot" id="plot-{at}" transform="translate({middle.x} {middle.y})">
+    id: HtmlName? = if has_ids { "plot-{at}" } else { none }
+    <g class="plot" id={id} transform="translate({middle.x} {middle.y})">
       <PlotPicture plot={plot} is_standard={plot.entry() is some(it) and standards.has(it)}/>
     </g>
   }

@@ -9,6 +9,7 @@ import ../rules/survey { Survey }
 import ../rules/swaps { Suggestion, after_swaps, suggest }
 import ../rules/trial { Trial }
 import ../state/saved
+import ./afresh { AfreshButton }
 import ./plan { PlanButton }
 import ./spares { Spares }
 import ./suggestions { SwapSummary }
@@ -69,6 +70,7 @@ pub view Checks() {
     </p>
   }
   if @findings.any(it => it.problem.calls_for_swap()) { <PlanButton/> }
+  <AfreshButton/>
   <ul class="findings" aria-label="Problems" tabindex="-1">
     for finding in @findings key finding.problem { <FindingItem finding={finding}/> }
   </ul>

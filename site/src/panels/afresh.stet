@@ -1,0 +1,146 @@
+// Offers a fresh layout of the whole trial, and shows it before anything is changed.
+import icons { Icon }
+import worker
+import widgets/dialog
+import widgets/toasts
+import ../map/still { StillMap }
+import ../rules/fresh { Draw, max_draw }
+import ../rules/preview { Preview }
+import ../rules/room { Obstacle, obstacle_to }
+import ../rules/shortlist { full_search_plots, reach_without_worker }
+import ../rules/trial { Trial }
+import ../state/saved
+
+var is_open = false
+
+live obstacle = obstacle_to(saved.trial)
+
+pub view AfreshButton() {
+  <button on.click={@is_open = true}><Icon name={icons.dices}/>"Lay out afresh"</button>
+  if @is_open { <AfreshDialog on.close={@is_open = false}/> }
+}
+
+fn random_draw() -> Draw { 1 + Random.below(max_draw) }
+
+type Progress = working | too_large | ready(Preview)
+
+view AfreshDialog(on.close) {
+  var draw: Draw? = random_draw()
+  var progress = Progress.working
+
+  // Nothing can be accepted unless it was made from this trial, by the number in the box.
+  live preview: Preview? =
+    if @progress is :ready(it) and it.start == saved.trial and it.draw == @draw { it } else { none }
+
+  task work {
+    run while @obstacle is none
+    restart on saved.trial, @draw
+
+    @progress = :working
+    number = @draw else return
+    start = copy saved.trial
+    @progress = await progress_of(start, number)
+  }
+
+  fn accept(shown: Preview) {
+    saved.replace_field(shown.start, shown.laid_out.field)
+
+    // If another tab got in first, this stays open and starts again.
+    if saved.trial != shown.laid_out { return }
+    toasts.show("The trial is laid out by draw {shown.draw}.")
+    on.close()
+  }
+
+  <div class="afresh">
+    <dialog.Dialog aria-label="A fresh layout" on.close={on.close()}>
+      <h2>"A fresh layout"</h2>
+      if @obstacle is some(it) {
+        <p class="refusal">{explain(it)}</p>
+      } else {
+        // In a form, a number that's refused stays in its box, to be corrected.
+        <form class="draw" on.submit={}>
+          <label>"Draw number" <input inputmode="numeric" value={edit @draw}/></label>
+          <button type="button" on.click={@draw = random_draw()}>"Draw again"</button>
+        </form>
+        if @draw is none {
+          <p class="refusal alert danger" role="alert">
+            "Enter a whole number from 1 to {max_draw}."
+          </p>
+        } else if @preview is some(shown) {
+          <Outcome preview={shown}/>
+        } else if @progress is :too_large {
+          <p class="refusal">
+            "The page can't work in the background just now, so it can't lay out a field of over "
+            "{full_search_plots} usable plots. Reload it when you're online."
+          </p>
+        } else {
+          <p aria-busy="true">"Laying out…"</p>
+        }
+      }
+      <footer>
+        <button on.click={on.close()}>"Close"</button>
+        if @preview is some(shown) {
+          <button class="primary" on.click={accept(shown)}>"Accept this layout"</button>
+        }
+      </footer>
+    </dialog.Dialog>
+  </div>
+}
+
+// A worker keeps the page alive, but it can't be loaded offline.
+fn progress_of(start: Trial, draw: Draw) -> Progress {
+  found = await worker.run(() => Preview(start, draw))
+  if found is some(preview) { return :ready(preview) }
+  if reach_without_worker(start.field) == :short { return :too_large }
+
+  // The page is about to freeze, so let her finish typing the number first.
+  await sleep(400ms)
+  :ready(Preview(start, draw))
+}
+
+fn explain(obstacle: Obstacle) -> Text {
+  match obstacle {
+    :no_blocks => "A fresh layout plants only in blocks. Draw blocks with the Block tool first."
+    :nothing_to_place => "There's nothing to place, since you have no plant that isn't established."
+    :no_room => "Every plot in a block has an established plant, or would mix its block's wet and "
+      + "dry ground. Draw more blocks, or larger ones."
+  }
+}
+
+view Outcome(preview: Preview) {
+  Preview { now, after, .. } = preview
+  <dl class="stats figures">
+    <Change label="Linked pairs" now={now.linked_pairs} after={after.linked_pairs}/>
+    <Change label="Problems" now={now.problems} after={after.problems}/>
+  </dl>
+  if after.linked_pairs < now.linked_pairs {
+    <p class="alert warning">"This is worse than your map: it links fewer pairs."</p>
+  }
+  if after.problems > now.problems {
+    <p class="alert warning">"This is worse than your map: it has more problems."</p>
+  }
+  if not preview.left_out.is_empty() {
+    total = preview.left_out.sum(it => it.plants)
+    names = preview.left_out.map(it => "{preview.start.name_of(it.entry)} ({it.plants})")
+    <p class="left-out">
+      "{total.with_noun("plant is", "plants are")} left out for lack of room: {names.join(", ")}."
+    </p>
+  }
+  if preview.passed_over > 0 {
+    <p class="passed-over">
+      "{preview.passed_over.with_noun("plot is", "plots are")} passed over to keep blocks unmixed."
+    </p>
+  }
+  <StillMap trial={preview.laid_out} label="The map for draw {preview.draw}"/>
+}
+
+view Change(label: Str, now: Int, after: Int) {
+  <div>
+    <dt>{label}</dt>
+    <dd>
+      <span>{now.with_commas()}<small>" now,"</small></span>
+      " "
+      <span>{after.with_commas()}<small>" after"</small></span>
+    </dd>
+  </div>
+}

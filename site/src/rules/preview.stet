@@ -1,0 +1,35 @@
+// What the breeder is shown of a fresh layout, before she accepts it.
+import ./figures { Figures }
+import ./fresh { Draw, lay_out }
+import ./plot { Entry }
+import ./room { Room }
+import ./trial { Trial }
+
+pub data LeftOut { key entry: Entry, plants: Int }
+
+pub data Preview {
+  start: Trial,
+  draw: Draw,
+  laid_out: Trial,
+  now: Figures,
+  after: Figures,
+  left_out: List<LeftOut>,
+  passed_over: Int,
+}
+
+pub fn Preview.new(start: Trial, draw: Draw) -> Preview {
+  laid_out = Trial { ..start, field: lay_out(start, draw) }
+  left_out = start.varieties
+    .map(it => LeftOut { entry: it.entry, plants: it.plants - laid_out.field.plot_count(it.entry) })
+    .filter(it => it.plants > 0)
+
+  Preview {
+    start,
+    draw,
+    now: Figures(start),
+    after: Figures(laid_out),
+    laid_out,
+    left_out,
+    passed_over: Room(start.field).passed_over.size,
+  }
+}
