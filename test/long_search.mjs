@@ -49,6 +49,7 @@ try {
   assert.deepEqual(await tab.texts("dialog p:not([aria-busy])"), [
     "Every variety keeps its number of plots, and no established plant moves.",
     "Parts V1 from V2.",
+    "That leaves 1 of 1 pair linked, and 0 problems.",
   ])
 } finally {
   await browser.stop()

@@ -58,7 +58,12 @@ try {
     const ending = notes[0] ?? "Try adding plants, or redrawing the blocks."
     assert.deepEqual(await swapsShown(browser, "missing", stuck), {
       suggestions: [`No harmless swap was found. ${ending}`],
-      plan: [...notes, "No swap was found that helps without mixing a block or leaving a variety worse off."],
+      plan: [
+        ...notes,
+        "No swap was found that helps without mixing a block or leaving a variety worse off.",
+        "That leaves 2 of 6 pairs linked, and 1 problem.",
+        "Swaps can't mend everything. Try a fresh layout",
+      ],
     })
   }
 } finally {

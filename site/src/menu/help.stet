@@ -16,7 +16,8 @@ pub view Help(on.close) {
       <li>"Start a new trial, and paste in your varieties."</li>
       <li>"Paint the unusable and the wet ground, and drag out each block."</li>
       <li>"Plant anything that's already rooted, and mark it as established."</li>
-      <li>"Plant the rest by hand, or scatter them over the blocks."</li>
+      <li>"In Varieties, mark as a standard any known hop that you want in every block."</li>
+      <li>"Plant the rest by hand, scatter them over the blocks, or choose Lay out afresh."</li>
       <li>"Work through the checks, taking the swaps that you like."</li>
       <li>"Print the labels and the map."</li>
     </ol>

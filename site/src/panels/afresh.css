@@ -1,5 +1,7 @@
 .afresh { display: contents }
 
+.afresh-hint { margin-bottom: 0 }
+
 /* It hangs from the top, so that Draw again stays under the pointer while the map comes and goes. */
 @media screen {
   .afresh :global(dialog) { width: min(46rem, 100vw - 2rem); max-width: none; margin-top: 1rem }

@@ -20,6 +20,23 @@ pub view AfreshButton() {
   if @is_open { <AfreshDialog on.close={@is_open = false}/> }
 }
 
+// Points to a fresh layout where swaps fall short, unless that couldn't place any plant either.
+pub view AfreshHint(on.follow) {
+  if @obstacle is not none { return }
+  <p class="afresh-hint">
+    "Swaps can't mend everything. "
+    <button
+      class="link"
+      on.click={
+        on.follow()
+        @is_open = true
+      }
+    >
+      "Try a fresh layout"
+    </button>
+  </p>
+}
+
 fn random_draw() -> Draw { 1 + Random.below(max_draw) }
 
 type Progress = working | too_large | ready(Preview)

@@ -9,7 +9,7 @@ import ../rules/survey { Survey }
 import ../rules/swaps { Suggestion, after_swaps, suggest }
 import ../rules/trial { Trial }
 import ../state/saved
-import ./afresh { AfreshButton }
+import ./afresh { AfreshButton, AfreshHint }
 import ./plan { PlanButton }
 import ./spares { Spares }
 import ./suggestions { SwapSummary }
@@ -87,7 +87,7 @@ view FindingItem(finding: Finding) {
     if @is_open {
       <div class="details">
         <p class="explanation">{explanation(saved.trial, finding)}</p>
-        if finding.problem.calls_for_swap() { <Suggestions finding={finding}/> }
+        if finding.problem.calls_for_swap() { <Suggestions finding={finding}/> } else { <AfreshHint/> }
       </div>
     }
   </li>
@@ -117,6 +117,7 @@ view Suggestions(finding: Finding) {
       "No harmless swap was found. "
       if is_in_full { "Try adding plants, or redrawing the blocks." } else { {partial_search_note} }
     </p>
+    <AfreshHint/>
   } else if not is_in_full {
     <p class="partial">{partial_search_note}</p>
   }

@@ -2,10 +2,13 @@
 import icons { Icon }
 import worker
 import widgets/dialog
+import ../rules/figures { Figures }
+import ../rules/linking { pair_count }
 import ../rules/shortlist { Reach, reach_without_worker }
 import ../rules/swaps { Suggestion, after_swaps, dug, plan_swaps }
 import ../rules/trial { Trial }
 import ../state/saved
+import ./afresh { AfreshHint }
 import ./suggestions { SwapSummary }
 import ./wording { partial_search_note }
 
@@ -18,10 +21,12 @@ pub view PlanButton() {
   if @is_open { <PlanDialog on.close={@is_open = false}/> }
 }
 
-data Plan { start: Trial, reach: Reach, steps: List<Suggestion> }
+data Plan { start: Trial, reach: Reach, steps: List<Suggestion>, outcome: Figures }
 
 fn Plan.new(start: Trial, reach: Reach) -> Plan {
-  Plan { start, reach, steps: plan_swaps(start, reach: reach) }
+  steps = plan_swaps(start, reach: reach)
+  field = after_swaps(start.field, steps.map(it => it.swap))
+  Plan { start, reach, steps, outcome: Figures(Trial { ..start, field }) }
 }
 
 fn Plan.after(self, step_count: Int) -> Trial {
@@ -56,7 +61,11 @@ view PlanDialog(on.close) {
     <h2>"Suggested swaps"</h2>
     match @plan {
       none => <p aria-busy="true">"Looking for swaps…"</p>
-      some(found) => <Steps plan={found}/>
+      some(found) => {
+        <Steps plan={found}/>
+        <Outcome plan={found}/>
+        if found.outcome.problems > 0 { <AfreshHint on.follow={on.close()}/> }
+      }
     }
     <footer>
       <button on.click={on.close()}>"Close"</button>
@@ -82,4 +91,13 @@ view Steps(plan: Plan) {
       <li><SwapSummary trial={plan.after(done)} suggestion={step}/></li>
     }
   </ol>
+}
+
+view Outcome(plan: Plan) {
+  Figures { linked_pairs, problems } = plan.outcome
+  all_pairs = pair_count(plan.start.varieties.size)
+  <p class="outcome">
+    "That leaves {linked_pairs.with_commas()} of {all_pairs.with_noun("pair", "pairs")} linked, "
+    "and {problems.with_noun("problem", "problems")}."
+  </p>
 }
