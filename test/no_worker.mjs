@@ -61,7 +61,7 @@ try {
       plan: [
         ...notes,
         "No swap was found that helps without mixing a block or leaving a variety worse off.",
-        "That leaves 2 of 6 pairs linked, and 1 problem.",
+        "That leaves 2 of 6 pairs linked, and 5 problems.", // Each plant is on the edge too.
         "Swaps can't mend everything. Try a fresh layout",
       ],
     })

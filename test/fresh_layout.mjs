@@ -1,0 +1,81 @@
+#!/usr/bin/env node
+// The built page has to lay out the largest field in good time, stay alive meanwhile, and give a draw
+// the same layout with or without its worker. A page test has neither a real clock nor a way to
+// lose the worker.
+import assert from "node:assert/strict"
+import { openTab, serve, startBrowser } from "./browser.mjs"
+
+// An empty field of 30 by 30, in 48 blocks. Its last five rows are wet. Only `usable` plots can be
+// used, and the first `standards` varieties are standards.
+function emptyTrial({ varieties, usable = 900, standards = 0 }) {
+  const plots = Array.from({ length: 900 }, (_, at) => at >= usable ? { ground: "unusable" } : {
+    ground: at < 750 ? "dry" : "wet",
+    block: Math.floor(at / 150) * 8 + Math.floor(at % 30 / 4),
+  })
+
+  return {
+    name: "Empty",
+    varieties: Array.from({ length: varieties }, (_, i) => {
+      return { entry: i + 1, name: `V${i + 1}`, plants: 4, is_standard: i < standards }
+    }),
+    field: { rows: 30, columns: 30, plots },
+  }
+}
+
+// Opens the dialog at draw 1, and then calls `use`.
+async function withDialog(browser, worker, trial, use) {
+  const server = await serve(worker)
+  try {
+    const tab = await openTab(browser, `http://127.0.0.1:${server.address().port}/`)
+    await tab.open(trial)
+    await tab.click(/Lay out afresh/)
+    await tab.texts("dialog input")
+    await tab.evaluate(`{
+      const input = document.querySelector("dialog input")
+      input.value = "1"
+      input.dispatchEvent(new Event("input", { bubbles: true }))
+    }`)
+
+    return await use(tab)
+  } finally {
+    server.close()
+    server.closeAllConnections()
+  }
+}
+
+const shown = tab => tab.texts("dialog dd, dialog .refusal, .still-map .plot")
+
+const browser = startBrowser()
+try {
+  await withDialog(browser, "served", emptyTrial({ varieties: 200 }), async tab => {
+    const started = Date.now()
+    assert.deepEqual((await shown(tab)).slice(0, 2), ["0 now, 19,900 after", "1 now, 0 after"])
+    assert.ok(Date.now() - started < 20_000, "The preview took over 20 seconds.")
+  })
+
+  // These standards can't be in every block, so the search goes on for seconds.
+  await withDialog(browser, "served", emptyTrial({ varieties: 200, standards: 200 }), async tab => {
+    const seen = await tab.evaluate(`(async () => {
+      const pause = () => new Promise(resolve => setTimeout(resolve, 200))
+      await pause()
+      const words = document.querySelector("dialog p").textContent
+      document.querySelector("dialog footer button").click()
+      await pause()
+      return [words, document.querySelectorAll("dialog[open], #map .cone").length]
+    })()`)
+
+    assert.deepEqual(seen, ["Laying out…", 0])
+  })
+
+  const small = emptyTrial({ varieties: 40, usable: 200 })
+  const usual = await withDialog(browser, "served", small, shown)
+  assert.equal(usual[0], "0 now, 780 after")
+  assert.deepEqual(await withDialog(browser, "missing", small, shown), usual)
+
+  await withDialog(browser, "missing", emptyTrial({ varieties: 40, usable: 201 }), async tab => {
+    assert.match((await shown(tab)).join(), /^The page can't work in the background.*over 200 usable/)
+    assert.deepEqual(await tab.texts("dialog footer button"), ["Close"])
+  })
+} finally {
+  await browser.stop()
+}
