@@ -5,6 +5,7 @@ import ./layers { Blocks, Plots, Rulers }
 
 pub view StillMap(trial: Trial, label: Str) {
   field = trial.field
+
   <div class="still-map" tabindex="0" role="img" aria-label={label}>
     <svg
       viewBox="0 0 {map_width(field)} {map_height(field)}"

@@ -46,8 +46,13 @@ view AfreshDialog(on.close) {
   var progress = Progress.working
 
   // Nothing can be accepted unless it was made from this trial, by the number in the box.
-  live preview: Preview? =
-    if @progress is :ready(it) and it.start == saved.trial and it.draw == @draw { it } else { none }
+  live preview: Preview? = if @progress is :ready(it)
+      and it.start == saved.trial
+      and it.draw == @draw {
+    it
+  } else {
+    none
+  }
 
   task work {
     run while @obstacle is none
@@ -126,6 +131,7 @@ fn explain(obstacle: Obstacle) -> Text {
 
 view Outcome(preview: Preview) {
   Preview { now, after, .. } = preview
+
   <dl class="stats figures">
     <Change label="Linked pairs" now={now.linked_pairs} after={after.linked_pairs}/>
     <Change label="Problems" now={now.problems} after={after.problems}/>

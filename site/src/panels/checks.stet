@@ -87,7 +87,11 @@ view FindingItem(finding: Finding) {
     if @is_open {
       <div class="details">
         <p class="explanation">{explanation(saved.trial, finding)}</p>
-        if finding.problem.calls_for_swap() { <Suggestions finding={finding}/> } else { <AfreshHint/> }
+        if finding.problem.calls_for_swap() {
+          <Suggestions finding={finding}/>
+        } else {
+          <AfreshHint/>
+        }
       </div>
     }
   </li>

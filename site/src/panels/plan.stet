@@ -96,6 +96,7 @@ view Steps(plan: Plan) {
 view Outcome(plan: Plan) {
   Figures { linked_pairs, problems } = plan.outcome
   all_pairs = pair_count(plan.start.varieties.size)
+
   <p class="outcome">
     "That leaves {linked_pairs.with_commas()} of {all_pairs.with_noun("pair", "pairs")} linked, "
     "and {problems.with_noun("problem", "problems")}."

@@ -14,7 +14,8 @@ pub fn rank(score: Score, aim: Aim) -> (Int, Int, Int, Int, Int, Int) {
   Score { unlinked_pairs: unlinked, standards, others, repeats } = score
   match aim {
     :standards => (unlinked, standards.count, standards.depth, others.count, others.depth, repeats)
-    :other_problems => (unlinked, standards.count, others.count, others.depth, repeats, standards.depth)
+    :other_problems =>
+      (unlinked, standards.count, others.count, others.depth, repeats, standards.depth)
     :spread => (unlinked, standards.count, others.count, repeats, standards.depth, others.depth)
   }
 }

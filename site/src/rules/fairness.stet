@@ -68,7 +68,9 @@ pub spec fn plants_outside_blocks(field: Field, entry: Entry) -> Int {
 }
 
 pub spec fn has_plants(field: Field, block: Int) -> Bool {
-  any plot in field.plots { plot.block is some(it) and it == block and plot.plant is not none }
+  any plot in field.plots {
+    plot.block is some(it) and it == block and plot.plant is not none
+  }
 }
 
 // The variety is on the map, and this block has plants, but none of that variety's.

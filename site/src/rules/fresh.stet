@@ -1,10 +1,11 @@
 // Lays the whole trial out afresh, round its established plants.
 import random { Rng }
 import ./arranging { arrange, rank }
-import ./field { Field }
+import ./fairness { is_mixed }
+import ./field { Field, keeps_counts, keeps_established, keeps_ground }
 import ./placing { counts_by_block }
-import ./plot { Entry, Plant }
-import ./room { Room, cleared, obstacle_to, ration }
+import ./plot { Block, Entry, Plant }
+import ./room { Room, cleared, established_count, is_established_on, may_use, obstacle_to, ration }
 import ./scoring { Score }
 import ./survey { Survey }
 import ./swaps { after_swaps, plan_swaps }
@@ -21,28 +22,96 @@ const most_starts = 8
 
 pub fn lay_out(trial: Trial, draw: Draw) -> Field {
   require obstacle_to(trial) is none
+  claim keeps_ground(trial.field, result) and keeps_established(trial.field, result)
 
-  // Nothing below can see where the other plants were.
+  // It places no plant that she doesn't have.
+  claim every variety in trial.varieties {
+    result.plot_count(variety.entry)
+      <= max(variety.plants, established_count(trial.field, variety.entry))
+  }
+
+  // It mixes no block that established plants haven't mixed.
+  claim every block: Block {
+    if is_mixed(result, block) {
+      is_established_on(trial.field, block, :wet) and is_established_on(trial.field, block, :dry)
+    }
+  }
+
+  // It plants only in blocks.
+  claim every at, plot in trial.field.plots {
+    plot.is_established() or plot.block is not none or result.plots[at].plant is none
+  }
+
   bare = cleared(trial)
-  room = Room(bare.field)
-  var rng = random.new(draw)
-  plants = ration(bare, room.open.size, edit rng)
+  field = fill(bare, draw)
+  prove every block: Block {
+    if is_mixed(field, block) {
+      is_established_on(bare.field, block, :wet) and is_established_on(bare.field, block, :dry)
+    }
+  } by {
+    room.room_mixes_no_block(bare.field, field, block)
+  }
 
-  var best = attempt(bare, room.open, plants, edit rng)
+  field
+}
+
+// This sees only the established plants, so it can't matter where the others were.
+fn fill(bare: Trial, draw: Draw) -> Field {
+  proved require every plot in bare.field.plots { plot.plant is none or plot.is_established() }
+  claim keeps_ground(bare.field, result)
+  claim every at, plot in bare.field.plots { may_use(bare.field, at) or result.plots[at] == plot }
+  claim every variety in bare.varieties {
+    result.plot_count(variety.entry) <= max(variety.plants, bare.field.plot_count(variety.entry))
+  }
+
+  open = Room(bare.field).open
+  var rng = random.new(draw)
+  plants = ration(bare, open.size, edit rng)
+
+  var best = attempt(bare, open, plants, edit rng)
   for _ in 1..min(most_starts, plots_to_search / bare.field.plots.size) {
+    invariant adds(bare.field, best.field, open, plants)
+
     if best.score == Score {} { break }
-    next = attempt(bare, room.open, plants, edit rng)
+    next = attempt(bare, open, plants, edit rng)
     if rank(next.score, :spread) < rank(best.score, :spread) { best = next }
   }
 
-  // Random tries may have missed a harmless swap that would help, and a plan misses none.
-  steps = plan_swaps(Trial { ..bare, field: best.field }, off_limits: Set.of(room.passed_over))
-  after_swaps(best.field, steps.map(step => step.swap))
+  finish(Trial { ..bare, field: best.field }, open)
+}
+
+// The fields differ only in the plants of these plots.
+spec fn changes_only(before: Field, after: Field, open: [Int]) -> Bool {
+  keeps_ground(before, after)
+    and every at, plot in before.plots { open.has(at) or after.plots[at] == plot }
+}
+
+// `after` is `bare` with just these plants added, in open plots.
+spec fn adds(bare: Field, after: Field, open: [Int], plants: [Entry]) -> Bool {
+  changes_only(bare, after, open) and every entry: Entry {
+    after.plot_count(entry) == bare.plot_count(entry) + plants.count(it => it == entry)
+  }
+}
+
+spec fn are_empty(field: Field, plots: [Int]) -> Bool {
+  every at in plots { field.plots.get(at) is some(plot) and plot.plant is none }
+}
+
+// Random tries may have missed a harmless swap that would help, and a plan misses none.
+fn finish(trial: Trial, open: [Int]) -> Field {
+  claim changes_only(trial.field, result, open) and keeps_counts(trial.field, result)
+
+  off_limits =
+    Set.of(List.filled_by(trial.field.plots.size, at => at).filter(at => not open.has(at)))
+  after_swaps(trial.field, plan_swaps(trial, off_limits: off_limits).map(step => step.swap))
 }
 
 data Attempt { field: Field, score: Score }
 
 fn attempt(bare: Trial, open: [Int], plants: [Entry], edit rng: Rng) -> Attempt {
+  proved require are_empty(bare.field, open)
+  claim adds(bare.field, result.field, open, plants)
+
   // The standards get the first pick of the blocks.
   standards = bare.standards()
   field = deal(bare.field, open, plants.sorted_by(entry => not standards.has(entry)), edit rng)
@@ -52,9 +121,15 @@ fn attempt(bare: Trial, open: [Int], plants: [Entry], edit rng: Rng) -> Attempt 
 
 // Gives each plant a plot at random, in a block that has the fewest of its variety.
 fn deal(bare: Field, open: [Int], plants: [Entry], edit rng: Rng) -> Field {
+  proved require are_empty(bare, open)
+  claim adds(bare, result, open, plants)
+
   var field = copy bare, empty: List<Int> = open
   rng.shuffle(edit empty)
-  for entry in plants {
+  for done, entry in plants {
+    invariant adds(bare, field, open, plants[..done])
+    invariant are_empty(field, empty) and every at in empty { open.has(at) }
+
     counts = counts_by_block(field, entry)
     at = empty.min_by(it => counts.get(field.plots[it].block) else 0)
       else panic("there are more plants than plots")

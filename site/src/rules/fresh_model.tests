@@ -35,10 +35,14 @@ pub fn is_fairly_shared(trial: Trial, after: Field) -> Bool {
   for _ in usable_plots(trial.field) {
     waiting = trial.varieties.filter(it => given[it.entry] < it.plants)
     var stage = waiting.filter(it => given[it.entry] == 0)
-    if stage.is_empty() { stage = waiting.filter(it => it.is_standard and given[it.entry] < blocks) }
+    if stage.is_empty() {
+      stage = waiting.filter(it => it.is_standard and given[it.entry] < blocks)
+    }
+
     if stage.is_empty() { stage = copy waiting }
     fewest = stage.map(it => given[it.entry]).min() else break
-    next = stage.first_where(it => given[it.entry] == fewest and fewest < plots_with(after.plots, it))
+    next =
+      stage.first_where(it => given[it.entry] == fewest and fewest < plots_with(after.plots, it))
     given[next?.entry else return false] += 1
   }
 

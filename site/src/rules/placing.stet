@@ -13,9 +13,27 @@ pub fn open_plots(field: Field) -> List<Int> {
 pub data Spare { entry: Entry, nth: Int }
 
 pub fn spare_plants(trial: Trial) -> List<Spare> {
+  claim every variety in trial.varieties {
+    result.count(spare => spare.entry == variety.entry)
+      == max(0, variety.plants - trial.field.plot_count(variety.entry))
+  }
+
   var spares = List<Spare>()
-  for variety in trial.varieties {
-    for nth in trial.field.plot_count(variety.entry)..variety.plants {
+  for done, variety in trial.varieties {
+    invariant every i, it in trial.varieties {
+      spares.count(spare => spare.entry == it.entry)
+        == if i < done { max(0, it.plants - trial.field.plot_count(it.entry)) } else { 0 }
+    }
+
+    spec before = spares
+    placed = trial.field.plot_count(variety.entry)
+    for nth in placed..variety.plants {
+      invariant every entry: Entry {
+        spares.count(spare => spare.entry == entry)
+          == before.count(spare => spare.entry == entry)
+            + if entry == variety.entry { nth - placed } else { 0 }
+      }
+
       spares.push(Spare { entry: variety.entry, nth })
     }
   }

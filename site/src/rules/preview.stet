@@ -1,4 +1,5 @@
 // What the breeder is shown of a fresh layout, before she accepts it.
+import ./chains { linked_pairs }
 import ./figures { Figures }
 import ./fresh { Draw, lay_out }
 import ./plot { Entry }
@@ -18,6 +19,10 @@ pub data Preview {
 }
 
 pub fn Preview.new(start: Trial, draw: Draw) -> Preview {
+  claim result.start == start and result.laid_out.varieties == start.varieties
+  claim result.now.linked_pairs == linked_pairs(start.field.plots, start.entries())
+  claim result.after.linked_pairs == linked_pairs(result.laid_out.field.plots, result.laid_out.entries())
+
   laid_out = Trial { ..start, field: lay_out(start, draw) }
   left_out = start.varieties
     .map(it => LeftOut { entry: it.entry, plants: it.plants - laid_out.field.plot_count(it.entry) })

@@ -1,5 +1,6 @@
 // The plots that a fresh layout may use, and the plants that get them.
 import random { Rng }
+import ./fairness { is_mixed }
 import ./field { Field, keeps_established, keeps_ground }
 import ./placing { Spare, spare_plants }
 import ./plot { Block, Entry, Ground, Plot, max_blocks }
@@ -55,11 +56,30 @@ pub fn is_established_on(field: Field, block: Block, ground: Ground) -> Bool {
   field.plots.any(plot => plot.block == block and plot.ground == ground and plot.is_established())
 }
 
+pub proof fn room_mixes_no_block(field: Field, after: Field, block: Block) {
+  require keeps_ground(field, after)
+  require every at, plot in field.plots {
+    after.plots[at].plant is none or plot.is_established() or may_use(field, at)
+  }
+
+  claim if is_mixed(after, block) {
+    is_established_on(field, block, :wet) and is_established_on(field, block, :dry)
+  }
+}
+
+pub spec fn established_count(field: Field, entry: Entry) -> Int {
+  field.plots.count(plot => plot.is_established() and plot.entry() == entry)
+}
+
 // The trial with only its established plants on the map.
 pub fn cleared(trial: Trial) -> Trial {
   claim result.varieties == trial.varieties and keeps_ground(trial.field, result.field)
   claim every at, plot in trial.field.plots {
     result.field.plots[at].plant == if plot.is_established() { plot.plant } else { none }
+  }
+
+  claim every entry: Entry {
+    result.field.plot_count(entry) == established_count(trial.field, entry)
   }
 
   plots = trial.field.plots.map(plot => plot.painted(:variety(none)))
@@ -68,6 +88,11 @@ pub fn cleared(trial: Trial) -> Trial {
 
 // Picks as many of the spare plants as there are plots for.
 pub fn ration(trial: Trial, plots: Size, edit rng: Rng) -> List<Entry> {
+  claim every variety in trial.varieties {
+    result.count(entry => entry == variety.entry)
+      <= max(0, variety.plants - trial.field.plot_count(variety.entry))
+  }
+
   blocks = Set.of(trial.field.plots.filter_map(plot => plot.block)).size
   standards = Set.of(trial.standards())
   var spares = spare_plants(trial)

@@ -21,7 +21,10 @@ pub fn trial_of(lines: [Str]) -> Trial { trial_on(sketch(lines)) }
 // Lists V1, V2 and so on with these numbers of plants, whatever is in the field.
 pub fn stocked_on(field: Field, plants: [Int]) -> Trial {
   var varieties = List<Variety>()
-  for i, count in plants { varieties.push(Variety { entry: i + 1, name: "V{i + 1}", plants: count }) }
+  for i, count in plants {
+    varieties.push(Variety { entry: i + 1, name: "V{i + 1}", plants: count })
+  }
+
   Trial { name: "Test", varieties, field }
 }
 

@@ -3,7 +3,8 @@
 import ./chains { are_all_linked, grows_in, linked_pairs }
 import ./fairness {
   blocks_of, grows_at, grows_beside, has_hazard, has_plants, hazard_area, is_always_beside,
-  is_crowded, is_missing_from, missing_count, plants_on, plants_outside_blocks, plots_of, usable_area,
+  is_crowded, is_missing_from, missing_count, plants_on, plants_outside_blocks, plots_of,
+  usable_area,
 }
 import ./field { Field }
 import ./linking { Groups, find_groups, pair_count }

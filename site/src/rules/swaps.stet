@@ -39,6 +39,8 @@ pub fn suggest(
     suggestion.is_sound(trial.field, trial.entries(), trial.standards())
   }
 
+  claim every suggestion in result { avoids(suggestion.swap, off_limits) }
+
   // Nobody is told to dig up an established plant, even if they make the swap with a spade.
   claim every suggestion in result {
     every at in [suggestion.swap.from, suggestion.swap.to] {
@@ -52,7 +54,7 @@ pub fn suggest(
     invariant every it in halfway { it.is_sound(trial.field, trial.entries(), trial.standards()) }
 
     if found.size == most { break }
-    if not trial.field.allows(swap) or off_limits.has(swap.from) or off_limits.has(swap.to) { continue }
+    if not trial.field.allows(swap) or not avoids(swap, off_limits) { continue }
     must_free_both = not found.is_empty() or halfway.size >= most
     if is_ruled_out(survey, finding.problem, swap, must_free_both) { continue }
     suggestion = suggestion_if_helpful(trial, survey, finding.problem, swap) else continue
@@ -64,6 +66,10 @@ pub fn suggest(
   }
 
   if found.is_empty() { halfway.first_items(most) } else { found }
+}
+
+fn avoids(swap: Swap, plots: Set<Int>) -> Bool {
+  not plots.has(swap.from) and not plots.has(swap.to)
 }
 
 // It's none if the swap does any harm, or doesn't ease the problem.
@@ -99,6 +105,10 @@ pub fn after_swaps(field: Field, swaps: [Swap]) -> Field {
   claim result == dug(field, swaps)
   claim keeps_counts(field, result)
   claim keeps_established(field, result)
+  claim keeps_ground(field, result)
+  claim every at, plot in field.plots {
+    result.plots[at] == plot or any swap in swaps { at == swap.from or at == swap.to }
+  }
 
   var swapped = field
   for done, swap in swaps {
@@ -137,8 +147,13 @@ proof fn plan_grows(steps: [Suggestion], step: Suggestion, trial: Trial, field: 
 
 // Takes the first suggestion for each problem in turn, until there are no more. That has to end,
 // since each swap makes something better and nothing worse.
-pub fn plan_swaps(trial: Trial, reach: Reach = :full, off_limits: Set<Int> = Set()) -> List<Suggestion> {
+pub fn plan_swaps(
+  trial: Trial,
+  reach: Reach = :full,
+  off_limits: Set<Int> = Set(),
+) -> List<Suggestion> {
   claim can_be_followed(result, trial)
+  claim every step in result { avoids(step.swap, off_limits) }
 
   // Whoever follows the list with a spade never digs in an established or unusable plot.
   claim every step in result { digs_only_where_free(trial.field, step.swap) }
@@ -163,7 +178,8 @@ pub fn plan_swaps(trial: Trial, reach: Reach = :full, off_limits: Set<Int> = Set
       invariant every step in steps { digs_only_where_free(trial.field, step.swap) }
 
       tried.push(finding.problem)
-      step = suggest(planned, survey, finding, 1, reach: reach, off_limits: off_limits).pop() else continue
+      step = suggest(planned, survey, finding, 1, reach: reach, off_limits: off_limits).pop()
+        else continue
       proof plan_grows(steps, step, trial, planned.field)
 
       // allow(slow-guard): The survey below goes over every plot anyway.
