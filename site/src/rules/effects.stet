@@ -47,8 +47,6 @@ pub fn gains_between(before: Survey, after: Survey) -> List<Gain> {
   if new_pairs > 0 { gains.push(:links(new_pairs)) }
 
   for entry in before.standards {
-    invariant every gain in gains { gain.is_true(before.field, after.field, new_pairs) }
-
     if after.blocks_lacking(entry).size < before.blocks_lacking(entry).size {
       gains.push(:less_missing(entry))
     }

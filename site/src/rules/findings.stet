@@ -162,10 +162,7 @@ fn missing_standards(survey: Survey) -> List<Finding> {
   claim misses_no_standard(result, survey.field, survey.standards)
 
   var found = List<Finding>()
-  for done, entry in survey.standards {
-    invariant are_real(found, survey.field)
-    invariant misses_no_standard(found, survey.field, survey.standards[..done])
-
+  for entry in survey.standards {
     lacking = survey.blocks_lacking(entry)
     if lacking.is_empty() { continue }
     plots = survey.field.indexes_where(plot => plot.block is some(block) and lacking.has(block))

@@ -21,7 +21,8 @@ pub data Preview {
 pub fn Preview.new(start: Trial, draw: Draw) -> Preview {
   claim result.start == start and result.laid_out.varieties == start.varieties
   claim result.now.linked_pairs == linked_pairs(start.field.plots, start.entries())
-  claim result.after.linked_pairs == linked_pairs(result.laid_out.field.plots, result.laid_out.entries())
+  claim result.after.linked_pairs
+    == linked_pairs(result.laid_out.field.plots, result.laid_out.entries())
 
   laid_out = Trial { ..start, field: lay_out(start, draw) }
   left_out = start.varieties

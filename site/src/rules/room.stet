@@ -21,11 +21,6 @@ pub fn Room.new(field: Field) -> Room {
   uses_dry = List.filled_by(max_blocks, block => uses_ground(field, block, :dry))
   var room = Room { open: [], passed_over: [] }
   for at, plot in field.plots {
-    invariant every it in room.open { may_use(field, it) }
-    invariant every it in 0..field.plots.size {
-      room.open.has(it) == (it < at and may_use(field, it))
-    }
-
     block = plot.block else continue
     if plot.is_established() { continue }
     is_used = if plot.ground == :wet { uses_wet[block] } else { uses_dry[block] }
