@@ -2,6 +2,7 @@ import json
 import test_tabs { BrowserTab, css, open_tab }
 import ./driving { open_field, open_trial, saved_field, saved_trial, wait_for_layout }
 import ./rules/example { example_trial }
+import ./rules/fresh { lay_out }
 import ./rules/samples { forty_pairs, rows_with_a_standard, stocked, trial_of, with_standards }
 import ./rules/sketch { sketch }
 import ./rules/trial { Trial }
@@ -104,6 +105,7 @@ test "a draw gives the same layout after a reload, and once the map is cleared" 
   type_draw(tab, "7")
   expect summary(tab) == ["20 now, 780 after", "71 now, 0 after"]
   seventh = shown_map(tab)
+  expect seventh == lay_out(trial, 7).plots.map(it => "{it.entry() else 0}")
 
   tab.reload()
   open_preview(tab)

@@ -160,3 +160,9 @@ test "a draw gives the same layout wherever the plants are now" (seed: u32, draw
 test "each draw gives another layout" {
   expect Set.of(List.filled_by(20, i => lay_out(forty_pairs(10), i + 1))).size == 20
 }
+
+// A breeder may have noted a draw, to show later how her layout was chosen.
+test "a change to the search doesn't go unnoticed, since it gives old draws new layouts" {
+  expect lay_out(forty_pairs(10), 7).plots[..8].filter_map(it => it.entry())
+    == [27, 26, 20, 22, 12, 1, 30, 31]
+}
