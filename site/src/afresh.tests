@@ -72,7 +72,8 @@ test "it names each variety that has plants left out, with how many" {
   tab = preview_of(with_standards(stocked(["A A A B B B"], [3, 3, 3, 5]), [4]))
   left = [1, 2, 3].map(entry => 3 - shown_map(tab).count(it => it == "{entry}"))
   expect tab.texts(css(".left-out")) == [
-    "8 plants are left out for lack of room: V1 ({left[0]}), V2 ({left[1]}), V3 ({left[2]}), V4 (3).",
+    "8 plants are left out for lack of room: "
+      + "V1 ({left[0]}), V2 ({left[1]}), V3 ({left[2]}), V4 (3).",
   ]
 }
 

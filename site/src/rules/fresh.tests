@@ -3,7 +3,7 @@ import ./findings { Problem, find_problems }
 import ./fresh_model { is_fairly_shared, usable_plots }
 import ./samples {
   clumped_trial, forty_pairs, large_trial, largest_field, random_trial, rows_with_a_standard,
-  stocked, stocked_on, with_drawn_standards, with_standards,
+  stocked, stocked_on, trial_of, with_drawn_standards, with_standards,
 }
 import ./sketch { sketch }
 import ./swap_model { harmless_swaps }
@@ -82,6 +82,16 @@ test "a standard with too few plants for every block gathers the others into its
   field = Field { ..largest_field(), rows: 5, plots: largest_field().plots[..150] }
   after = laid_out(with_standards(stocked_on(field, List.filled(12, 3)), [1, 2]), each(1..=5))
   expect problems(after) == [] and block_counts(after) == List.filled(12, 3)
+}
+
+// The search leaves so little that a drawn field seldom gets this far.
+test "the last swaps ease what they can, but never use a plot that's passed over" {
+  dry = trial_of(["A1 A A", "A A A", "A A A"])
+  expect finish(dry, Room(dry.field).open) == sketch(["A A A", "A A1 A", "A A A"])
+
+  damp = trial_of(["B1 B B", "A1! ~B B", "B B B"])
+  expect plan_swaps(damp).map(step => step.swap.to) == [4]
+  expect finish(damp, Room(damp.field).open) == damp.field
 }
 
 // Each variety gets from 1 to 5 plants, so some have too many plots, and room may run out.
