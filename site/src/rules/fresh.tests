@@ -1,3 +1,5 @@
+import codec
+import sha256
 import ./example { example_trial }
 import ./findings { Problem, find_problems }
 import ./fresh_model { is_fairly_shared, usable_plots }
@@ -175,4 +177,18 @@ test "each draw gives another layout" {
 test "a change to the search doesn't go unnoticed, since it gives old draws new layouts" {
   expect lay_out(forty_pairs(10), 7).plots[..8].filter_map(it => it.entry())
     == [27, 26, 20, 22, 12, 1, 30, 31]
+}
+
+// This was recorded before standards could be left in place.
+test "old draws keep their layouts, on trials that have standards on the map" {
+  set_time_limit(120s)
+  var trials: List<Trial> = [with_standards(example_trial(), [1, 6])]
+  for seed in 1..=12 { trials.extend(drawn_trials(u32(seed))) }
+
+  var plants = List<u8>()
+  for i, trial in trials {
+    for plot in lay_out(trial, i + 1).plots { plants.push(u8(plot.entry() else 0)) }
+  }
+
+  expect trials.size == 35 and codec.hex(sha256.sha256(plants)[..8]) == "ff7d889d309d41f6"
 }
