@@ -5,6 +5,7 @@ import widgets/dialog
 import widgets/toasts
 import ../map/still { StillMap }
 import ../rules/fresh { Draw, max_draw }
+import ../rules/plot { block_name }
 import ../rules/preview { Preview }
 import ../rules/room { Obstacle, obstacle_to }
 import ../rules/shortlist { full_search_plots, reach_without_worker }
@@ -77,7 +78,7 @@ view AfreshDialog(on.close) {
     <dialog.Dialog aria-label="A fresh layout" on.close={on.close()}>
       <h2>"A fresh layout"</h2>
       if @obstacle is some(it) {
-        <p class="refusal">{explain(it)}</p>
+        <p class="refusal">{explain(it, saved.trial)}</p>
       } else {
         // In a form, a number that's refused stays in its box, to be corrected.
         <form class="draw" on.submit={}>
@@ -120,12 +121,16 @@ fn progress_of(start: Trial, draw: Draw) -> Progress {
   :ready(Preview(start, draw))
 }
 
-fn explain(obstacle: Obstacle) -> Text {
+fn explain(obstacle: Obstacle, trial: Trial) -> Text {
   match obstacle {
     :no_blocks => "A fresh layout plants only in blocks. Draw blocks with the Block tool first."
     :nothing_to_place => "There's nothing to place, since you have no plant that isn't established."
     :no_room => "Every plot in a block has an established plant, or would mix its block's wet and "
       + "dry ground. Draw more blocks, or larger ones."
+    :mixed_by_standards(block) => "Leaving the standards would keep plants on both wet and dry "
+      + "ground in block {block_name(block)}. Move a standard, redraw the block, or untick the box."
+    :overplanted_standard(entry) => "{trial.name_of(entry)} has more plots than plants. "
+      + "Clear its extra plots, correct its number of plants, or untick the box."
   }
 }
 

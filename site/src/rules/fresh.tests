@@ -89,11 +89,11 @@ test "a standard with too few plants for every block gathers the others into its
 // The search leaves so little that a drawn field seldom gets this far.
 test "the last swaps ease what they can, but never use a plot that's passed over" {
   dry = trial_of(["A1 A A", "A A A", "A A A"])
-  expect finish(dry, Room(dry.field).open) == sketch(["A A A", "A A1 A", "A A A"])
+  expect finish(dry, Room(cleared(dry).field).open) == sketch(["A A A", "A A1 A", "A A A"])
 
   damp = trial_of(["B1 B B", "A1! ~B B", "B B B"])
   expect plan_swaps(damp).map(step => step.swap.to) == [4]
-  expect finish(damp, Room(damp.field).open) == damp.field
+  expect finish(damp, Room(cleared(damp).field).open) == damp.field
 }
 
 // Each variety gets from 1 to 5 plants, so some have too many plots, and room may run out.

@@ -3,7 +3,7 @@ import ./chains { linked_pairs }
 import ./figures { Figures }
 import ./fresh { Draw, lay_out }
 import ./plot { Entry }
-import ./room { Room }
+import ./room { Room, cleared }
 import ./trial { Trial }
 
 pub data LeftOut { key entry: Entry, plants: Int }
@@ -36,6 +36,6 @@ pub fn Preview.new(start: Trial, draw: Draw) -> Preview {
     after: Figures(laid_out),
     laid_out,
     left_out,
-    passed_over: Room(start.field).passed_over.size,
+    passed_over: Room(cleared(start).field).passed_over.size,
   }
 }
