@@ -1,11 +1,13 @@
-// Lays the whole trial out afresh, round its established plants.
+// Lays the whole trial out afresh, round its established plants, and its standards if she likes.
 import random { Rng }
 import ./arranging { arrange, rank }
 import ./fairness { is_mixed }
 import ./field { Field, keeps_counts, keeps_established, keeps_ground }
 import ./placing { counts_by_block }
 import ./plot { Block, Entry, Plant }
-import ./room { Room, cleared, established_count, is_established_on, may_use, obstacle_to, ration }
+import ./room {
+  Room, cleared, established_count, has_standard, is_established_on, may_use, obstacle_to, ration,
+}
 import ./scoring { Score }
 import ./survey { Survey }
 import ./swaps { after_swaps, plan_swaps }
@@ -20,8 +22,8 @@ pub type Draw = Int where 1 <= it <= max_draw, "Enter a whole number from 1 to 9
 const plots_to_search = 900
 const most_starts = 8
 
-pub fn lay_out(trial: Trial, draw: Draw) -> Field {
-  require obstacle_to(trial) is none
+pub fn lay_out(trial: Trial, draw: Draw, leaves_standards: Bool = false) -> Field {
+  require obstacle_to(trial, leaves_standards: leaves_standards) is none
   claim keeps_ground(trial.field, result) and keeps_established(trial.field, result)
 
   // It places no plant that she doesn't have.
@@ -39,10 +41,16 @@ pub fn lay_out(trial: Trial, draw: Draw) -> Field {
 
   // It plants only in blocks.
   claim every at, plot in trial.field.plots {
-    plot.is_established() or plot.block is not none or result.plots[at].plant is none
+    stays = plot.is_established() or (leaves_standards and has_standard(trial, plot))
+    stays or plot.block is not none or result.plots[at].plant is none
   }
 
-  bare = cleared(trial)
+  // If she asks, it leaves each plant of a standard just as it is.
+  claim every at, plot in trial.field.plots {
+    if leaves_standards and has_standard(trial, plot) { result.plots[at] == plot }
+  }
+
+  bare = cleared(trial, leaves_standards: leaves_standards)
   field = fill(bare, draw)
   prove every block: Block {
     if is_mixed(field, block) {
@@ -55,9 +63,8 @@ pub fn lay_out(trial: Trial, draw: Draw) -> Field {
   field
 }
 
-// This sees only the established plants, so it can't matter where the others were.
+// This sees only the plants that stay, so it can't matter where the others were.
 fn fill(bare: Trial, draw: Draw) -> Field {
-  proved require every plot in bare.field.plots { plot.plant is none or plot.is_established() }
   claim keeps_ground(bare.field, result)
   claim every at, plot in bare.field.plots { may_use(bare.field, at) or result.plots[at] == plot }
   claim every variety in bare.varieties {

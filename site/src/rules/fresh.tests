@@ -2,15 +2,20 @@ import codec
 import sha256
 import ./example { example_trial }
 import ./findings { Problem, find_problems }
-import ./fresh_model { is_fairly_shared, usable_plots }
+import ./fresh_model { can_be_laid_out, is_fairly_shared, stays, usable_plots }
 import ./samples {
-  clumped_trial, forty_pairs, large_trial, largest_field, random_trial, rows_with_a_standard,
-  stocked, stocked_on, trial_of, with_drawn_standards, with_standards,
+  clumped_trial, diagonal, forty_pairs, large_trial, largest_field, random_trial,
+  rows_with_a_standard, rows_with_cascade_in, stocked, stocked_on, trial_of, with_drawn_standards,
+  with_standards,
 }
 import ./sketch { sketch }
 import ./swap_model { harmless_swaps }
 
 fn laid_out(trial: Trial, draw: Draw) -> Trial { Trial { ..trial, field: lay_out(trial, draw) } }
+
+fn laid_round_standards(trial: Trial, draw: Draw) -> Trial {
+  Trial { ..trial, field: lay_out(trial, draw, leaves_standards: true) }
+}
 
 fn problems(trial: Trial) -> List<Problem> {
   find_problems(trial, Survey(trial)).map(it => it.problem)
@@ -86,6 +91,43 @@ test "a standard with too few plants for every block gathers the others into its
   expect problems(after) == [] and block_counts(after) == List.filled(12, 3)
 }
 
+test "standards on a diagonal stay there, and the seedlings are linked round them" {
+  set_time_limit(120s)
+  after = laid_round_standards(rows_with_cascade_in(diagonal), each(1..=20))
+  expect plots_of(after, 41) == diagonal and not after.field.plots.any(it => it.is_established())
+  expect Survey(after).comparable_pairs == 820 and problems(after).size == 22
+  expect problems(after).all(it => it is :crowded(entry, :edge) and entry != 41)
+}
+
+test "a standard's other plants go to the blocks that lack it" {
+  set_time_limit(120s)
+  after = laid_round_standards(rows_with_cascade_in([10, 34]), each(1..=20))
+  cascade = plots_of(after, 41)
+  expect cascade.map(at => at / 9) == [0, 1, 2, 3, 4] and cascade[1] == 10 and cascade[3] == 34
+  expect Survey(after).comparable_pairs == 820 and problems(after).size == 22
+}
+
+test "a standard stays, even if moving it would ease a problem" {
+  (trial, draw) = (with_standards(stocked(["A1 A1 A B B B"], [2, 2, 2]), [1]), each(1..=20))
+  after = laid_round_standards(trial, draw)
+  expect plots_of(after, 1) == [0, 1] and Survey(after).comparable_pairs == 3
+  expect problems(after) == [:missing_standard(1)]
+
+  moved = laid_out(trial, draw)
+  expect plots_of(moved, 1).map(at => at / 3) == [0, 1] and problems(moved) == []
+}
+
+test "a plant that's left in place counts as one of its variety's plots when room runs out" {
+  trial = with_standards(stocked(["A1 A1 A B1 B B"], [4, 2, 2]), [1])
+  after = laid_round_standards(trial, each(1..=20))
+  expect plots_of(after, 1) == [0, 1, 3] and plot_counts(after)[1..].sorted() == [1, 2]
+}
+
+test "a standard stays outside the blocks, or on wet ground, where no plant may mix its block" {
+  trial = with_standards(stocked(["1 ~A1 A A2 B"], [2, 3]), [1])
+  expect laid_round_standards(trial, each(1..=20)).field == sketch(["1 ~A1 A A B2"])
+}
+
 // The search leaves so little that a drawn field seldom gets this far.
 test "the last swaps ease what they can, but never use a plot that's passed over" {
   dry = trial_of(["A1 A A", "A A A", "A A A"])
@@ -115,16 +157,17 @@ fn drawn_trials(seed: u32) -> List<Trial> {
   trials.filter(trial => obstacle_to(trial) is none)
 }
 
-fn expect_the_rules_kept(trial: Trial, after: Trial) {
-  usable = usable_plots(trial.field)
+fn expect_the_rules_kept(trial: Trial, after: Trial, leaves_standards: Bool = false) {
+  usable = usable_plots(trial, leaves_standards)
   for at, was in trial.field.plots {
     now = after.field.plots[at]
     expect now.ground == was.ground and now.block == was.block
-    expect if was.is_established() { now == was } else { not now.is_established() }
-    expect was.is_established() or not now.is_planted() or usable.has(at)
+    is_kept = stays(trial, was, leaves_standards)
+    expect if is_kept { now == was } else { not now.is_established() }
+    expect is_kept or not now.is_planted() or usable.has(at)
   }
 
-  expect is_fairly_shared(trial, after.field)
+  expect is_fairly_shared(trial, after.field, leaves_standards)
   left = problems(after)
   for problem in left {
     if problem is :mixed_block(_) { expect problems(cleared(trial)).has(problem) }
@@ -143,6 +186,29 @@ test "a layout keeps the rules, and leaves no problem that a harmless swap would
 ) {
   set_time_limit(120s)
   for trial in drawn_trials(seed) { expect_the_rules_kept(trial, laid_out(trial, draw)) }
+}
+
+// Restocking often gives a standard too many plots to be left in, so some of these aren't
+// restocked.
+fn trials_with_standards(seed: u32) -> List<Trial> {
+  [clumped_trial(seed), random_trial(seed)].flat_map(trial => [
+    with_drawn_standards(trial, seed),
+    restocked(trial, seed),
+  ])
+}
+
+test "it keeps them round standards, and is refused only when it has to be" (
+  seed: u32,
+  draw: Draw,
+) {
+  set_time_limit(120s)
+  for trial in trials_with_standards(seed) {
+    is_possible = obstacle_to(trial, leaves_standards: true) is none
+    expect is_possible == can_be_laid_out(trial, true)
+    if is_possible {
+      expect_the_rules_kept(trial, laid_round_standards(trial, draw), leaves_standards: true)
+    }
+  }
 }
 
 test "it keeps them on a field that's too large for a second start" {
@@ -166,6 +232,23 @@ test "a draw gives the same layout wherever the plants are now" (seed: u32, draw
     }
 
     expect lay_out(repainted, draw) == lay_out(trial, draw)
+  }
+}
+
+test "round standards, a draw gives the same layout wherever the other plants are" (
+  seed: u32,
+  draw: Draw,
+) {
+  set_time_limit(120s)
+  var rng = random.new(seed)
+  for trial in trials_with_standards(seed).filter(it => can_be_laid_out(it, true)).first_items(1) {
+    others = trial.entries().filter(it => not trial.standards().has(it))
+    var repainted = copy trial
+    for at in trial.field.indexes_where(plot => not stays(trial, plot, true)) {
+      repainted.field.paint(at, :variety(if rng.chance(0.5) { rng.choice(others) } else { none }))
+    }
+
+    expect laid_round_standards(repainted, draw) == laid_round_standards(trial, draw)
   }
 }
 

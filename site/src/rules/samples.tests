@@ -97,6 +97,15 @@ pub fn rows_with_a_standard() -> Trial {
   with_standards(trial, [41])
 }
 
+// The same, with Cascade painted in these plots.
+pub fn rows_with_cascade_in(plots: [Int]) -> Trial {
+  var trial = rows_with_a_standard()
+  for at in plots { trial.field.paint(at, :variety(41)) }
+  trial
+}
+
+pub const diagonal: List<Int> = [0, 11, 22, 33, 44]
+
 // The largest field, empty, in 48 blocks of 5 rows by 4 plots. The last five rows are wet.
 pub fn largest_field() -> Field {
   var field = Field(30, 30)
