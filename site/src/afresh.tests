@@ -3,13 +3,17 @@ import test_tabs { BrowserTab, css, open_tab }
 import ./driving { open_field, open_trial, saved_field, saved_trial, wait_for_layout }
 import ./rules/example { example_trial }
 import ./rules/fresh { lay_out }
-import ./rules/samples { forty_pairs, rows_with_a_standard, stocked, trial_of, with_standards }
+import ./rules/samples {
+  diagonal, forty_pairs, rows_with_a_standard, rows_with_cascade_in, stocked, trial_of,
+  with_standards,
+}
 import ./rules/sketch { sketch }
 import ./rules/trial { Trial }
 
 with test_tabs
 
 const accept = "Accept this layout"
+const leave = "Leave standards where they are"
 
 fn open_preview(tab: BrowserTab) {
   tab.click("Lay out afresh")
@@ -27,11 +31,32 @@ fn type_draw(tab: BrowserTab, draw: Str) {
   wait_for_layout(tab)
 }
 
+fn click_box(tab: BrowserTab) {
+  tab.click(leave)
+  wait_for_layout(tab)
+}
+
+fn ticked_preview_of(trial: Trial) -> BrowserTab {
+  tab = preview_of(trial)
+  click_box(tab)
+  tab
+}
+
+// V1 is the standard.
+fn row_with_standard(row: Str, plants: [Int]) -> Trial {
+  with_standards(stocked([row], plants), [1])
+}
+
 // What the preview says, apart from its map.
 fn summary(tab: BrowserTab) -> List<Text> { tab.texts(css("dialog dd, dialog p")) }
 
 // The number that each plot shows, which is blank if it has no plant.
 fn shown_map(tab: BrowserTab) -> List<Text> { tab.texts(css(".still-map .plot")) }
+
+fn shown_plots_of(tab: BrowserTab, entry: Int) -> List<Int> {
+  shown = shown_map(tab)
+  List.filled_by(shown.size, at => at).filter(at => shown[at] == "{entry}")
+}
 
 test "the example's preview is what's accepted, and one Undo brings back the old map" {
   tab = open_tab("/")
@@ -167,4 +192,152 @@ test "it starts again, with the same draw, if another tab changes the trial" {
   expect shown_map(tab) == ["7", ""] and tab.value("Draw number") == draw
   tab.click(accept)
   expect saved_field(tab) == sketch(["A7 ."])
+}
+
+test "a diagonal of standards is left where it is, and isn't marked as established" {
+  trial = rows_with_cascade_in(diagonal)
+  tab = ticked_preview_of(trial)
+  expect tab.texts(css("dialog dd")) == ["0 now, 820 after", "1 now, 22 after"]
+  expect tab.texts(css(".left-in-place")) == ["5 plants of standards are left where they are."]
+  expect shown_plots_of(tab, 41) == diagonal and tab.count(css(".still-map .established")) == 0
+
+  shown = shown_map(tab)
+  tab.click(accept)
+  expect tab.texts(css("#map .plot")) == shown
+  expect not saved_field(tab).plots.any(it => it.is_established())
+  tab.click("Undo")
+  expect saved_trial(tab) == trial and tab.is_disabled("Undo")
+}
+
+test "the count of plants left in place has no established one, and none that's off the map" {
+  tab = ticked_preview_of(rows_with_cascade_in([10, 34]))
+  expect tab.texts(css(".left-in-place")) == ["2 plants of standards are left where they are."]
+  tab.click("Close")
+
+  tab.store(:unsent, "trial", json.encode(row_with_standard("A1! A2 B1 B", [2, 2])))
+  open_preview(tab)
+  click_box(tab)
+  expect tab.texts(css(".left-in-place")) == ["1 plant of a standard is left where it is."]
+}
+
+test "changing the box makes a new preview by the same draw, and the old one can't be accepted" {
+  tab = preview_of(row_with_standard("A1 A1 A B B B", [2, 2, 2]))
+  (draw, unticked) = (tab.value("Draw number"), shown_map(tab))
+  expect summary(tab) == ["0 now, 3 after", "1 now, 0 after"]
+
+  tab.click(leave)
+  expect tab.is_visible("Laying out…") and not tab.is_visible(accept)
+  wait_for_layout(tab)
+  expect tab.value("Draw number") == draw and shown_plots_of(tab, 1) == [0, 1]
+  expect summary(tab)
+    == ["0 now, 3 after", "1 now, 1 after", "2 plants of standards are left where they are."]
+
+  if each(true, false) {
+    tab.click(accept)
+    expect tab.texts(css(".headline")) == ["V1 is missing from 1 block"]
+  } else {
+    click_box(tab)
+    expect shown_map(tab) == unticked and tab.count(css(".left-in-place")) == 0
+    tab.click(accept)
+    expect tab.is_visible("The trial is laid out by draw {draw}.")
+  }
+}
+
+test "a standard that's left in place is named if its other plants are left out" {
+  tab = ticked_preview_of(row_with_standard("A1 A1 A B1 B B", [4, 2, 2]))
+  short = [2, 3].filter(entry => shown_plots_of(tab, entry).size == 1)
+  expect tab.texts(css(".left-out"))
+    == ["2 plants are left out for lack of room: V1 (1), V{short[0]} (1)."]
+}
+
+test "the plots that a standard on wet ground closes are counted as passed over" {
+  tab = preview_of(row_with_standard("~A1 A A B B", [1, 1]))
+  expect tab.texts(css(".passed-over")) == ["1 plot is passed over to keep blocks unmixed."]
+  click_box(tab)
+  expect tab.texts(css(".passed-over")) == ["2 plots are passed over to keep blocks unmixed."]
+}
+
+test "if the standards can't be left, it says why, and the box can still be unticked" {
+  (row, reason) = each(
+    ("A1 A2! B1 B", "There's nothing to place, since every plant is established, or is a standard"),
+    ("A1 A1 2", "There's no plot to use"),
+    ("A B1 ~B1", "both wet and dry ground in block B."),
+    ("A1 A1 A1 A", "V1 has more plots than plants."),
+  )
+
+  tab = preview_of(row_with_standard(row, [2, 1]))
+  (draw, unticked) = (tab.value("Draw number"), shown_map(tab))
+  click_box(tab)
+  expect tab.has_text(css("dialog .refusal"), reason)
+  expect not tab.is_visible(accept) and tab.count(css(".still-map")) == 0
+
+  click_box(tab)
+  expect tab.is_visible(accept) and tab.count(css("dialog .refusal")) == 0
+  expect tab.value("Draw number") == draw and shown_map(tab) == unticked
+}
+
+test "the box isn't offered unless a standard has a plant on the map that isn't established" {
+  tab = preview_of(
+    each(example_trial(), row_with_standard("A1! A2 B1! B3", [2, 1, 1]), rows_with_a_standard())
+  )
+  expect tab.is_visible(accept) and not tab.is_visible(leave)
+}
+
+test "the box is unticked whenever the preview opens" {
+  tab = preview_of(with_standards(example_trial(), [1]))
+  expect tab.is_visible(leave) and not tab.is_checked(leave)
+  tab.click(leave)
+  expect tab.is_checked(leave)
+  tab.click("Close")
+  open_preview(tab)
+  expect not tab.is_checked(leave) and tab.count(css(".left-in-place")) == 0
+}
+
+test "round standards, a draw gives the same layout once the seedlings are cleared" {
+  set_time_limit(120s)
+  tab = ticked_preview_of(rows_with_cascade_in(diagonal))
+  type_draw(tab, "7")
+  seventh = shown_map(tab)
+  tab.click(accept)
+  expect tab.is_visible("The trial is laid out by draw 7, round its standards.")
+
+  var trial = saved_trial(tab)
+  for at in trial.field.indexes_where(it => it.entry() != 41) {
+    trial.field.paint(at, :variety(none))
+  }
+
+  tab.store(:unsent, "trial", json.encode(trial))
+  tab.reload()
+  open_preview(tab)
+  expect not tab.is_checked(leave)
+  click_box(tab)
+  type_draw(tab, "7")
+  expect shown_map(tab) == seventh
+  type_draw(tab, "8")
+  expect shown_plots_of(tab, 41) == diagonal and shown_map(tab) != seventh
+}
+
+test "a ticked box follows another tab's standards, and counts for nothing once they're gone" {
+  tab = preview_of(row_with_standard("A1 A A", [1, 1]))
+  tab.click(leave)
+  if each(true, false) { wait_for_layout(tab) }
+  tab.store(:unsent, "trial", json.encode(row_with_standard("A A A1", [1, 1])))
+  wait_for_layout(tab)
+  expect tab.is_checked(leave) and shown_plots_of(tab, 1) == [2]
+
+  tab.store(:unsent, "trial", json.encode(stocked(["A A A1"], [1, 1])))
+  wait_for_layout(tab)
+  draw = tab.value("Draw number")
+  expect not tab.is_visible(leave) and tab.count(css(".left-in-place")) == 0
+  tab.click(accept)
+  expect tab.is_visible("The trial is laid out by draw {draw}.")
+}
+
+test "a printed preview shows the box, ticked or not" {
+  tab = preview_of(row_with_standard("A1 A B", [2, 1]))
+  is_ticked = each(true, false)
+  if is_ticked { click_box(tab) }
+  tab.set_printing(true)
+  expect tab.is_visible(leave) and tab.is_checked(leave) == is_ticked
+  expect tab.is_visible(css(".left-in-place")) == is_ticked and not tab.is_visible("Draw again")
 }

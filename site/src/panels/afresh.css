@@ -7,13 +7,14 @@
   .afresh :global(dialog) { width: min(46rem, 100vw - 2rem); max-width: none; margin-top: 1rem }
 }
 
-.draw { display: flex; flex-direction: row; gap: 0.5rem }
-.draw input { width: 8rem }
-.draw button { align-self: end }
+.draw { display: flex; flex-flow: row wrap; gap: 0.5rem }
+.draw input[inputmode] { width: 8rem }
+.draw button, .leave { align-self: end }
+.leave { padding-block: 0.375rem }
 
 .figures dd { font-size: 1.4rem }
 .figures span { white-space: nowrap }
 .figures small { font: 0.85rem var(--font-sans); color: var(--muted-foreground) }
-.left-out, .passed-over { margin-block: 0.5rem; font-size: 0.9rem }
+.left-in-place, .left-out, .passed-over { margin-block: 0.5rem; font-size: 0.9rem }
 
 @media print { footer, .draw button { display: none } }

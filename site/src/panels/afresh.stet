@@ -7,7 +7,7 @@ import ../map/still { StillMap }
 import ../rules/fresh { Draw, max_draw }
 import ../rules/plot { block_name }
 import ../rules/preview { Preview }
-import ../rules/room { Obstacle, obstacle_to }
+import ../rules/room { Obstacle, movable_standards, obstacle_to }
 import ../rules/shortlist { full_search_plots, reach_without_worker }
 import ../rules/trial { Trial }
 import ../state/saved
@@ -44,25 +44,33 @@ type Progress = working | too_large | ready(Preview)
 
 view AfreshDialog(on.close) {
   var draw: Draw? = random_draw()
+  var is_ticked = false
   var progress = Progress.working
 
-  // Nothing can be accepted unless it was made from this trial, by the number in the box.
+  // Another tab may take the standards away while the box is ticked.
+  live is_offered = movable_standards(saved.trial) > 0
+  live leaves_standards = @is_offered and @is_ticked
+  live standards_obstacle: Obstacle? =
+    if @leaves_standards { obstacle_to(saved.trial, leaves_standards: true) } else { none }
+
+  // Nothing can be accepted unless it was made from this trial, just as the form now asks.
   live preview: Preview? = if @progress is :ready(it)
       and it.start == saved.trial
-      and it.draw == @draw {
+      and it.draw == @draw
+      and it.leaves_standards == @leaves_standards {
     it
   } else {
     none
   }
 
   task work {
-    run while @obstacle is none
-    restart on saved.trial, @draw
+    run while @obstacle is none and @standards_obstacle is none
+    restart on saved.trial, @draw, @leaves_standards
 
     @progress = :working
     number = @draw else return
     start = copy saved.trial
-    @progress = await progress_of(start, number)
+    @progress = await progress_of(start, number, @leaves_standards)
   }
 
   fn accept(shown: Preview) {
@@ -70,7 +78,8 @@ view AfreshDialog(on.close) {
 
     // If another tab got in first, this stays open and starts again.
     if saved.trial != shown.laid_out { return }
-    toasts.show("The trial is laid out by draw {shown.draw}.")
+    manner = if shown.leaves_standards { ", round its standards" } else { "" }
+    toasts.show("The trial is laid out by draw {shown.draw}{manner}.")
     on.close()
   }
 
@@ -78,17 +87,25 @@ view AfreshDialog(on.close) {
     <dialog.Dialog aria-label="A fresh layout" on.close={on.close()}>
       <h2>"A fresh layout"</h2>
       if @obstacle is some(it) {
-        <p class="refusal">{explain(it, saved.trial)}</p>
+        <p class="refusal">{explain(it, saved.trial, leaves_standards: false)}</p>
       } else {
         // In a form, a number that's refused stays in its box, to be corrected.
         <form class="draw" on.submit={}>
           <label>"Draw number" <input inputmode="numeric" value={edit @draw}/></label>
           <button type="button" on.click={@draw = random_draw()}>"Draw again"</button>
+          if @is_offered {
+            <label class="leave">
+              <input type="checkbox" checked={edit @is_ticked}/>
+              "Leave standards where they are"
+            </label>
+          }
         </form>
         if @draw is none {
           <p class="refusal alert danger" role="alert">
             "Enter a whole number from 1 to {max_draw}."
           </p>
+        } else if @standards_obstacle is some(it) {
+          <p class="refusal" role="alert">{explain(it, saved.trial, leaves_standards: true)}</p>
         } else if @preview is some(shown) {
           <Outcome preview={shown}/>
         } else if @progress is :too_large {
@@ -111,19 +128,23 @@ view AfreshDialog(on.close) {
 }
 
 // A worker keeps the page alive, but it can't be loaded offline.
-fn progress_of(start: Trial, draw: Draw) -> Progress {
-  found = await worker.run(() => Preview(start, draw))
+fn progress_of(start: Trial, draw: Draw, leaves_standards: Bool) -> Progress {
+  found = await worker.run(() => Preview(start, draw, leaves_standards))
   if found is some(preview) { return :ready(preview) }
   if reach_without_worker(start.field) == :short { return :too_large }
 
   // The page is about to freeze, so let her finish typing the number first.
   await sleep(400ms)
-  :ready(Preview(start, draw))
+  :ready(Preview(start, draw, leaves_standards))
 }
 
-fn explain(obstacle: Obstacle, trial: Trial) -> Text {
+fn explain(obstacle: Obstacle, trial: Trial, leaves_standards: Bool) -> Text {
   match obstacle {
     :no_blocks => "A fresh layout plants only in blocks. Draw blocks with the Block tool first."
+    :nothing_to_place if leaves_standards => "There's nothing to place, since every plant is "
+      + "established, or is a standard that's left where it is."
+    :no_room if leaves_standards => "There's no plot to use, since each one in a block has a "
+      + "standard or an established plant, or would mix its block's wet and dry ground."
     :nothing_to_place => "There's nothing to place, since you have no plant that isn't established."
     :no_room => "Every plot in a block has an established plant, or would mix its block's wet and "
       + "dry ground. Draw more blocks, or larger ones."
@@ -146,6 +167,14 @@ view Outcome(preview: Preview) {
   }
   if after.problems > now.problems {
     <p class="alert warning">"This is worse than your map: it has more problems."</p>
+  }
+  if preview.leaves_standards {
+    plants = preview.left_in_place.with_noun(
+      "plant of a standard is left where it is",
+      "plants of standards are left where they are",
+    )
+
+    <p class="left-in-place">"{plants}."</p>
   }
   if not preview.left_out.is_empty() {
     total = preview.left_out.sum(it => it.plants)

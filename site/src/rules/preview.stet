@@ -3,7 +3,7 @@ import ./chains { linked_pairs }
 import ./figures { Figures }
 import ./fresh { Draw, lay_out }
 import ./plot { Entry }
-import ./room { Room, cleared }
+import ./room { Room, cleared, movable_standards }
 import ./trial { Trial }
 
 pub data LeftOut { key entry: Entry, plants: Int }
@@ -11,20 +11,22 @@ pub data LeftOut { key entry: Entry, plants: Int }
 pub data Preview {
   start: Trial,
   draw: Draw,
+  leaves_standards: Bool,
   laid_out: Trial,
   now: Figures,
   after: Figures,
+  left_in_place: Int,
   left_out: List<LeftOut>,
   passed_over: Int,
 }
 
-pub fn Preview.new(start: Trial, draw: Draw) -> Preview {
+pub fn Preview.new(start: Trial, draw: Draw, leaves_standards: Bool) -> Preview {
   claim result.start == start and result.laid_out.varieties == start.varieties
   claim result.now.linked_pairs == linked_pairs(start.field.plots, start.entries())
   claim result.after.linked_pairs
     == linked_pairs(result.laid_out.field.plots, result.laid_out.entries())
 
-  laid_out = Trial { ..start, field: lay_out(start, draw) }
+  laid_out = Trial { ..start, field: lay_out(start, draw, leaves_standards: leaves_standards) }
   left_out = start.varieties
     .map(it => LeftOut { entry: it.entry, plants: it.plants - laid_out.field.plot_count(it.entry) })
     .filter(it => it.plants > 0)
@@ -32,10 +34,12 @@ pub fn Preview.new(start: Trial, draw: Draw) -> Preview {
   Preview {
     start,
     draw,
+    leaves_standards,
     now: Figures(start),
     after: Figures(laid_out),
     laid_out,
+    left_in_place: if leaves_standards { movable_standards(start) } else { 0 },
     left_out,
-    passed_over: Room(cleared(start).field).passed_over.size,
+    passed_over: Room(cleared(start, leaves_standards: leaves_standards).field).passed_over.size,
   }
 }

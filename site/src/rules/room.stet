@@ -83,6 +83,17 @@ pub spec fn has_standard(trial: Trial, plot: Plot) -> Bool {
   any variety in trial.varieties { variety.is_standard and plot.entry() == variety.entry }
 }
 
+// How many plants stay only if standards are left in place.
+pub fn movable_standards(trial: Trial) -> Int {
+  claim result
+    == trial.field.plots.count(plot => has_standard(trial, plot) and not plot.is_established())
+
+  standards = trial.standards()
+  trial.field.plots.count(plot => {
+    plot.plant is some(plant) and standards.has(plant.entry) and not plant.is_established
+  })
+}
+
 // The trial with only the plants that stay on the map.
 pub fn cleared(trial: Trial, leaves_standards: Bool = false) -> Trial {
   claim result.varieties == trial.varieties and keeps_ground(trial.field, result.field)
