@@ -22,6 +22,18 @@ function emptyTrial({ varieties, usable = 900, standards = 0 }) {
   }
 }
 
+// V1 is a standard, and is painted once in each block, off the block's top row.
+function trialWithPattern(size) {
+  const trial = emptyTrial({ ...size, standards: 1 })
+  const pattern = trial.field.plots.flatMap((plot, at) => {
+    return plot.ground !== "unusable" && Math.floor(at / 30) % 5 === 1 && at % 30 % 4 === 1 ? [at] : []
+  })
+
+  for (const at of pattern) trial.field.plots[at].plant = { entry: 1 }
+  trial.varieties[0].plants = pattern.length
+  return { trial, pattern }
+}
+
 // Opens the dialog at draw 1, and then calls `use`.
 async function withDialog(browser, worker, trial, use) {
   const server = await serve(worker)
@@ -45,12 +57,28 @@ async function withDialog(browser, worker, trial, use) {
 
 const shown = tab => tab.texts("dialog dd, dialog .refusal, .still-map .plot")
 
+async function shownRoundStandards(tab) {
+  await tab.evaluate(`document.querySelector("dialog [type=checkbox]").click()`)
+  const [note] = await tab.texts(".left-in-place")
+  return { note, figures: await tab.texts("dialog dd"), map: await tab.texts(".still-map .plot") }
+}
+
 const browser = startBrowser()
 try {
   await withDialog(browser, "served", emptyTrial({ varieties: 200 }), async tab => {
     const started = Date.now()
     assert.deepEqual((await shown(tab)).slice(0, 2), ["0 now, 19,900 after", "1 now, 0 after"])
     assert.ok(Date.now() - started < 20_000, "The preview took over 20 seconds.")
+  })
+
+  const { trial, pattern } = trialWithPattern({ varieties: 200 })
+  await withDialog(browser, "served", trial, async tab => {
+    const started = Date.now()
+    const { note, figures, map } = await shownRoundStandards(tab)
+    assert.ok(Date.now() - started < 20_000, "The preview round standards took over 20 seconds.")
+    assert.equal(note, "48 plants of standards are left where they are.")
+    assert.deepEqual(figures, ["0 now, 19,900 after", "1 now, 0 after"])
+    assert.deepEqual(map.flatMap((entry, at) => entry === "1" ? [at] : []), pattern)
   })
 
   // These standards can't be in every block, so the search goes on for seconds.
@@ -71,6 +99,12 @@ try {
   const usual = await withDialog(browser, "served", small, shown)
   assert.equal(usual[0], "0 now, 780 after")
   assert.deepEqual(await withDialog(browser, "missing", small, shown), usual)
+
+  const patterned = trialWithPattern({ varieties: 40, usable: 200 }).trial
+  assert.deepEqual(
+    await withDialog(browser, "missing", patterned, shownRoundStandards),
+    await withDialog(browser, "served", patterned, shownRoundStandards),
+  )
 
   await withDialog(browser, "missing", emptyTrial({ varieties: 40, usable: 201 }), async tab => {
     assert.match((await shown(tab)).join(), /^The page can't work in the background.*over 200 usable/)
