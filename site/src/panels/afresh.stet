@@ -50,8 +50,11 @@ view AfreshDialog(on.close) {
   // Another tab may take the standards away while the box is ticked.
   live is_offered = movable_standards(saved.trial) > 0
   live leaves_standards = @is_offered and @is_ticked
-  live standards_obstacle: Obstacle? =
-    if @leaves_standards { obstacle_to(saved.trial, leaves_standards: true) } else { none }
+  live standards_obstacle: Obstacle? = if @leaves_standards {
+    obstacle_to(saved.trial, leaves_standards: true)
+  } else {
+    none
+  }
 
   // Nothing can be accepted unless it was made from this trial, just as the form now asks.
   live preview: Preview? = if @progress is :ready(it)

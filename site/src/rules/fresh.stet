@@ -6,7 +6,8 @@ import ./field { Field, keeps_counts, keeps_established, keeps_ground }
 import ./placing { counts_by_block }
 import ./plot { Block, Entry, Plant }
 import ./room {
-  Room, cleared, established_count, has_standard, is_established_on, may_use, obstacle_to, ration,
+  Room, cleared, established_count, has_standard, is_established_on, is_planted_on, may_use,
+  obstacle_to, ration,
 }
 import ./scoring { Score }
 import ./survey { Survey }
@@ -50,11 +51,14 @@ pub fn lay_out(trial: Trial, draw: Draw, leaves_standards: Bool = false) -> Fiel
     if leaves_standards and has_standard(trial, plot) { result.plots[at] == plot }
   }
 
+  // It marks no plant as established.
+  claim marks_none(trial.field, result)
+
   bare = cleared(trial, leaves_standards: leaves_standards)
   field = fill(bare, draw)
   prove every block: Block {
     if is_mixed(field, block) {
-      is_established_on(bare.field, block, :wet) and is_established_on(bare.field, block, :dry)
+      is_planted_on(bare.field, block, :wet) and is_planted_on(bare.field, block, :dry)
     }
   } by {
     room.room_mixes_no_block(bare.field, field, block)
@@ -65,7 +69,7 @@ pub fn lay_out(trial: Trial, draw: Draw, leaves_standards: Bool = false) -> Fiel
 
 // This sees only the plants that stay, so it can't matter where the others were.
 fn fill(bare: Trial, draw: Draw) -> Field {
-  claim keeps_ground(bare.field, result)
+  claim keeps_ground(bare.field, result) and marks_none(bare.field, result)
   claim every at, plot in bare.field.plots { may_use(bare.field, at) or result.plots[at] == plot }
   claim every variety in bare.varieties {
     result.plot_count(variety.entry) <= max(variety.plants, bare.field.plot_count(variety.entry))
@@ -87,9 +91,16 @@ fn fill(bare: Trial, draw: Draw) -> Field {
   finish(Trial { ..bare, field: best.field }, open)
 }
 
-// The fields differ only in the plants of these plots.
+spec fn marks_none(before: Field, after: Field) -> Bool {
+  after.plots.size == before.plots.size and every at, plot in after.plots {
+    before.plots[at].is_established() or not plot.is_established()
+  }
+}
+
+// The fields differ only in the plants of these plots, and no more are established.
 spec fn changes_only(before: Field, after: Field, open: [Int]) -> Bool {
   keeps_ground(before, after)
+    and marks_none(before, after)
     and every at, plot in before.plots { open.has(at) or after.plots[at] == plot }
 }
 

@@ -38,7 +38,9 @@ pub fn can_be_laid_out(trial: Trial, leaves_standards: Bool) -> Bool {
   kept = staying(trial, leaves_standards)
   has_extra_plots = kept.any(plot => {
     not is_rooted(plot)
-      and trial.varieties.any(it => it.entry == plot.plant?.entry and plots_with(kept, it) > it.plants)
+      and trial.varieties.any(
+        it => it.entry == plot.plant?.entry and plots_with(kept, it) > it.plants
+      )
   })
 
   trial.varieties.any(it => plots_with(kept, it) < it.plants)

@@ -3,7 +3,7 @@ import ./chains { linked_pairs }
 import ./figures { Figures }
 import ./fresh { Draw, lay_out }
 import ./plot { Entry }
-import ./room { Room, cleared, movable_standards }
+import ./room { Room, cleared, has_standard, movable_standards }
 import ./trial { Trial }
 
 pub data LeftOut { key entry: Entry, plants: Int }
@@ -25,6 +25,13 @@ pub fn Preview.new(start: Trial, draw: Draw, leaves_standards: Bool) -> Preview 
   claim result.now.linked_pairs == linked_pairs(start.field.plots, start.entries())
   claim result.after.linked_pairs
     == linked_pairs(result.laid_out.field.plots, result.laid_out.entries())
+
+  // The plants that it says are left in place are still there.
+  claim every at, plot in start.field.plots {
+    if result.leaves_standards and has_standard(start, plot) {
+      result.laid_out.field.plots[at] == plot
+    }
+  }
 
   laid_out = Trial { ..start, field: lay_out(start, draw, leaves_standards: leaves_standards) }
   left_out = start.varieties

@@ -60,22 +60,22 @@ pub fn is_established_on(field: Field, block: Block, ground: Ground) -> Bool {
   field.plots.any(plot => plot.block == block and plot.ground == ground and plot.is_established())
 }
 
-fn is_planted_on(field: Field, block: Block, ground: Ground) -> Bool {
+pub fn is_planted_on(field: Field, block: Block, ground: Ground) -> Bool {
   field.plots.any(plot => plot.block == block and plot.ground == ground and plot.is_planted())
 }
 
 pub proof fn room_mixes_no_block(field: Field, after: Field, block: Block) {
   require keeps_ground(field, after)
   require every at, plot in field.plots {
-    after.plots[at].plant is none or plot.is_established() or may_use(field, at)
+    after.plots[at].plant is none or plot.is_planted() or may_use(field, at)
   }
 
   claim if is_mixed(after, block) {
-    is_established_on(field, block, :wet) and is_established_on(field, block, :dry)
+    is_planted_on(field, block, :wet) and is_planted_on(field, block, :dry)
   }
 }
 
-pub fn established_count(field: Field, entry: Entry) -> Int {
+pub spec fn established_count(field: Field, entry: Entry) -> Int {
   field.plots.count(plot => plot.is_established() and plot.entry() == entry)
 }
 
@@ -155,6 +155,10 @@ pub type Obstacle =
   | overplanted_standard(Entry)
 
 pub fn obstacle_to(trial: Trial, leaves_standards: Bool = false) -> Obstacle? {
+  claim if result is none {
+    may_stay(trial, cleared(trial, leaves_standards: leaves_standards).field)
+  }
+
   if trial.field.plots.all(plot => plot.block is none) { return :no_blocks }
   field = cleared(trial, leaves_standards: leaves_standards).field
   if trial.varieties.all(it => field.plot_count(it.entry) >= it.plants) { return :nothing_to_place }
@@ -162,17 +166,33 @@ pub fn obstacle_to(trial: Trial, leaves_standards: Bool = false) -> Obstacle? {
   if leaves_standards { rule_broken_by_standards(trial, field) } else { none }
 }
 
-// Only established plants may mix a block, or outnumber their variety's plants. A standard that's
-// left in place can't be moved to mend either, so then there's no layout.
+// Of the plants in `bare`, only established ones mix a block, or outnumber their variety's plants.
+spec fn may_stay(trial: Trial, bare: Field) -> Bool {
+  (every block: Block {
+    if is_planted_on(bare, block, :wet) and is_planted_on(bare, block, :dry) {
+      is_established_on(trial.field, block, :wet) and is_established_on(trial.field, block, :dry)
+    }
+  })
+    and every variety in trial.varieties {
+      bare.plot_count(variety.entry)
+        <= max(variety.plants, established_count(trial.field, variety.entry))
+    }
+}
+
+// A standard that's left in place can't be moved to keep these rules, so then there's no layout.
 fn rule_broken_by_standards(trial: Trial, bare: Field) -> Obstacle? {
+  claim if result is none { may_stay(trial, bare) }
+
   for block in 0..max_blocks {
     is_left_mixed = is_planted_on(bare, block, :wet) and is_planted_on(bare, block, :dry)
-    may_be_mixed = is_established_on(bare, block, :wet) and is_established_on(bare, block, :dry)
+    may_be_mixed =
+      is_established_on(trial.field, block, :wet) and is_established_on(trial.field, block, :dry)
     if is_left_mixed and not may_be_mixed { return :mixed_by_standards(block) }
   }
 
+  rooted = cleared(trial).field
   for it in trial.varieties {
-    if bare.plot_count(it.entry) > max(it.plants, established_count(trial.field, it.entry)) {
+    if bare.plot_count(it.entry) > max(it.plants, rooted.plot_count(it.entry)) {
       return :overplanted_standard(it.entry)
     }
   }

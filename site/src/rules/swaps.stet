@@ -106,6 +106,7 @@ pub fn after_swaps(field: Field, swaps: [Swap]) -> Field {
   claim keeps_counts(field, result)
   claim keeps_established(field, result)
   claim keeps_ground(field, result)
+  claim every at, plot in field.plots { result.plots[at].is_established() == plot.is_established() }
   claim every at, plot in field.plots {
     result.plots[at] == plot or any swap in swaps { at == swap.from or at == swap.to }
   }
