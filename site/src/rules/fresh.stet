@@ -56,6 +56,8 @@ pub fn lay_out(trial: Trial, draw: Draw, leaves_standards: Bool = false) -> Fiel
 
   bare = cleared(trial, leaves_standards: leaves_standards)
   field = fill(bare, draw)
+
+  // Only plants that stay can mix a block, and it's an obstacle unless established ones do.
   prove every block: Block {
     if is_mixed(field, block) {
       is_planted_on(bare.field, block, :wet) and is_planted_on(bare.field, block, :dry)
