@@ -1,7 +1,9 @@
 // A double click that closes something does just what one click does.
 import json
 import test_tabs { BrowserTab, css, open_tab, wait }
-import ./driving { open_file, point_at_plot, saved_field, wait_for_layout }
+import ./driving {
+  open_file, open_trial, point_at_plot, press_on_map, saved_field, wait_for_layout,
+}
 import ./rules/field { Field }
 import ./rules/samples { trial_on }
 
@@ -85,4 +87,129 @@ test "a double click on Open gives just what's in the file" {
   wait(1s)
   click_twice(tab, "Open")
   expect saved_field(tab) == planted_field(10, 14)
+}
+
+type Spot = (F64, F64)
+
+fn middle_of(tab: BrowserTab, target: Str) -> Spot {
+  box = tab.bounding_box(target)
+  (box.x + box.width / 2.0, box.y + box.height / 2.0)
+}
+
+fn press_at(tab: BrowserTab, spot: Spot, is_finger: Bool) {
+  top = css(if tab.count(css("dialog")) > 0 { "dialog" } else { "html" })
+  box = tab.bounding_box(top)
+  (x, y) = (spot.0 - box.x, spot.1 - box.y)
+  if is_finger {
+    tab.finger_down(top, x, y)
+    tab.finger_up()
+  } else {
+    tab.point_at(top, x, y)
+    click_here(tab)
+  }
+}
+
+// In this window, the map is behind the menu, and behind most buttons of the dialogs.
+fn open_planted(browser: Str, tool: Str) -> BrowserTab {
+  tab = open_tab("/", browser: browser)
+  tab.resize(1000, 1200)
+  tab.set_frame_rate(10)
+  tab.store(:unsent, "trial", json.encode(trial_on(planted_field(8, 12))))
+  tab.click(tool)
+  tab
+}
+
+// These are the buttons that lead to a dialog or a menu, and then where to press to close it.
+const ways_to_close: List<Text> = [
+  "Varieties; Edit V1; Save",
+  "Varieties; Edit V1; Remove this variety",
+  "Varieties; Add varieties; Cancel",
+  "Suggest swaps for all; Close",
+  "Lay out afresh; Accept this layout",
+  "Labels; Print 96 labels; Close",
+  "More; Name and size…; Save",
+  "More; New trial…; Start",
+  "More; Open the example; Open",
+  "More; Save to a file",
+  "More; How it works; #plot-24",
+  "More; #plot-24",
+]
+
+// All that the page shows and has saved, once that spot has been pressed so many times.
+fn outcome(way: Str, is_finger: Bool, presses: Int) -> (Text, Text?) {
+  tab = open_planted("{presses} {is_finger}", "Wet")
+  var steps = way.split_text("; ").list()
+  last = steps.pop() else panic("every way has a last step")
+  for step in steps { tab.click(step) }
+  if last == "Accept this layout" { tab.type("Draw number", "7") }
+  wait(1s)
+
+  (x, y) = middle_of(tab, if last.starts_with("#") { css(last) } else { last })
+  for press in 0..presses {
+    // A finger never lands twice in quite the same place.
+    press_at(tab, (x + if is_finger { F64(press * 9) } else { 0.0 }, y), is_finger)
+    wait(150ms)
+  }
+
+  wait(1s)
+  expect tab.count(css("dialog, [role=menu]")) == 0
+  seen = (tab.screen(), tab.stored(:unsent, "trial"))
+  tab.close()
+  seen
+}
+
+test "however a dialog or a menu is closed, a double click or tap does just what one does" {
+  set_time_limit(120s)
+  way = ways_to_close[each(0..ways_to_close.size)]
+  once = outcome(way, is_finger: false, presses: 1)
+  expect outcome(way, is_finger: false, presses: 2) == once
+  expect outcome(way, is_finger: true, presses: 2) == once
+}
+
+test "a double click that closes the menu picks no pair in Compare" {
+  set_time_limit(120s)
+  tab = open_example(1366, 768, "Look")
+  tab.click("Compare")
+  (before, spot) = (tab.screen(), middle_of(tab, css("#matrix")))
+  tab.click("More")
+  for _ in 0..2 { press_at(tab, (spot.0 - 100.0, spot.1), is_finger: false) }
+  expect tab.screen() == before
+}
+
+test "a double click or tap that dismisses a notice leaves the plot behind it alone" {
+  set_time_limit(120s)
+  tab = open_trial(trial_on(planted_field(20, 20)))
+  tab.resize(360, 600)
+  press_on_map(tab, "5 space 3 space")
+  (before, spot, is_finger) = (saved_field(tab), middle_of(tab, "Dismiss"), each(false, true))
+  for _ in 0..2 {
+    press_at(tab, spot, is_finger)
+    wait(150ms)
+  }
+
+  expect tab.count(css(".toast")) == 0 and saved_field(tab) == before
+  wait(1s)
+  press_at(tab, spot, is_finger)
+  expect saved_field(tab) != before
+}
+
+test "a quick click on another plot paints, and so do quick clicks on the map itself" {
+  set_time_limit(120s)
+  (tab, is_finger) = (open_planted("tab", "Establish"), each(false, true))
+  tab.click("More")
+  for (plot, established) in [(24, 0), (25, 1), (25, 0), (24, 1), (24, 0)] {
+    press_at(tab, middle_of(tab, css("#plot-{plot}")), is_finger)
+    expect tab.count(css("#map .established")) == established
+    wait(150ms)
+  }
+}
+
+test "quick clicks all count in a dialog that stays open" {
+  set_time_limit(120s)
+  tab = open_planted("tab", "Establish")
+  tab.click("Varieties")
+  tab.click("Edit V1")
+  wait(1s)
+  click_twice(tab, "A standard, to grow in every block")
+  expect not tab.is_checked("A standard, to grow in every block")
 }
