@@ -1,6 +1,7 @@
 import widgets/dialog
 import widgets/toasts
 import widgets/tooltips
+import ./double_click { drop_second_halves }
 import ./header { Header }
 import ./keys
 import ./map/key { PrintedKey }
@@ -10,7 +11,7 @@ import ./panels/panels { PanelMarks, Panels }
 import ./toolbox { Toolbox }
 
 view Page() {
-  <div class="app" on.keydown={keys.press(event)}>
+  <div class="app" on.mount={drop_second_halves()} on.keydown={keys.press(event)}>
     <Header/>
     <main>
       <Toolbox/>

@@ -151,6 +151,7 @@ fn outcome(way: Str, is_finger: Bool, presses: Int) -> (Text, Text?) {
     wait(150ms)
   }
 
+  tab.hover("Look")  // Otherwise the readout would name the plot that's under the mouse.
   wait(1s)
   expect tab.count(css("dialog, [role=menu]")) == 0
   seen = (tab.screen(), tab.stored(:unsent, "trial"))
