@@ -4,8 +4,7 @@ import test_tabs { BrowserTab, css, open_tab, wait }
 import ./driving {
   open_file, open_trial, point_at_plot, press_on_map, saved_field, wait_for_layout,
 }
-import ./rules/field { Field }
-import ./rules/samples { trial_on }
+import ./rules/samples { planted_field, trial_on }
 
 with test_tabs
 
@@ -29,16 +28,6 @@ fn open_example(width: Int, height: Int, tool: Str) -> BrowserTab {
 }
 
 fn plants(tab: BrowserTab) -> List<Text> { tab.texts(css("#map .plot")) }
-
-fn planted_field(rows: Int, columns: Int) -> Field {
-  var field = Field(rows, columns)
-  for at in 0..field.plots.size {
-    field.paint(at, :variety(at / 2 % 40 + 1))
-    field.paint(at, :block(at / 12))
-  }
-
-  field
-}
 
 test "a double click on Save leaves the plot behind it alone, and a later click paints it" {
   set_time_limit(120s)

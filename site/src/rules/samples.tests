@@ -106,6 +106,17 @@ pub fn rows_with_cascade_in(plots: [Int]) -> Trial {
 
 pub const diagonal: List<Int> = [0, 11, 22, 33, 44]
 
+// Every plot has a plant of one of forty varieties, and each run of twenty plots is a block.
+pub fn planted_field(rows: Side, columns: Side) -> Field {
+  var field = Field(rows, columns)
+  for at in 0..field.plots.size {
+    field.paint(at, :variety(at / 2 % 40 + 1))
+    field.paint(at, :block(at / 20))
+  }
+
+  field
+}
+
 // The largest field, empty, in 48 blocks of 5 rows by 4 plots. The last five rows are wet.
 pub fn largest_field() -> Field {
   var field = Field(30, 30)
