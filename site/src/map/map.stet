@@ -1,21 +1,18 @@
 // The map of the field, which is painted with a pointer or the keyboard.
 import ../rules/plot { block_name }
+import ../rules/stroke { whole_map }
 import ../rules/trial { Trial }
 import ../state/gesture
 import ../state/saved
 import ../state/tools
-import ./geometry { cell_at, map_height, map_width }
+import ./aim { Aim }
+import ./geometry { map_height, map_width }
 import ./layers { Blocks, Plots, Rulers }
 import ./marks { Outline, Spotlight, Tie }
 
 // The children are marks to draw over the field.
 pub view FieldMap(children: view()) {
   live field = gesture.preview
-
-  fn follow(pointer: PointerEvent) {
-    cell = cell_at(@field, pointer.x / pointer.width, pointer.y / pointer.height)
-    gesture.point_at(:pointer(pointer.id), cell)
-  }
 
   <div class="meadow">
     <svg
@@ -29,10 +26,11 @@ pub view FieldMap(children: view()) {
       aria-describedby="readout"
       tabindex="0"
       on.pointerdown={
-        follow(event)
-        if event.button == 0 { gesture.press(:pointer(event.id)) }
+        aim = Aim(@field, event)
+        follow(:pointer(event.id), aim)
+        if event.button == 0 { gesture.press(:pointer(event.id), aim.sight) }
       }
-      on.pointermove={follow(event)}
+      on.pointermove={follow(:pointer(event.id), Aim(@field, event))}
       on.pointerup={gesture.release(:pointer(event.id))}
       on.pointercancel={gesture.reset()}
       on.pointerleave={if not event.touch { gesture.point_away(:pointer(event.id)) }}
@@ -66,6 +64,11 @@ pub view FieldMap(children: view()) {
   </p>
 }
 
+fn follow(hand: gesture.Hand, aim: Aim) {
+  gesture.point_at(hand, aim.cell, aim.sight)
+  if not aim.is_on_map { gesture.point_away(hand) }
+}
+
 // Space stands in for the pointer's button, so holding it down while moving makes a drag.
 fn press_key(event: KeyEvent) {
   match event.key {
@@ -73,7 +76,7 @@ fn press_key(event: KeyEvent) {
     "ArrowDown" => step(1, 0)
     "ArrowLeft" => step(0, -1)
     "ArrowRight" => step(0, 1)
-    " " | "Enter" => if not event.repeat { gesture.press(:keys) }
+    " " | "Enter" => if not event.repeat { gesture.press(:keys, whole_map) }
     "Escape" => gesture.cancel()
     else => return
   }

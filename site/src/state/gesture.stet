@@ -1,7 +1,7 @@
 // What the pointer or the keyboard is doing on the map. Nothing is saved until it lets go.
 import widgets/toasts
 import ../rules/field { Field, Swap }
-import ../rules/stroke { Cell, Stroke }
+import ../rules/stroke { Cell, Sight, Stroke, whole_map }
 import ../rules/swaps { after_swaps }
 import ../rules/trial { Trial }
 import ./saved
@@ -42,10 +42,10 @@ pub fn change_tool(tool: tools.Tool) {
 // While one hand is pressing, no other can move the cursor.
 fn may_steer(hand: Hand) -> Bool { @pressing.is_empty() or @pressing.has(hand) }
 
-pub fn point_at(hand: Hand, cell: Cell) {
+pub fn point_at(hand: Hand, cell: Cell, sight: Sight) {
   if @cursor == cell or not may_steer(hand) { return }
   @cursor = cell
-  if edit @begun is :painting(stroke) { stroke.extend(cell) }
+  if edit @begun is :painting(stroke) { stroke.extend(cell, sight) }
 }
 
 pub fn point_away(hand: Hand) {
@@ -54,14 +54,16 @@ pub fn point_away(hand: Hand) {
 
 pub fn step_cursor(down: Int, across: Int) {
   field = saved.trial.field
-  from = @cursor else return point_at(:keys, Cell { row: 0, column: 0 })
-  point_at(:keys, Cell {
+  from = @cursor else return point_at(:keys, Cell { row: 0, column: 0 }, whole_map)
+  to = Cell {
     row: (from.row + down).clamp(0, field.rows - 1),
     column: (from.column + across).clamp(0, field.columns - 1),
-  })
+  }
+
+  point_at(:keys, to, whole_map)
 }
 
-pub fn press(hand: Hand) {
+pub fn press(hand: Hand, sight: Sight) {
   @pressing.add(hand)
 
   // A second press is usually a second finger, which is trying to pinch or scroll.
@@ -74,7 +76,7 @@ pub fn press(hand: Hand) {
   if tools.tool == :move { return pick_up(at) }
 
   brush = tools.brush_from(plot) else return toasts.show("Pick a variety to plant first.")
-  begin(:painting(Stroke(brush, cell)))
+  begin(:painting(Stroke(brush, cell, sight)))
 }
 
 pub fn release(hand: Hand) {
