@@ -116,5 +116,12 @@ export async function openTab(browser, url) {
     await texts("h1", trial.name)
   }
 
-  return { evaluate, texts, click, open }
+  // Gives a PDF, with the default settings. The paper's size is in points.
+  async function print({ width, height }) {
+    await evaluate("document.getAnimations().forEach(it => it.cancel())") // A dialog may be fading in.
+    const paper = { paperWidth: width / 72, paperHeight: height / 72 }
+    return Buffer.from((await browser.send("Page.printToPDF", paper, sessionId)).data, "base64")
+  }
+
+  return { evaluate, texts, click, open, print }
 }
