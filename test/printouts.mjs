@@ -11,9 +11,9 @@ const margin = 27
 
 const numbered = (stem, count) => Array.from({ length: count }, (_, i) => `${stem}${i + 1}`)
 
-function plantedTrial(rows, columns, names) {
+function plantedTrial(rows, columns, names, planted = rows * columns) {
   const plots = Array.from({ length: rows * columns }, (_, at) => {
-    return { block: Math.floor(at / 18), plant: { entry: at % names.length + 1 } }
+    return { block: Math.floor(at / 18), plant: at < planted ? { entry: at % names.length + 1 } : undefined }
   })
 
   return {
@@ -21,6 +21,18 @@ function plantedTrial(rows, columns, names) {
     varieties: names.map((name, i) => ({ entry: i + 1, name, plants: 900 })),
     field: { rows, columns, plots },
   }
+}
+
+// The draws are the same on every run.
+let seed = 1
+const upTo = most => (seed = seed * 48271 % 2147483647) % most + 1
+
+// Where a sheet ends depends on the field's shape, and on how many names there are and how they wrap.
+function drawnTrial() {
+  const stems = ["Wye ", "Hallertauer Mittelfrüh seedling 2024-", "W".repeat(37), "Žatec × Saaz "]
+  const [rows, columns, kinds] = [upTo(30), upTo(30), upTo(stems.length)]
+  const names = Array.from({ length: upTo(200) }, (_, i) => `${stems[upTo(kinds) - 1]}${i + 1}`)
+  return plantedTrial(rows, columns, names, upTo(Math.min(rows * columns, 100)))
 }
 
 // Spaces are lost where a line wraps.
@@ -75,7 +87,10 @@ async function checkLabels(tab, count, context) {
   assert.equal(labels.length, count)
   for (const [size, paper] of Object.entries(papers)) {
     const where = `The labels of ${context} on ${size}`
-    for (const { text, runs } of findInOrder(readPages(await tab.print(paper)), labels, where)) {
+    const pages = readPages(await tab.print(paper))
+    const found = findInOrder(pages, labels, where)
+    assert.equal(new Set(found.map(it => it.page)).size, pages.length, `${where} have a spare page.`)
+    for (const { text, runs } of found) {
       // These are the number, the name, the row and plot, and the small print.
       assert.deepEqual([...new Set(runs.map(it => it.size))], [16, 15, 9, 7.5], `${where} have shrunk.`)
 
@@ -92,6 +107,8 @@ const trials = [
   plantedTrial(30, 30, numbered("Wye 24-", 200)),
   plantedTrial(12, 12, numbered("Wye 24-", 40)),
   plantedTrial(30, 30, numbered("Hallertauer seedling 24-", 200)),
+  plantedTrial(30, 1, numbered("W".repeat(37), 200), 1),
+  ...Array.from({ length: 10 }, drawnTrial),
 ]
 
 const server = await serve("served")
