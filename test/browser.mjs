@@ -119,7 +119,7 @@ export async function openTab(browser, url) {
   // Gives a PDF, with the default settings. The paper's size is in points.
   async function print({ width, height }) {
     await evaluate("document.getAnimations().forEach(it => it.cancel())") // A dialog may be fading in.
-    const paper = { paperWidth: width / 72, paperHeight: height / 72 }
+    const paper = { paperWidth: width / 72, paperHeight: height / 72, generateTaggedPDF: false }
     return Buffer.from((await browser.send("Page.printToPDF", paper, sessionId)).data, "base64")
   }
 

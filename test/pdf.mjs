@@ -9,7 +9,8 @@ export function readPages(pdf) {
 
   function streamNamed(name, owner) {
     const body = objects.get(owner.match(`/${name} (\\d+)`)[1])
-    return zlib.inflateSync(Buffer.from(body.slice(body.indexOf("stream\n") + 7), "latin1")).toString()
+    const stream = body.slice(body.indexOf("stream\n") + 7)
+    return body.includes("/FlateDecode") ? zlib.inflateSync(Buffer.from(stream, "latin1")).toString() : stream
   }
 
   const fonts = new Map([...objects].filter(([, body]) => body.includes("/ToUnicode "))
