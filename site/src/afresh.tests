@@ -14,6 +14,7 @@ with test_tabs
 
 const accept = "Accept this layout"
 const leave = "Leave standards where they are"
+const more_of_both = "This links more pairs than your map, but has more problems."
 
 fn open_preview(tab: BrowserTab) {
   tab.click("Lay out afresh")
@@ -79,8 +80,7 @@ test "the example's preview is what's accepted, and one Undo brings back the old
 
 test "Checks gives the preview's figures, even if problems are left" {
   tab = preview_of(rows_with_a_standard())
-  expect summary(tab)
-    == ["0 now, 820 after", "1 now, 22 after", "This is worse than your map: it has more problems."]
+  expect summary(tab) == ["0 now, 820 after", "1 now, 22 after", more_of_both]
   expect tab.count(css(".still-map .star")) == 5
 
   tab.click(accept)
@@ -91,6 +91,24 @@ test "Checks gives the preview's figures, even if problems are left" {
 test "it says so if fewer pairs would be linked" {
   expect summary(preview_of(stocked(["A1! A2 B2 B3!"], [1, 1, 1])))
     == ["3 now, 1 after", "1 now, 1 after", "This is worse than your map: it links fewer pairs."]
+}
+
+test "a first layout that links every pair isn't called worse, round standards or not" {
+  set_time_limit(120s)
+  tab = preview_of(rows_with_cascade_in(diagonal))
+  if each(true, false) { click_box(tab) }
+  type_draw(tab, "7")
+  expect summary(tab)[..3] == ["0 now, 820 after", "1 now, 22 after", more_of_both]
+  expect not tab.has_text(css("dialog"), "worse")
+}
+
+test "a layout that only adds a problem, or that loses a pair, is called worse" {
+  expect summary(preview_of(stocked(["A1 A2! A"], [2, 1])))
+    == ["1 now, 1 after", "0 now, 1 after", "This is worse than your map: it has more problems."]
+
+  tab = preview_of(trial_of(["A1 ~A2"]))
+  expect summary(tab)[0] == "1 now, 0 after"
+  expect tab.texts(css("dialog .warning")) == ["This is worse than your map: it links fewer pairs."]
 }
 
 test "it names each variety that has plants left out, with how many" {
