@@ -11,6 +11,7 @@ import ../rules/room { Obstacle, movable_standards, obstacle_to }
 import ../rules/shortlist { full_search_plots, reach_without_worker }
 import ../rules/trial { Trial }
 import ../state/saved
+import ./wording { layout_warnings }
 
 var is_open = false
 
@@ -165,12 +166,7 @@ view Outcome(preview: Preview) {
     <Change label="Linked pairs" now={now.linked_pairs} after={after.linked_pairs}/>
     <Change label="Problems" now={now.problems} after={after.problems}/>
   </dl>
-  if after.linked_pairs < now.linked_pairs {
-    <p class="alert warning">"This is worse than your map: it links fewer pairs."</p>
-  }
-  if after.problems > now.problems {
-    <p class="alert warning">"This is worse than your map: it has more problems."</p>
-  }
+  for warning in layout_warnings(now, after) { <p class="alert warning">{warning}</p> }
   if preview.leaves_standards {
     plants = preview.left_in_place.with_noun(
       "plant of a standard is left where it is",

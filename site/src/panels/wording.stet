@@ -1,4 +1,5 @@
 // How each problem is put to the breeder.
+import ../rules/figures { Figures }
 import ../rules/findings { Finding }
 import ../rules/plot { Block, Entry, block_name }
 import ../rules/shortlist { full_search_plots }
@@ -89,4 +90,18 @@ fn explain_mixed_block(trial: Trial, finding: Finding) -> Text {
   wet = finding.plots.count(at => trial.field.plots[at].ground == :wet)
   "Wet ground has {wet} of its {finding.plots.size} plants, yet a block is treated as one soil. "
     + "Redraw it with the Block tool."
+}
+
+// What a fresh layout would lose, against the map as it is now.
+pub fn layout_warnings(now: Figures, after: Figures) -> List<Text> {
+  var warnings = List<Text>()
+  if after.linked_pairs < now.linked_pairs {
+    warnings.push("This is worse than your map: it links fewer pairs.")
+  }
+
+  if after.problems > now.problems {
+    warnings.push("This is worse than your map: it has more problems.")
+  }
+
+  warnings
 }
