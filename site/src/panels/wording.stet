@@ -94,6 +94,10 @@ fn explain_mixed_block(trial: Trial, finding: Finding) -> Text {
 
 // What a fresh layout would lose, against the map as it is now.
 pub fn layout_warnings(now: Figures, after: Figures) -> List<Text> {
+  if after.linked_pairs > now.linked_pairs and after.problems > now.problems {
+    return ["This links more pairs than your map, but has more problems."]
+  }
+
   var warnings = List<Text>()
   if after.linked_pairs < now.linked_pairs {
     warnings.push("This is worse than your map: it links fewer pairs.")
