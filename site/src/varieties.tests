@@ -41,6 +41,31 @@ test "a list with a name that's taken adds nothing, and can be mended and sent a
   expect listed(tab) == ["V1 × 1", "Fuggle × 4", "Golding × 5"] and tab.count(css("dialog")) == 0
 }
 
+test "a line from a CSV file is quoted and refused, and the list stays to be mended" {
+  set_time_limit(120s)
+  tab = open_varieties(["1"])
+  tab.click("Add varieties")
+  for line in [
+    "Cascade,5,wet",
+    "Cascade,5,",
+    "Cascade;5",
+    "Cascade,2.5",
+    "Name,Plants",
+    `"Saaz",4`,
+    "East, late",
+  ] {
+    tab.type(css("textarea"), "Fuggle,2\n{line}")
+    tab.click("Add")
+    expect listed(tab) == ["V1 × 1"] and tab.value(css("textarea")) == "Fuggle,2\n{line}"
+    expect tab.has_text(css("dialog .alert"), "“{line}”")
+    expect tab.has_text(css("dialog .alert"), "A line should be a name")
+  }
+
+  tab.type(css("textarea"), "Bittern, 5\nSaaz,\nFuggle\nEast, late\t2")
+  tab.click("Add")
+  expect listed(tab) == ["V1 × 1", "Bittern × 5", "Saaz × 3", "Fuggle × 3", "East, late × 2"]
+}
+
 test "nothing is added while the number of plants is missing or wrong" {
   tab = open_varieties(["1"])
   tab.click("Add varieties")
