@@ -38,6 +38,49 @@ test "a pasted row gives just the name and the number in its cells, or is refuse
   }
 }
 
+// Gives the refusal's words, or none if the list was added.
+fn refusal_of(edit trial: Trial, list: Str) -> Text? {
+  trial.add_varieties(list, 3) catch reason { return reason.message() }
+  none
+}
+
+test "a line with no tab gives one plain name and its number, or else is quoted and refused" {
+  pieces: List<Text> = ["", "Saaz", "5", ".", " ", ",", ";", `"`]
+  for mix in 0..pieces.size.pow(4) {
+    line = "W" + [1, 8, 64, 512].map(place => pieces[mix / place % 8]).join("")
+    cells = line.split(',').list()
+    count = (cells.get(1) else "").trim()
+    is_plain = not line.has(';')
+      and not line.has('"')
+      and cells.size <= 2
+      and count.bytes.all(it => it.is_digit())
+
+    var trial = trial_of(["."])
+    refusal = refusal_of(edit trial, "Fuggle,2\n{line}")
+    if is_plain and (count.to_int() else 3) <= 900 {
+      expect listed(trial) == ["1 Fuggle ×2", "2 {cells[0].trim()} ×{count.to_int() else 3}"]
+    } else {
+      expect listed(trial) == [] and refusal?.contains("“{line.trim()}”") == true
+    }
+  }
+}
+
+test "the first line that isn't plain is quoted, whatever else is wrong with the list" {
+  var trial = trial_of(["1"])
+  earlier = each("Wren", "V1", "Teal, 0", "Wren\t5\tearly", "East; late\t2")
+  line = "Hallertauer Mittelfrüh seedling 24-1,5,wet"
+  expect refusal_of(edit trial, "{earlier}\n{line}\nSaaz;4")?.contains("“{line}”") == true
+}
+
+test "a name may have a comma, a semicolon or a quote after a tab, by renaming, and in a file" {
+  name = each("East, late", "Cascade;5", `"Saaz"`)
+  var pasted = trial_of(["."]), renamed = trial_of(["1"])
+  pasted.add_varieties("{name}\t2", 3)
+  renamed.edit_variety(1, name, 2)
+  expect listed(pasted) == ["1 {name} ×2"] and listed(renamed) == listed(pasted)
+  expect json.try_decode<Trial>(json.encode(renamed)) == renamed
+}
+
 test "a list with a mistake adds nothing" {
   var trial = trial_of(["1"])
   expect trial.add_varieties("Wren\nWREN", 3) fails :name_taken("Wren")
