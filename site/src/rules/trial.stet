@@ -35,6 +35,7 @@ pub type Refusal =
   | name_taken(Text)
   | bad_stock(Text)
   | bad_columns
+  | bad_line(Text)
   | too_many
   | established(Text)
   | cuts_established
@@ -45,6 +46,9 @@ pub fn Refusal.message(self) -> Text {
     :name_taken(name) => "There's already a variety called {name}."
     :bad_stock(name) => "{name} needs from 1 to 900 plants."
     :bad_columns => "Paste just two columns: each name, and then its number of plants."
+    :bad_line(line) =>
+      "“{line}” can't be read. A line should be a name, perhaps followed by a comma "
+        + "and a whole number. The name can't have a comma, a semicolon or a double quote."
     :too_many => "A trial can have up to {max_varieties} varieties."
     :established(name) => "{name} has an established plant. Unmark that first."
     :cuts_established => "That would cut off an established plant."
@@ -142,11 +146,21 @@ fn split_line(line: Str) -> (Str, Str) {
   if count.is_empty() or count.to_int() is not none { (name, count) } else { (line, "") }
 }
 
+// With no tab, these marks in a name may well be a CSV file's, and there's no telling what they
+// mean.
+fn looks_like_csv(line: Str) -> Bool {
+  not line.has('\t') and split_line(line).0.bytes.any(it => it is ',' | ';' | '"')
+}
+
 fn read_stock(count: Str) -> Stock? { Stock.of(try count.to_int()) }
 
 // Adds a variety for each line, or none at all if one is refused. A line may end with its own
 // number of plants, after a comma or a tab, so that two columns can be pasted from a spreadsheet.
 pub fn Trial.add_varieties(edit self, list: Str, usual_plants: Stock) {
+  if list.lines().first_where(line => looks_like_csv(line)) is some(line) {
+    fail Refusal.bad_line(unicode.trim(line))
+  }
+
   var extended = self
   for line in list.lines() {
     if line.is_blank() { continue }

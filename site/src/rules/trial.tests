@@ -7,7 +7,7 @@ fn listed(trial: Trial) -> List<Text> {
 
 test "a pasted list may give each variety its own number of plants" {
   var trial = trial_of(["."])
-  trial.add_varieties(" Wren \r\n\r\nTeal, 5\nW 12/4\t2\nEast, late\n2041\t", 3)
+  trial.add_varieties(" Wren \r\n\r\nTeal, 5\nW 12/4\t2\nEast, late\t\n2041\t", 3)
   expect listed(trial) == ["1 Wren ×3", "2 Teal ×5", "3 W 12/4 ×2", "4 East, late ×3", "5 2041 ×3"]
 }
 
