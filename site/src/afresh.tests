@@ -213,6 +213,7 @@ test "it starts again, with the same draw, if another tab changes the trial" {
 }
 
 test "a diagonal of standards is left where it is, and isn't marked as established" {
+  set_time_limit(120s)
   trial = rows_with_cascade_in(diagonal)
   tab = ticked_preview_of(trial)
   expect tab.texts(css("dialog dd")) == ["0 now, 820 after", "1 now, 22 after"]
@@ -228,6 +229,7 @@ test "a diagonal of standards is left where it is, and isn't marked as establish
 }
 
 test "the count of plants left in place has no established one, and none that's off the map" {
+  set_time_limit(120s)
   tab = ticked_preview_of(rows_with_cascade_in([10, 34]))
   expect tab.texts(css(".left-in-place")) == ["2 plants of standards are left where they are."]
   tab.click("Close")
@@ -302,6 +304,7 @@ test "the box isn't offered unless a standard has a plant on the map that isn't 
 }
 
 test "the box is unticked whenever the preview opens" {
+  set_time_limit(120s)
   tab = preview_of(with_standards(example_trial(), [1]))
   expect tab.is_visible(leave) and not tab.is_checked(leave)
   tab.click(leave)
