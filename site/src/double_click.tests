@@ -203,3 +203,13 @@ test "quick clicks all count in a dialog that stays open" {
   click_twice(tab, "A standard, to grow in every block")
   expect not tab.is_checked("A standard, to grow in every block")
 }
+
+// If it moved, the second of two quick clicks would change a plot that wasn't aimed at.
+test "painting the example doesn't move its map, in any window" {
+  set_time_limit(120s)
+  tab = open_example(each(390, 800, 1100), 800, "Clear")
+  (before, spot) = (tab.bounding_box(css("#map")), middle_of(tab, css("#plot-50")))
+  for _ in 0..2 { press_at(tab, spot, is_finger: true) }
+  expect tab.count(css("#map .cone")) == 119 and tab.bounding_box(css("#map")) == before
+  expect not tab.is_visible(css(".welcome"))
+}
