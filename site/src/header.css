@@ -9,5 +9,9 @@ h1 { font-size: 1.5rem; line-height: 1.2 }
 
 .welcome { margin: 0 1rem 0 0; font-size: 0.85rem; color: var(--muted-foreground) }
 
+/* On a line of its own it keeps its room, or the map would slide up between two quick clicks. */
+.spent { visibility: hidden }
+
 @media (max-width: 1099px) { .welcome { order: 1; width: 100% } }
+@media (min-width: 1100px) { .spent { display: none } }
 @media print { .buttons, .welcome { display: none } }

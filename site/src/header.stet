@@ -10,8 +10,8 @@ pub view Header() {
       <p>"Hop Trial Field Layout"</p>
       <h1>{saved.trial.name}</h1>
     </hgroup>
-    if saved.trial == example_trial() {
-      <p class="welcome">
+    if saved.trial.name == example_trial().name {
+      <p class="welcome" class.spent={saved.trial != example_trial()}>
         "This is an example, with mistakes to find. Try a swap, or start your own."
       </p>
     }
