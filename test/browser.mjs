@@ -88,11 +88,12 @@ export async function openTab(browser, url) {
   }
 
   const all = selector => `[...document.querySelectorAll("${selector}")]`
+  const textsNow = selector => evaluate(`${all(selector)}.map(it => it.textContent)`)
 
   // Waits until something matches, and has these words.
   async function texts(selector, words = "") {
     for (let tries = 0; tries < 1200; tries += 1) {
-      const found = await evaluate(`${all(selector)}.map(it => it.textContent)`)
+      const found = await textsNow(selector)
       if (found.some(it => it.includes(words))) return found
       await sleep(100)
     }
@@ -116,12 +117,13 @@ export async function openTab(browser, url) {
     await texts("h1", trial.name)
   }
 
-  // Gives a PDF, with the default settings. The paper's size is in points.
+  // Gives a PDF, with the default settings. The paper's size is in points, as it lies when it's read.
   async function print({ width, height }) {
     await evaluate("document.getAnimations().forEach(it => it.cancel())") // A dialog may be fading in.
-    const paper = { paperWidth: width / 72, paperHeight: height / 72, generateTaggedPDF: false }
+    const [paperWidth, paperHeight] = [Math.min(width, height) / 72, Math.max(width, height) / 72]
+    const paper = { paperWidth, paperHeight, landscape: width > height, generateTaggedPDF: false }
     return Buffer.from((await browser.send("Page.printToPDF", paper, sessionId)).data, "base64")
   }
 
-  return { evaluate, texts, click, open, print }
+  return { evaluate, textsNow, texts, click, open, print }
 }

@@ -1,11 +1,18 @@
-// Checks that the key and the labels reach the paper whole, and at their full size. A page test has
-// the print styles, but no sheets, so this prints to PDF and reads that.
+// Checks that a print reaches the paper whole, at its full size, and with no blank page. A page test
+// has the print styles, but no sheets, so this prints to PDF and reads that.
 import assert from "node:assert/strict"
 import { openTab, serve, startBrowser } from "./browser.mjs"
 import { readPages } from "./pdf.mjs"
 
 // In points. The margin is Chromium's own, rounded down.
-const papers = { A4: { width: 595.3, height: 841.9 }, Letter: { width: 612, height: 792 } }
+export const upright = [
+  { name: "A4", width: 595.3, height: 841.9 },
+  { name: "Letter", width: 612, height: 792 },
+]
+export const landscape = upright.map(({ name, width, height }) => {
+  return { name: `${name} in landscape`, width: height, height: width }
+})
+export const papers = [...upright, ...landscape]
 const margin = 27
 
 export const numbered = (stem, count) => Array.from({ length: count }, (_, i) => `${stem}${i + 1}`)
@@ -24,6 +31,7 @@ export function plantedTrial(rows, columns, names, planted = rows * columns) {
 
 // Spaces are lost where a line wraps.
 const squeezed = text => text.replace(/\s/g, "")
+const wordsOf = runs => squeezed(runs.map(it => it.text).join(""))
 
 // Finds each text in turn, whole on one page, and gives that page and the text's own runs.
 function findInOrder(pages, texts, context) {
@@ -50,31 +58,99 @@ function findInOrder(pages, texts, context) {
 const isWithin = (inset, paper) => ({ x, y }) =>
   inset < x && x < paper.width - inset && inset < y && y < paper.height - inset
 
-async function checkKey(tab, names, context) {
-  for (const [size, paper] of Object.entries(papers)) {
-    const where = `The key of ${context} on ${size}`
-    findInOrder(readPages(await tab.print(paper)), names, where).forEach(({ text, page, runs }, i) => {
-      assert.deepEqual(runs.map(it => it.size), runs.map(() => 9), `${where} has shrunk.`)
+// Prints on each paper in turn, and gives the numbers of pages.
+async function printEach(tab, chosen, what, check) {
+  const [name] = await tab.texts("h1")
+  const counts = []
+  for (const paper of chosen) {
+    const pages = readPages(await tab.print(paper))
+    check(pages, paper, `The ${what} of "${name}" on ${paper.name}`)
+    counts.push(pages.length)
+  }
 
-      // The number is just to the left of the name, and level with its middle.
-      const middle = (runs[0].y + runs.at(-1).y) / 2
-      const number = page.find(it => it.text === `${i + 1}` && it.size === 7.2
-        && it.x < runs[0].x && runs[0].x - it.x < 20 && Math.abs(it.y - middle) < 3)
-      assert.ok(number, `${where} has no number beside ${text}.`)
-      assert.ok([number, ...runs].every(isWithin(margin, paper)), `${where} cuts ${text} off.`)
-    })
+  return counts
+}
+
+// The numbers and letters that a map has on the screen, and its size in the units of its drawing.
+const mapOnScreen = (tab, selector) => tab.evaluate(`{
+  const map = document.querySelector("${selector}"), { width, height } = map.viewBox.baseVal;
+  ({ width, height, texts: [...map.querySelectorAll("text")].map(it => it.textContent) })
+}`)
+
+// Finds the whole map on this page, and gives its runs, its scale, and where its last row ends.
+function findMap(page, map, paper, where) {
+  const start = page.findIndex((_, from) => map.texts.every((it, i) => page[from + i]?.text === it))
+  assert.ok(start >= 0, `${where} hasn't the whole map on the page that should have it.`)
+  const runs = page.slice(start, start + map.texts.length)
+
+  // The rows' numbers come first. They're 10 units high, and a plot is 40, in a margin of 26.
+  const scale = runs[0].size / 10, rows = (map.height - 52) / 40
+  const foot = runs[rows - 1].y - 17 * scale
+  assert.ok(runs.every(isWithin(margin, paper)) && foot > margin, `${where} cuts the map off.`)
+  return { runs, scale, foot }
+}
+
+function checkFirstPage(page, name, map, paper, where) {
+  const [title] = findInOrder([page], [name], where)
+  assert.ok(title.runs.every(isWithin(margin, paper)), `${where} cuts the name off.`)
+  const { runs, scale, foot } = findMap(page, map, paper, where)
+  assert.ok(runs.every(it => it.y < title.runs.at(-1).y), `${where} isn't under its name.`)
+
+  // Upright, it's as wide as the page less 12 points a side, unless it would be over 200 mm high.
+  const [width, height] = [paper.width - 2 * margin, paper.height - 2 * margin]
+  if (height > width) {
+    const usual = Math.min((width - 24) / map.width, 567 / map.height)
+    assert.ok(Math.abs(scale / usual - 1) < 0.02, `${where} isn't its usual size.`)
+  } else {
+    const share = Math.max((page[0].y - foot) / height, (map.width - 52) * scale / width)
+    assert.ok(share > 2 / 3, `${where} fills too little of the page.`)
   }
 }
 
-async function checkLabels(tab, count, context) {
+// Gives the key's runs.
+function findKey(pages, names, paper, where) {
+  return findInOrder(pages, names, where).flatMap(({ text, page, runs }, i) => {
+    assert.deepEqual(runs.map(it => it.size), runs.map(() => 9), `${where} has shrunk.`)
+
+    // The number is just to the left of the name, and level with its middle.
+    const middle = (runs[0].y + runs.at(-1).y) / 2
+    const number = page.find(it => it.text === `${i + 1}` && it.size === 7.2
+      && it.x < runs[0].x && runs[0].x - it.x < 20 && Math.abs(it.y - middle) < 3)
+    assert.ok(number, `${where} has no number beside ${text}.`)
+    assert.ok([number, ...runs].every(isWithin(margin, paper)), `${where} cuts ${text} off.`)
+    return [number, ...runs]
+  })
+}
+
+function checkNoneBlank(pages, where) {
+  const blank = pages.findIndex(it => it.length === 0)
+  assert.ok(blank < 0, `${where} has nothing on page ${blank + 1} of ${pages.length}.`)
+}
+
+export async function printMap(tab, chosen = papers) {
+  const [name] = await tab.texts("h1")
+  const map = await mapOnScreen(tab, "#map")
+  const [legend] = await tab.texts(".legend")
+  const names = await tab.textsNow(".varieties .name")
+  return printEach(tab, chosen, "map", (pages, paper, where) => {
+    checkNoneBlank(pages, where)
+    checkFirstPage(pages[0], name, map, paper, where)
+    const key = findKey(pages, names, paper, where)
+    const rest = wordsOf(pages.slice(1).flat().filter(it => !key.includes(it)))
+    assert.ok(squeezed(legend).endsWith(rest), `${where} has more than its legend and key after page 1.`)
+  })
+}
+
+export async function openLabels(tab) {
   await tab.click(/^Labels$/)
   await tab.texts("button", "Print ")
   await tab.click(/^Print \d/)
+  return tab.texts("dialog .stakes li")
+}
+
+export async function printLabels(tab, chosen = papers) {
   const labels = await tab.texts("dialog .stakes li")
-  assert.equal(labels.length, count)
-  for (const [size, paper] of Object.entries(papers)) {
-    const where = `The labels of ${context} on ${size}`
-    const pages = readPages(await tab.print(paper))
+  return printEach(tab, chosen, "labels", (pages, paper, where) => {
     const found = findInOrder(pages, labels, where)
     assert.equal(new Set(found.map(it => it.page)).size, pages.length, `${where} have a spare page.`)
     for (const { text, runs } of found) {
@@ -84,29 +160,29 @@ async function checkLabels(tab, count, context) {
       // A label has 3 mm of blank paper above and below its words.
       assert.ok(runs.every(isWithin(margin + 8.5, paper)), `${where} cut ${text} off.`)
     }
-  }
-
-  await tab.click(/^Close$/)
+  })
 }
 
-// Prints the example, and then each of these trials.
-export async function checkPrints(trials) {
+// Calls `use` with a tab that shows the example.
+export async function withTab(use) {
   const server = await serve("served")
   const browser = startBrowser()
   try {
-    const tab = await openTab(browser, `http://127.0.0.1:${server.address().port}/`)
-    await checkKey(tab, await tab.texts(".varieties .name"), "the example")
-    assert.equal(readPages(await tab.print(papers.A4)).length, 1)
-    await checkLabels(tab, 120, "the example")
-
-    for (const trial of trials) {
-      await tab.open(trial)
-      await checkKey(tab, trial.varieties.map(it => it.name), trial.name)
-      await checkLabels(tab, trial.field.plots.filter(it => it.plant).length, trial.name)
-    }
+    await use(await openTab(browser, `http://127.0.0.1:${server.address().port}/`))
   } finally {
     await browser.stop()
     server.close()
     server.closeAllConnections()
   }
 }
+
+// Prints the map and the labels of each of these trials.
+export const checkPrints = trials => withTab(async tab => {
+  for (const trial of trials) {
+    await tab.open(trial)
+    await printMap(tab, upright)
+    assert.equal((await openLabels(tab)).length, trial.field.plots.filter(it => it.plant).length)
+    await printLabels(tab, upright)
+    await tab.click(/^Close$/)
+  }
+})
