@@ -5,11 +5,11 @@ import { openTab, serve, startBrowser } from "./browser.mjs"
 import { readPages } from "./pdf.mjs"
 
 // In points. The margin is Chromium's own, rounded down.
-export const upright = [
+const upright = [
   { name: "A4", width: 595.3, height: 841.9 },
   { name: "Letter", width: 612, height: 792 },
 ]
-export const landscape = upright.map(({ name, width, height }) => {
+const landscape = upright.map(({ name, width, height }) => {
   return { name: `${name} in landscape`, width: height, height: width }
 })
 export const papers = [...upright, ...landscape]
@@ -180,9 +180,9 @@ export async function withTab(use) {
 export const checkPrints = trials => withTab(async tab => {
   for (const trial of trials) {
     await tab.open(trial)
-    await printMap(tab, upright)
+    await printMap(tab)
     assert.equal((await openLabels(tab)).length, trial.field.plots.filter(it => it.plant).length)
-    await printLabels(tab, upright)
+    await printLabels(tab)
     await tab.click(/^Close$/)
   }
 })
