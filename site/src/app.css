@@ -9,11 +9,11 @@ main { display: grid; grid-template-columns: minmax(0, 1fr); gap: 1rem; padding:
 }
 
 @media print {
-  /* In a grid or a flex box, the key's columns run off the side of the sheet, and the print shrinks. */
-  main, .field { display: block }
-  main { padding-bottom: 0 }
-  .field > :global(* + *) { margin-top: 0.6rem }
+  /* This is the first sheet, on which the map shrinks to fit. Being inline, it's never split. */
+  .app { display: inline-flex; flex-direction: column; width: 100%; max-height: 100vh; vertical-align: top }
+  main { display: flex; flex-direction: column; padding-bottom: 0 }
+  main, .field { min-height: 0 }
 
-  /* A dialog only covers the map, which would still take up sheets. */
-  main:has(:global(.panels dialog)) .field { display: none }
+  /* A dialog only covers the map and its key, which would still take up sheets. */
+  main:has(:global(.panels dialog)) .field, .app:has(:global(.panels dialog)) + :global(.printed-key) { display: none }
 }

@@ -18,7 +18,6 @@ view Page() {
       <section class="field" aria-label="Field">
         <FieldMap><PanelMarks/></FieldMap>
         <Legend/>
-        <PrintedKey/>
       </section>
       <Panels/>
     </main>
@@ -26,4 +25,7 @@ view Page() {
     <toasts.ToastList/>
     <tooltips.Tooltips/>
   </div>
+
+  // This is outside the rest, so that on paper it can run on past the first sheet.
+  <PrintedKey/>
 }

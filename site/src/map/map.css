@@ -29,8 +29,8 @@
 @media (max-width: 600px) { .readout { min-height: 2lh; font-size: 0.8rem; white-space: normal } }
 
 @media print {
-  .meadow { background: none }
-  #map { width: min(100%, 200mm * var(--width) / var(--height)) }
+  .meadow { display: flex; flex-direction: column; background: none }
+  #map { width: min(100%, 200mm * var(--width) / var(--height)); min-height: 0 }
   .readout { display: none }
 }
 
