@@ -77,9 +77,12 @@ const mapOnScreen = (tab, selector) => tab.evaluate(`{
   ({ width, height, texts: [...map.querySelectorAll("text")].map(it => it.textContent) })
 }`)
 
+const startOfMap = (page, map) =>
+  page.findIndex((_, from) => map.texts.every((it, i) => page[from + i]?.text === it))
+
 // Finds the whole map on this page, and gives its runs, its scale, and where its last row ends.
 function findMap(page, map, paper, where) {
-  const start = page.findIndex((_, from) => map.texts.every((it, i) => page[from + i]?.text === it))
+  const start = startOfMap(page, map)
   assert.ok(start >= 0, `${where} hasn't the whole map on the page that should have it.`)
   const runs = page.slice(start, start + map.texts.length)
 
@@ -141,6 +144,72 @@ export async function printMap(tab, chosen = papers) {
   })
 }
 
+// The page under a dialog is in a PDF too, though it's covered. So a page with words may yet be
+// blank, unless the print has these words and no others.
+function checkOnly(pages, words, where) {
+  const sorted = text => [...text].sort().join("")
+  const isJustThose = sorted(wordsOf(pages.flat())) === sorted(squeezed(words.join("")))
+  assert.ok(isJustThose, `${where} hasn't just the words that it should.`)
+  checkNoneBlank(pages, where)
+}
+
+function checkEndsOn(page, pages, where) {
+  assert.ok(page === pages.at(-1), `${where} ends on page ${pages.indexOf(page) + 1} of ${pages.length}.`)
+}
+
+export async function openPreview(tab, draw) {
+  await tab.click(/^Checks$/)
+  await tab.texts("button", "Lay out afresh")
+  await tab.click(/Lay out afresh/)
+  await tab.texts("dialog input")
+  await tab.evaluate(`{
+    const input = document.querySelector("dialog input")
+    input.value = "${draw}"
+    input.dispatchEvent(new Event("input", { bubbles: true }))
+  }`)
+
+  await tab.texts(`.still-map[aria-label='The map for draw ${draw}']`)
+  return tab.texts("dialog dd")
+}
+
+export async function printPreview(tab, chosen = papers) {
+  const map = await mapOnScreen(tab, ".still-map svg")
+  const draw = await tab.evaluate(`document.querySelector("dialog input").value`)
+  const figures = await tab.texts("dialog dt, dialog dd")
+  const words = await tab.texts("dialog :is(h2, label, p)")
+  return printEach(tab, chosen, "preview", (pages, paper, where) => {
+    findInOrder([pages[0]], ["Draw number", draw, ...figures], where)
+    const page = pages.find(it => startOfMap(it, map) >= 0)
+    findMap(page ?? [], map, paper, where)
+    checkEndsOn(page, pages, where)
+    checkOnly(pages, [draw, ...figures, ...words, ...map.texts], where)
+  })
+}
+
+export async function openPlan(tab) {
+  await tab.click(/^Checks$/)
+  await tab.texts("button", "Suggest swaps for all")
+  await tab.click(/Suggest swaps for all/)
+  return tab.texts("dialog .outcome")
+}
+
+export async function printPlan(tab, chosen = papers) {
+  // The varieties' numbers are drawn after all else on their page.
+  const numbers = await tab.textsNow("dialog .entry-chip")
+  const swaps = await tab.evaluate(`[...document.querySelectorAll("dialog li")].map((swap, i) => {
+    return i + 1 + "." + [...swap.querySelectorAll("b, small, p")].map(it => it.textContent).join("")
+  })`)
+
+  const opening = await tab.texts("dialog > :is(h2, p):has(~ .outcome)")
+  const ending = await tab.texts("dialog .outcome, dialog .afresh-hint")
+  const words = [...opening, ...swaps, ...ending]
+  return printEach(tab, chosen, "plan", (pages, paper, where) => {
+    checkEndsOn(findInOrder(pages, words, where).at(-1).page, pages, where)
+    checkOnly(pages, [...words, ...numbers], where)
+    assert.ok(pages.flat().every(isWithin(margin, paper)), `${where} is cut off.`)
+  })
+}
+
 export async function openLabels(tab) {
   await tab.click(/^Labels$/)
   await tab.texts("button", "Print ")
@@ -168,7 +237,9 @@ export async function withTab(use) {
   const server = await serve("served")
   const browser = startBrowser()
   try {
-    await use(await openTab(browser, `http://127.0.0.1:${server.address().port}/`))
+    const tab = await openTab(browser, `http://127.0.0.1:${server.address().port}/`)
+    await tab.texts("h1")
+    await use(tab)
   } finally {
     await browser.stop()
     server.close()

@@ -163,6 +163,15 @@ test "the whole plan is made at once, and undone at once" {
   expect saved_field(tab) == example_trial().field
 }
 
+test "a printed plan has its swaps and what they leave, but not the buttons of the screen" {
+  tab = open_tab("/")
+  tab.click("Suggest swaps for all")
+  expect becomes_true(10s, () => tab.is_visible("Make 4 swaps")) and tab.is_visible("Close")
+  tab.set_printing(true)
+  expect tab.count(css("dialog .swap")) == 4 and tab.is_visible(css(".outcome"))
+  expect not tab.is_visible("Make 4 swaps") and not tab.is_visible("Close")
+}
+
 test "each step of a plan is described as the steps before it leave the field" {
   tab = open_field(["A A3 ~B4 C2 D1"])
   tab.click("Suggest swaps for all")
