@@ -13,7 +13,4 @@ main { display: grid; grid-template-columns: minmax(0, 1fr); gap: 1rem; padding:
   .app { display: inline-flex; flex-direction: column; width: 100%; max-height: 100vh; vertical-align: top }
   main { display: flex; flex-direction: column; padding-bottom: 0 }
   main, .field { min-height: 0 }
-
-  /* A dialog only covers the map and its key, which would still take up sheets. */
-  main:has(:global(.panels dialog)) .field, .app:has(:global(.panels dialog)) + :global(.printed-key) { display: none }
 }

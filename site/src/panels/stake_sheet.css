@@ -34,8 +34,4 @@ small { color: #57534a; font-size: 7.5pt }
 .controls p { flex: 1 1 12rem; margin: 0 }
 
 @media screen { .preview :global(dialog) { width: min(210mm, 100vw - 2rem); max-width: none } }
-
-@media print {
-  .controls { display: none }
-  .preview :global(dialog) { padding-bottom: 0 }
-}
+@media print { .controls { display: none } }
