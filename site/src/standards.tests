@@ -36,6 +36,12 @@ test "the printed map and its key have the stars too" {
   expect tab.count(css(".printed-key .star")) == 1
 }
 
+test "a star stays inside its line of the key, so that the top of a page can't slice it" {
+  tab = open_trial(with_standards(trial_of(["A1"]), [1]))
+  tab.set_printing(true)
+  expect tab.bounding_box(css(".printed-key .star")).y >= tab.bounding_box(css(".printed-key li")).y
+}
+
 test "any varieties can be marked or unmarked, and each change is undone by itself" {
   tab = open_field(["A1 A2 A3"])
   for name in ["V1", "V3", "V1"] { toggle_standard(tab, name) }
