@@ -78,6 +78,15 @@ test "the example's preview is what's accepted, and one Undo brings back the old
   expect saved_trial(tab) == example_trial() and tab.is_disabled("Undo")
 }
 
+test "draw 2027 of the example keeps its figures and its first row" {
+  tab = open_tab("/")
+  open_preview(tab)
+  type_draw(tab, "2027")
+  expect summary(tab)
+    == ["549 now, 780 after", "6 now, 0 after", "2 plots are passed over to keep blocks unmixed."]
+  expect shown_map(tab)[2..12] == ["18", "6", "17", "32", "4", "35", "12", "2", "19", "1"]
+}
+
 test "Checks gives the preview's figures, even if problems are left" {
   tab = preview_of(rows_with_a_standard())
   expect summary(tab) == ["0 now, 820 after", "1 now, 22 after", more_of_both]
@@ -294,6 +303,54 @@ test "if the standards can't be left, it says why, and the box can still be unti
   click_box(tab)
   expect tab.is_visible(accept) and tab.count(css("dialog .refusal")) == 0
   expect tab.value("Draw number") == draw and shown_map(tab) == unticked
+}
+
+test "of several reasons not to leave the standards, it names the first block, after a bad draw" {
+  tab = ticked_preview_of(row_with_standard("B1 ~B1 A1 ~A1 A C", [3, 1]))
+  block_a = "Leaving the standards would keep plants on both wet and dry ground in block A. "
+    + "Move a standard, redraw the block, or untick the box."
+  expect summary(tab) == [block_a]
+  type_draw(tab, "0")
+  expect summary(tab) == ["Enter a whole number from 1 to 999999."]
+  type_draw(tab, "7")
+  expect summary(tab) == [block_a]
+}
+
+test "of two standards that have extra plots, it names the first" {
+  tab = ticked_preview_of(with_standards(stocked(["A2 A2 A1 A1 A"], [1, 1, 1]), [1, 2]))
+  expect summary(tab) == [
+    "V1 has more plots than plants. "
+      + "Clear its extra plots, correct its number of plants, or untick the box.",
+  ]
+
+  click_box(tab)
+  expect summary(tab) == ["1 now, 3 after", "3 now, 0 after"]
+}
+
+test "having nothing to place, or no plot to use, is said ahead of a mixed block" {
+  expect summary(ticked_preview_of(row_with_standard("A1 ~A1 A", [2]))) == [
+    "There's nothing to place, since every plant is established, "
+      + "or is a standard that's left where it is.",
+  ]
+
+  expect summary(ticked_preview_of(row_with_standard("A1 ~A1", [2, 1]))) == [
+    "There's no plot to use, since each one in a block has a standard or an established plant, "
+      + "or would mix its block's wet and dry ground.",
+  ]
+}
+
+test "Scatter may use a plot that a fresh layout may not" {
+  tab = preview_of(stocked(["A1! ~A"], [1, 1]))
+  expect summary(tab) == [
+    "Every plot in a block has an established plant, or would mix its block's wet and dry ground. "
+      + "Draw more blocks, or larger ones.",
+  ]
+
+  tab.click("Close")
+  tab.click("Scatter 1 over the blocks")
+  expect saved_field(tab) == sketch(["A1! ~A2"])
+  expect tab.texts(css(".headline"))
+    == ["Block A mixes wet and dry ground", "V2 is crowded onto wet ground"]
 }
 
 test "the box isn't offered unless a standard has a plant on the map that isn't established" {

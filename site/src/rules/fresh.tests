@@ -275,3 +275,19 @@ test "old draws keep their layouts, on trials that have standards on the map" {
 
   expect trials.size == 35 and codec.hex(sha256.sha256(plants)[..8]) == "ff7d889d309d41f6"
 }
+
+test "old draws keep their layouts round standards" {
+  set_time_limit(120s)
+  var trials: List<Trial> = [with_standards(example_trial(), [1, 6])]
+  for seed in 1..=12 { trials.extend(trials_with_standards(u32(seed))) }
+  trials.retain(trial => can_be_laid_out(trial, true))
+
+  var plants = List<u8>()
+  for i, trial in trials {
+    for plot in laid_round_standards(trial, i + 1).field.plots {
+      plants.push(u8(plot.entry() else 0))
+    }
+  }
+
+  expect trials.size == 27 and codec.hex(sha256.sha256(plants)[..8]) == "51eae54d281cfb66"
+}

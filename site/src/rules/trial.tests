@@ -72,6 +72,25 @@ test "the first line that isn't plain is quoted, whatever else is wrong with the
   expect refusal_of(edit trial, "{earlier}\n{line}\nSaaz;4")?.contains("“{line}”") == true
 }
 
+test "of several mistakes, the first line's is given, and on one line the number's" {
+  (list, message) = each(
+    ("Wren\nWREN\nTeal, 0", "There's already a variety called Wren."),
+    ("Wren\nWREN\nTeal\t5\tearly", "There's already a variety called Wren."),
+    ("Teal, 0\nWren\nWREN", "Teal needs from 1 to 900 plants."),
+    ("Wren\nWREN, 0", "WREN needs from 1 to 900 plants."),
+  )
+
+  var trial = trial_of(["."])
+  expect refusal_of(edit trial, list) == message and listed(trial) == []
+}
+
+test "a number after a comma may have zeros or a sign before it, and isn't taken for CSV" {
+  var trial = trial_of(["."])
+  expect refusal_of(edit trial, "Teal,-3") == "Teal needs from 1 to 900 plants."
+  trial.add_varieties("Teal, 007", 3)
+  expect listed(trial) == ["1 Teal ×7"]
+}
+
 test "a name may have a comma, a semicolon or a quote after a tab, by renaming, and in a file" {
   name = each("East, late", "Cascade;5", `"Saaz"`)
   var pasted = trial_of(["."]), renamed = trial_of(["1"])
