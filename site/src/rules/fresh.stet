@@ -1,10 +1,10 @@
 // Lays the whole trial out afresh, round its established plants, and its standards if she likes.
 import random { Rng }
 import ./arranging { arrange, rank }
+import ./dealing { adds, are_empty, changes_only, deal, marks_none }
 import ./fairness { is_mixed }
 import ./field { Field, keeps_counts, keeps_established, keeps_ground }
-import ./placing { counts_by_block }
-import ./plot { Block, Entry, Plant }
+import ./plot { Block, Entry }
 import ./room {
   Room, cleared, established_count, has_standard, is_established_on, is_planted_on, may_use,
   obstacle_to, ration,
@@ -93,30 +93,6 @@ fn fill(bare: Trial, draw: Draw) -> Field {
   finish(Trial { ..bare, field: best.field }, open)
 }
 
-spec fn marks_none(before: Field, after: Field) -> Bool {
-  after.plots.size == before.plots.size and every at, plot in after.plots {
-    before.plots[at].is_established() or not plot.is_established()
-  }
-}
-
-// The fields differ only in the plants of these plots, and no more are established.
-spec fn changes_only(before: Field, after: Field, open: [Int]) -> Bool {
-  keeps_ground(before, after)
-    and marks_none(before, after)
-    and every at, plot in before.plots { open.has(at) or after.plots[at] == plot }
-}
-
-// `after` is `bare` with just these plants added, in open plots.
-spec fn adds(bare: Field, after: Field, open: [Int], plants: [Entry]) -> Bool {
-  changes_only(bare, after, open) and every entry: Entry {
-    after.plot_count(entry) == bare.plot_count(entry) + plants.count(it => it == entry)
-  }
-}
-
-spec fn are_empty(field: Field, plots: [Int]) -> Bool {
-  every at in plots { field.plots.get(at) is some(plot) and plot.plant is none }
-}
-
 // Random tries may have missed a harmless swap that would help, and a plan misses none.
 fn finish(trial: Trial, open: [Int]) -> Field {
   claim changes_only(trial.field, result, open) and keeps_counts(trial.field, result)
@@ -132,30 +108,12 @@ fn attempt(bare: Trial, open: [Int], plants: [Entry], edit rng: Rng) -> Attempt 
   proved require are_empty(bare.field, open)
   claim adds(bare.field, result.field, open, plants)
 
+  var shuffled: List<Int> = open
+  rng.shuffle(edit shuffled)
+
   // The standards get the first pick of the blocks.
   standards = bare.standards()
-  field = deal(bare.field, open, plants.sorted_by(entry => not standards.has(entry)), edit rng)
+  field = deal(bare.field, shuffled, plants.sorted_by(entry => not standards.has(entry)))
   found = arrange(Survey(Trial { ..bare, field }), open, edit rng)
   Attempt { field: after_swaps(field, found.swaps), score: found.score }
-}
-
-// Gives each plant a plot at random, in a block that has the fewest of its variety.
-fn deal(bare: Field, open: [Int], plants: [Entry], edit rng: Rng) -> Field {
-  proved require are_empty(bare, open)
-  claim adds(bare, result, open, plants)
-
-  var field = copy bare, empty: List<Int> = open
-  rng.shuffle(edit empty)
-  for done, entry in plants {
-    invariant adds(bare, field, open, plants[..done])
-    invariant are_empty(field, empty) and every at in empty { open.has(at) }
-
-    counts = counts_by_block(field, entry)
-    at = empty.min_by(it => counts.get(field.plots[it].block) else 0)
-      else panic("there are more plants than plots")
-    empty.retain(it => it != at)
-    field.plots[at].plant = Plant { entry }
-  }
-
-  field
 }

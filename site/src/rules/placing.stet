@@ -1,11 +1,14 @@
 // Finds plots for the plants that aren't on the map yet.
 import random
+import ./dealing { are_empty, deal }
 import ./field { Field }
-import ./plot { Block, Entry, Plant }
+import ./plot { Entry }
 import ./trial { Trial }
 
 // Only a plot in a block is any use for comparing.
 pub fn open_plots(field: Field) -> List<Int> {
+  claim are_empty(field, result)
+
   field.indexes_where(plot => plot.block is not none and not plot.is_planted())
 }
 
@@ -46,32 +49,16 @@ pub fn place_spares(trial: Trial, seed: u32) -> Field {
   claim keeps_plants(trial.field, result)
 
   var rng = random.new(seed)
-  var field = copy trial.field, open = open_plots(trial.field), spares = spare_plants(trial)
+  var open = open_plots(trial.field), spares = spare_plants(trial)
   rng.shuffle(edit open)
   rng.shuffle(edit spares)
 
   // If room runs out, no variety gets a second plot while another has none.
   spares.sort_by(spare => spare.nth)
-  for spare in spares {
-    counts = counts_by_block(field, spare.entry)
-    at = open.min_by(it => counts.get(field.plots[it].block) else 0) else break
-    open.retain(it => it != at)
-    if not field.plots[at].is_planted() { field.plots[at].plant = Plant { entry: spare.entry } }
-  }
-
-  field
+  deal(trial.field, open, spares.first_items(open.size).map(spare => spare.entry))
 }
 
 spec fn keeps_plants(before: Field, after: Field) -> Bool {
   after.plots.size == before.plots.size
     and every at, plot in before.plots { plot.plant is none or after.plots[at] == plot }
-}
-
-pub fn counts_by_block(field: Field, entry: Entry) -> Map<Block?, Int> {
-  var counts = Map<Block?, Int>()
-  for plot in field.plots {
-    if plot.entry() == entry { counts.get_or_insert(plot.block, 0) += 1 }
-  }
-
-  counts
 }
