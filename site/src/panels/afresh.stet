@@ -4,10 +4,11 @@ import worker
 import widgets/dialog
 import widgets/toasts
 import ../map/still { StillMap }
+import ../rules/clearing { movable_standards }
 import ../rules/fresh { Draw, max_draw }
+import ../rules/obstacles { Obstacle, obstacle_to }
 import ../rules/plot { block_name }
 import ../rules/preview { Preview }
-import ../rules/room { Obstacle, movable_standards, obstacle_to }
 import ../rules/shortlist { full_search_plots, reach_without_worker }
 import ../rules/trial { Trial }
 import ../state/saved

@@ -1,14 +1,14 @@
 // Lays the whole trial out afresh, round its established plants, and its standards if she likes.
 import random { Rng }
 import ./arranging { arrange, rank }
+import ./clearing { cleared, established_count, has_standard }
 import ./dealing { adds, are_empty, changes_only, deal, marks_none }
 import ./fairness { is_mixed }
 import ./field { Field, keeps_counts, keeps_established, keeps_ground }
+import ./obstacles { obstacle_to }
 import ./plot { Block, Entry }
-import ./room {
-  Room, cleared, established_count, has_standard, is_established_on, is_planted_on, may_use,
-  obstacle_to, ration,
-}
+import ./rationing { ration }
+import ./room { Room, is_established_on, is_planted_on, may_use }
 import ./scoring { Score }
 import ./survey { Survey }
 import ./swaps { after_swaps, plan_swaps }

@@ -1,9 +1,10 @@
 // What the breeder is shown of a fresh layout, before she accepts it.
 import ./chains { linked_pairs }
+import ./clearing { cleared, has_standard, movable_standards }
 import ./figures { Figures }
 import ./fresh { Draw, lay_out }
 import ./plot { Entry }
-import ./room { Room, cleared, has_standard, movable_standards }
+import ./room { Room }
 import ./trial { Trial }
 
 pub data LeftOut { key entry: Entry, plants: Int }
