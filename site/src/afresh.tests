@@ -1,6 +1,7 @@
 import json
 import test_tabs { BrowserTab, css, open_tab }
 import ./driving { open_field, open_trial, saved_field, saved_trial, wait_for_layout }
+import ./rules/clearing { Clearing }
 import ./rules/example { example_trial }
 import ./rules/fresh { lay_out }
 import ./rules/samples {
@@ -158,7 +159,7 @@ test "a draw gives the same layout after a reload, and once the map is cleared" 
   type_draw(tab, "7")
   expect summary(tab) == ["20 now, 780 after", "71 now, 0 after"]
   seventh = shown_map(tab)
-  expect seventh == lay_out(trial, 7).plots.map(it => "{it.entry() else 0}")
+  expect seventh == lay_out(Clearing(trial), 7).plots.map(it => "{it.entry() else 0}")
 
   tab.reload()
   open_preview(tab)

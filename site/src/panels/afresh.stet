@@ -4,7 +4,7 @@ import worker
 import widgets/dialog
 import widgets/toasts
 import ../map/still { StillMap }
-import ../rules/clearing { movable_standards }
+import ../rules/clearing { Clearing, Staying, movable_standards }
 import ../rules/fresh { Draw, max_draw }
 import ../rules/obstacles { Obstacle, obstacle_to }
 import ../rules/plot { block_name }
@@ -16,7 +16,7 @@ import ./wording { layout_warnings }
 
 var is_open = false
 
-live obstacle = obstacle_to(saved.trial)
+live obstacle = obstacle_to(Clearing(saved.trial))
 
 pub view AfreshButton() {
   <button on.click={@is_open = true}><Icon name={icons.dices}/>"Lay out afresh"</button>
@@ -51,18 +51,24 @@ view AfreshDialog(on.close) {
 
   // Another tab may take the standards away while the box is ticked.
   live is_offered = movable_standards(saved.trial) > 0
-  live leaves_standards = @is_offered and @is_ticked
-  live standards_obstacle: Obstacle? = if @leaves_standards {
-    obstacle_to(saved.trial, leaves_standards: true)
+  live staying: Staying = if @is_offered and @is_ticked {
+    :established_and_standards
   } else {
+    :established
+  }
+
+  live clearing = Clearing(saved.trial, staying: @staying)
+  live standards_obstacle: Obstacle? = if @staying == :established {
     none
+  } else {
+    obstacle_to(@clearing)
   }
 
   // Nothing can be accepted unless it was made from this trial, just as the form now asks.
   live preview: Preview? = if @progress is :ready(it)
       and it.start == saved.trial
       and it.draw == @draw
-      and it.leaves_standards == @leaves_standards {
+      and it.staying == @staying {
     it
   } else {
     none
@@ -70,12 +76,11 @@ view AfreshDialog(on.close) {
 
   task work {
     run while @obstacle is none and @standards_obstacle is none
-    restart on saved.trial, @draw, @leaves_standards
+    restart on @clearing, @draw
 
     @progress = :working
     number = @draw else return
-    start = copy saved.trial
-    @progress = await progress_of(start, number, @leaves_standards)
+    @progress = await progress_of(copy @clearing, number)
   }
 
   fn accept(shown: Preview) {
@@ -83,7 +88,7 @@ view AfreshDialog(on.close) {
 
     // If another tab got in first, this stays open and starts again.
     if saved.trial != shown.laid_out { return }
-    manner = if shown.leaves_standards { ", round its standards" } else { "" }
+    manner = if shown.staying == :established_and_standards { ", round its standards" } else { "" }
     toasts.show("The trial is laid out by draw {shown.draw}{manner}.")
     on.close()
   }
@@ -92,7 +97,7 @@ view AfreshDialog(on.close) {
     <dialog.Dialog aria-label="A fresh layout" on.close={on.close()}>
       <h2>"A fresh layout"</h2>
       if @obstacle is some(it) {
-        <p class="refusal">{explain(it, saved.trial, leaves_standards: false)}</p>
+        <p class="refusal">{explain(it, saved.trial)}</p>
       } else {
         // In a form, a number that's refused stays in its box, to be corrected.
         <form class="draw" on.submit={}>
@@ -110,7 +115,7 @@ view AfreshDialog(on.close) {
             "Enter a whole number from 1 to {max_draw}."
           </p>
         } else if @standards_obstacle is some(it) {
-          <p class="refusal" role="alert">{explain(it, saved.trial, leaves_standards: true)}</p>
+          <p class="refusal" role="alert">{explain(it, saved.trial)}</p>
         } else if @preview is some(shown) {
           <Outcome preview={shown}/>
         } else if @progress is :too_large {
@@ -133,26 +138,30 @@ view AfreshDialog(on.close) {
 }
 
 // A worker keeps the page alive, but it can't be loaded offline.
-fn progress_of(start: Trial, draw: Draw, leaves_standards: Bool) -> Progress {
-  found = await worker.run(() => Preview(start, draw, leaves_standards))
+fn progress_of(clearing: Clearing, draw: Draw) -> Progress {
+  found = await worker.run(() => Preview(clearing, draw))
   if found is some(preview) { return :ready(preview) }
-  if reach_without_worker(start.field) == :short { return :too_large }
+  if reach_without_worker(clearing.trial.field) == :short { return :too_large }
 
   // The page is about to freeze, so let her finish typing the number first.
   await sleep(400ms)
-  :ready(Preview(start, draw, leaves_standards))
+  :ready(Preview(clearing, draw))
 }
 
-fn explain(obstacle: Obstacle, trial: Trial, leaves_standards: Bool) -> Text {
+fn explain(obstacle: Obstacle, trial: Trial) -> Text {
   match obstacle {
     :no_blocks => "A fresh layout plants only in blocks. Draw blocks with the Block tool first."
-    :nothing_to_place if leaves_standards => "There's nothing to place, since every plant is "
-      + "established, or is a standard that's left where it is."
-    :no_room if leaves_standards => "There's no plot to use, since each one in a block has a "
-      + "standard or an established plant, or would mix its block's wet and dry ground."
-    :nothing_to_place => "There's nothing to place, since you have no plant that isn't established."
-    :no_room => "Every plot in a block has an established plant, or would mix its block's wet and "
-      + "dry ground. Draw more blocks, or larger ones."
+    :nothing_to_place(:established_and_standards) =>
+      "There's nothing to place, since every plant is "
+        + "established, or is a standard that's left where it is."
+    :no_room(:established_and_standards) =>
+      "There's no plot to use, since each one in a block has a "
+        + "standard or an established plant, or would mix its block's wet and dry ground."
+    :nothing_to_place(:established) =>
+      "There's nothing to place, since you have no plant that isn't established."
+    :no_room(:established) =>
+      "Every plot in a block has an established plant, or would mix its block's wet and "
+        + "dry ground. Draw more blocks, or larger ones."
     :mixed_by_standards(block) => "Leaving the standards would keep plants on both wet and dry "
       + "ground in block {block_name(block)}. Move a standard, redraw the block, or untick the box."
     :overplanted_standard(entry) => "{trial.name_of(entry)} has more plots than plants. "
@@ -168,7 +177,7 @@ view Outcome(preview: Preview) {
     <Change label="Problems" now={now.problems} after={after.problems}/>
   </dl>
   for warning in layout_warnings(now, after) { <p class="alert warning">{warning}</p> }
-  if preview.leaves_standards {
+  if preview.staying == :established_and_standards {
     plants = preview.left_in_place.with_noun(
       "plant of a standard is left where it is",
       "plants of standards are left where they are",

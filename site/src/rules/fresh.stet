@@ -1,7 +1,7 @@
 // Lays the whole trial out afresh, round its established plants, and its standards if she likes.
 import random { Rng }
 import ./arranging { arrange, rank }
-import ./clearing { cleared, established_count, has_standard }
+import ./clearing { Clearing, established_count, has_standard }
 import ./dealing { adds, are_empty, changes_only, deal, marks_none }
 import ./fairness { is_mixed }
 import ./field { Field, keeps_counts, keeps_established, keeps_ground }
@@ -23,8 +23,10 @@ pub type Draw = Int where 1 <= it <= max_draw, "Enter a whole number from 1 to 9
 const plots_to_search = 900
 const most_starts = 8
 
-pub fn lay_out(trial: Trial, draw: Draw, leaves_standards: Bool = false) -> Field {
-  require obstacle_to(trial, leaves_standards: leaves_standards) is none
+pub fn lay_out(clearing: Clearing, draw: Draw) -> Field {
+  require obstacle_to(clearing) is none
+  spec trial = clearing.trial
+  spec leaves_standards = clearing.staying == :established_and_standards
   claim keeps_ground(trial.field, result) and keeps_established(trial.field, result)
 
   // It places no plant that she doesn't have.
@@ -54,43 +56,46 @@ pub fn lay_out(trial: Trial, draw: Draw, leaves_standards: Bool = false) -> Fiel
   // It marks no plant as established.
   claim marks_none(trial.field, result)
 
-  bare = cleared(trial, leaves_standards: leaves_standards)
-  field = fill(bare, draw)
+  field = fill(clearing.cleared, draw)
 
   // Only plants that stay can mix a block, and it's an obstacle unless established ones do.
+  spec kept = clearing.cleared.field
   prove every block: Block {
     if is_mixed(field, block) {
-      is_planted_on(bare.field, block, :wet) and is_planted_on(bare.field, block, :dry)
+      is_planted_on(kept, block, :wet) and is_planted_on(kept, block, :dry)
     }
   } by {
-    room.room_mixes_no_block(bare.field, field, block)
+    room.room_mixes_no_block(kept, field, block)
   }
 
   field
 }
 
 // This sees only the plants that stay, so it can't matter where the others were.
-fn fill(bare: Trial, draw: Draw) -> Field {
-  claim keeps_ground(bare.field, result) and marks_none(bare.field, result)
-  claim every at, plot in bare.field.plots { may_use(bare.field, at) or result.plots[at] == plot }
-  claim every variety in bare.varieties {
-    result.plot_count(variety.entry) <= max(variety.plants, bare.field.plot_count(variety.entry))
+fn fill(cleared: Trial, draw: Draw) -> Field {
+  claim keeps_ground(cleared.field, result) and marks_none(cleared.field, result)
+  claim every at, plot in cleared.field.plots {
+    may_use(cleared.field, at) or result.plots[at] == plot
   }
 
-  open = Room(bare.field).open
-  var rng = random.new(draw)
-  plants = ration(bare, open.size, edit rng)
+  claim every variety in cleared.varieties {
+    result.plot_count(variety.entry) <= max(variety.plants, cleared.field.plot_count(variety.entry))
+  }
 
-  var best = attempt(bare, open, plants, edit rng)
-  for _ in 1..min(most_starts, plots_to_search / bare.field.plots.size) {
-    invariant adds(bare.field, best.field, open, plants)
+  open = Room(cleared.field).open
+  var rng = random.new(draw)
+  plants = ration(cleared, open.size, edit rng)
+
+  var best = attempt(cleared, open, plants, edit rng)
+  for _ in 1..min(most_starts, plots_to_search / cleared.field.plots.size) {
+    invariant adds(cleared.field, best.field, open, plants)
 
     if best.score == Score {} { break }
-    next = attempt(bare, open, plants, edit rng)
+    next = attempt(cleared, open, plants, edit rng)
     if rank(next.score, :spread) < rank(best.score, :spread) { best = next }
   }
 
-  finish(Trial { ..bare, field: best.field }, open)
+  finish(Trial { ..cleared, field: best.field }, open)
 }
 
 // Random tries may have missed a harmless swap that would help, and a plan misses none.
@@ -104,16 +109,16 @@ fn finish(trial: Trial, open: [Int]) -> Field {
 
 data Attempt { field: Field, score: Score }
 
-fn attempt(bare: Trial, open: [Int], plants: [Entry], edit rng: Rng) -> Attempt {
-  proved require are_empty(bare.field, open)
-  claim adds(bare.field, result.field, open, plants)
+fn attempt(cleared: Trial, open: [Int], plants: [Entry], edit rng: Rng) -> Attempt {
+  proved require are_empty(cleared.field, open)
+  claim adds(cleared.field, result.field, open, plants)
 
   var shuffled: List<Int> = open
   rng.shuffle(edit shuffled)
 
   // The standards get the first pick of the blocks.
-  standards = bare.standards()
-  field = deal(bare.field, shuffled, plants.sorted_by(entry => not standards.has(entry)))
-  found = arrange(Survey(Trial { ..bare, field }), open, edit rng)
+  standards = cleared.standards()
+  field = deal(cleared.field, shuffled, plants.sorted_by(entry => not standards.has(entry)))
+  found = arrange(Survey(Trial { ..cleared, field }), open, edit rng)
   Attempt { field: after_swaps(field, found.swaps), score: found.score }
 }

@@ -11,10 +11,16 @@ import ./samples {
 import ./sketch { sketch }
 import ./swap_model { harmless_swaps }
 
-fn laid_out(trial: Trial, draw: Draw) -> Trial { Trial { ..trial, field: lay_out(trial, draw) } }
+fn laid_out(trial: Trial, draw: Draw) -> Trial {
+  Trial { ..trial, field: lay_out(Clearing(trial), draw) }
+}
+
+fn round_standards(trial: Trial) -> Clearing {
+  Clearing(trial, staying: :established_and_standards)
+}
 
 fn laid_round_standards(trial: Trial, draw: Draw) -> Trial {
-  Trial { ..trial, field: lay_out(trial, draw, leaves_standards: true) }
+  Trial { ..trial, field: lay_out(round_standards(trial), draw) }
 }
 
 fn problems(trial: Trial) -> List<Problem> {
@@ -74,7 +80,7 @@ test "plots that would mix a block are passed over, even if a plant is left out"
 }
 
 test "extra plots go, unless they're established, and no plant stays outside the blocks" {
-  field = lay_out(stocked(["A1! A1! A1 A 2"], [1, 1]), each(1..=20))
+  field = lay_out(Clearing(stocked(["A1! A1! A1 A 2"], [1, 1])), each(1..=20))
   expect field == sketch(["A1! A1! A2 A ."]) or field == sketch(["A1! A1! A A2 ."])
 }
 
@@ -131,11 +137,11 @@ test "a standard stays outside the blocks, or on wet ground, where no plant may 
 // The search leaves so little that a drawn field seldom gets this far.
 test "the last swaps ease what they can, but never use a plot that's passed over" {
   dry = trial_of(["A1 A A", "A A A", "A A A"])
-  expect finish(dry, Room(cleared(dry).field).open) == sketch(["A A A", "A A1 A", "A A A"])
+  expect finish(dry, Room(Clearing(dry).cleared.field).open) == sketch(["A A A", "A A1 A", "A A A"])
 
   damp = trial_of(["B1 B B", "A1! ~B B", "B B B"])
   expect plan_swaps(damp).map(step => step.swap.to) == [4]
-  expect finish(damp, Room(cleared(damp).field).open) == damp.field
+  expect finish(damp, Room(Clearing(damp).cleared.field).open) == damp.field
 }
 
 // Each variety gets from 1 to 5 plants, so some have too many plots, and room may run out.
@@ -154,7 +160,7 @@ fn drawn_trials(seed: u32) -> List<Trial> {
     restocked(clumped_trial(seed), seed),
     restocked(random_trial(seed), seed),
   ]
-  trials.filter(trial => obstacle_to(trial) is none)
+  trials.filter(trial => obstacle_to(Clearing(trial)) is none)
 }
 
 fn expect_the_rules_kept(trial: Trial, after: Trial, leaves_standards: Bool = false) {
@@ -170,7 +176,7 @@ fn expect_the_rules_kept(trial: Trial, after: Trial, leaves_standards: Bool = fa
   expect is_fairly_shared(trial, after.field, leaves_standards)
   left = problems(after)
   for problem in left {
-    if problem is :mixed_block(_) { expect problems(cleared(trial)).has(problem) }
+    if problem is :mixed_block(_) { expect problems(Clearing(trial).cleared).has(problem) }
   }
 
   expect not harmless_swaps(after).any(outcome => {
@@ -203,7 +209,7 @@ test "it keeps them round standards, and is refused only when it has to be" (
 ) {
   set_time_limit(120s)
   for trial in trials_with_standards(seed) {
-    is_possible = obstacle_to(trial, leaves_standards: true) is none
+    is_possible = obstacle_to(round_standards(trial)) is none
     expect is_possible == can_be_laid_out(trial, true)
     if is_possible {
       expect_the_rules_kept(trial, laid_round_standards(trial, draw), leaves_standards: true)
@@ -231,7 +237,7 @@ test "a draw gives the same layout wherever the plants are now" (seed: u32, draw
       )
     }
 
-    expect lay_out(repainted, draw) == lay_out(trial, draw)
+    expect lay_out(Clearing(repainted), draw) == lay_out(Clearing(trial), draw)
   }
 }
 
@@ -253,12 +259,12 @@ test "round standards, a draw gives the same layout wherever the other plants ar
 }
 
 test "each draw gives another layout" {
-  expect Set.of(List.filled_by(20, i => lay_out(forty_pairs(10), i + 1))).size == 20
+  expect Set.of(List.filled_by(20, i => lay_out(Clearing(forty_pairs(10)), i + 1))).size == 20
 }
 
 // A breeder may have noted a draw, to show later how her layout was chosen.
 test "a change to the search doesn't go unnoticed, since it gives old draws new layouts" {
-  expect lay_out(forty_pairs(10), 7).plots[..8].filter_map(it => it.entry())
+  expect lay_out(Clearing(forty_pairs(10)), 7).plots[..8].filter_map(it => it.entry())
     == [27, 26, 20, 22, 12, 1, 30, 31]
 }
 
@@ -270,7 +276,7 @@ test "old draws keep their layouts, on trials that have standards on the map" {
 
   var plants = List<u8>()
   for i, trial in trials {
-    for plot in lay_out(trial, i + 1).plots { plants.push(u8(plot.entry() else 0)) }
+    for plot in lay_out(Clearing(trial), i + 1).plots { plants.push(u8(plot.entry() else 0)) }
   }
 
   expect trials.size == 35 and codec.hex(sha256.sha256(plants)[..8]) == "ff7d889d309d41f6"

@@ -1,23 +1,27 @@
 import ./samples { stocked, trial_of, with_standards }
 
+fn usual_obstacle(trial: Trial) -> Obstacle? { obstacle_to(Clearing(trial)) }
+
 test "a layout needs a block, a plant to place, and a plot that it may use" {
-  expect obstacle_to(trial_of(["1 2"])) == :no_blocks
-  expect obstacle_to(trial_of([each("A A", "A1! A")])) == :nothing_to_place
-  expect obstacle_to(stocked(["A1! A1"], [1])) == :nothing_to_place
-  expect obstacle_to(trial_of([each("A1! 2", "A1! ~A2")])) == :no_room
-  expect obstacle_to(trial_of([each("A1", "A1! A 2")])) is none
+  expect usual_obstacle(trial_of(["1 2"])) == :no_blocks
+  expect usual_obstacle(trial_of([each("A A", "A1! A")])) == :nothing_to_place(:established)
+  expect usual_obstacle(stocked(["A1! A1"], [1])) == :nothing_to_place(:established)
+  expect usual_obstacle(trial_of([each("A1! 2", "A1! ~A2")])) == :no_room(:established)
+  expect usual_obstacle(trial_of([each("A1", "A1! A 2")])) is none
 }
 
 // V1 is the standard, and there'd be no obstacle if it could move.
 fn obstacle_round_standard(row: Str, plants: [Int]) -> Obstacle? {
   trial = with_standards(stocked([row], plants), [1])
-  expect obstacle_to(trial) is none
-  obstacle_to(trial, leaves_standards: true)
+  expect usual_obstacle(trial) is none
+  obstacle_to(Clearing(trial, staying: :established_and_standards))
 }
 
 test "standards that are left in place may leave nothing to place, or no plot to use" {
-  expect obstacle_round_standard("A1 A2! B1 B", [2, 1]) == :nothing_to_place
-  expect obstacle_round_standard(each("A1 A1 2", "~A1 A A2"), [2, 1]) == :no_room
+  expect obstacle_round_standard("A1 A2! B1 B", [2, 1])
+    == :nothing_to_place(:established_and_standards)
+  expect obstacle_round_standard(each("A1 A1 2", "~A1 A A2"), [2, 1])
+    == :no_room(:established_and_standards)
   expect obstacle_round_standard("A1 A2! B1 B", [3, 1]) is none
 }
 

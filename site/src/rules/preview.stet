@@ -1,6 +1,6 @@
 // What the breeder is shown of a fresh layout, before she accepts it.
 import ./chains { linked_pairs }
-import ./clearing { cleared, has_standard, movable_standards }
+import ./clearing { Clearing, Staying, has_standard, movable_standards }
 import ./figures { Figures }
 import ./fresh { Draw, lay_out }
 import ./plot { Entry }
@@ -12,7 +12,7 @@ pub data LeftOut { key entry: Entry, plants: Int }
 pub data Preview {
   start: Trial,
   draw: Draw,
-  leaves_standards: Bool,
+  staying: Staying,
   laid_out: Trial,
   now: Figures,
   after: Figures,
@@ -21,20 +21,22 @@ pub data Preview {
   passed_over: Int,
 }
 
-pub fn Preview.new(start: Trial, draw: Draw, leaves_standards: Bool) -> Preview {
-  claim result.start == start and result.laid_out.varieties == start.varieties
-  claim result.now.linked_pairs == linked_pairs(start.field.plots, start.entries())
+pub fn Preview.new(clearing: Clearing, draw: Draw) -> Preview {
+  spec trial = clearing.trial
+  claim result.start == trial and result.laid_out.varieties == trial.varieties
+  claim result.now.linked_pairs == linked_pairs(trial.field.plots, trial.entries())
   claim result.after.linked_pairs
     == linked_pairs(result.laid_out.field.plots, result.laid_out.entries())
 
   // The plants that it says are left in place are still there.
-  claim every at, plot in start.field.plots {
-    if result.leaves_standards and has_standard(start, plot) {
+  claim every at, plot in trial.field.plots {
+    if result.staying == :established_and_standards and has_standard(trial, plot) {
       result.laid_out.field.plots[at] == plot
     }
   }
 
-  laid_out = Trial { ..start, field: lay_out(start, draw, leaves_standards: leaves_standards) }
+  start = clearing.trial
+  laid_out = Trial { ..start, field: lay_out(clearing, draw) }
   left_out = start.varieties
     .map(it => LeftOut { entry: it.entry, plants: it.plants - laid_out.field.plot_count(it.entry) })
     .filter(it => it.plants > 0)
@@ -42,12 +44,12 @@ pub fn Preview.new(start: Trial, draw: Draw, leaves_standards: Bool) -> Preview 
   Preview {
     start,
     draw,
-    leaves_standards,
+    staying: clearing.staying,
     now: Figures(start),
     after: Figures(laid_out),
     laid_out,
-    left_in_place: if leaves_standards { movable_standards(start) } else { 0 },
+    left_in_place: movable_standards(clearing.cleared),
     left_out,
-    passed_over: Room(cleared(start, leaves_standards: leaves_standards).field).passed_over.size,
+    passed_over: Room(clearing.cleared.field).passed_over.size,
   }
 }

@@ -4,7 +4,7 @@ import ./placing { Spare, spare_plants }
 import ./plot { Entry }
 import ./trial { Trial }
 
-// Picks as many of the spare plants as there are plots for.
+// Picks as many of the spare plants as there are plots for. The trial has been cleared.
 pub fn ration(trial: Trial, plots: Size, edit rng: Rng) -> List<Entry> {
   claim every variety in trial.varieties {
     result.count(entry => entry == variety.entry)

@@ -10,15 +10,15 @@ pub data Room {
   passed_over: List<Int>,
 }
 
-// `bare` has only the plants that stay, as `cleared` leaves it.
-pub fn Room.new(bare: Field) -> Room {
-  claim every at in result.open { may_use(bare, at) }
-  claim every at in 0..bare.plots.size { result.open.has(at) == may_use(bare, at) }
+// `kept` is the field of a cleared trial, so it has only the plants that stay.
+pub fn Room.new(kept: Field) -> Room {
+  claim every at in result.open { may_use(kept, at) }
+  claim every at in 0..kept.plots.size { result.open.has(at) == may_use(kept, at) }
 
-  uses_wet = List.filled_by(max_blocks, block => uses_ground(bare, block, :wet))
-  uses_dry = List.filled_by(max_blocks, block => uses_ground(bare, block, :dry))
+  uses_wet = List.filled_by(max_blocks, block => uses_ground(kept, block, :wet))
+  uses_dry = List.filled_by(max_blocks, block => uses_ground(kept, block, :dry))
   var room = Room { open: [], passed_over: [] }
-  for at, plot in bare.plots {
+  for at, plot in kept.plots {
     block = plot.block else continue
     if plot.is_planted() { continue }
     is_used = if plot.ground == :wet { uses_wet[block] } else { uses_dry[block] }
@@ -28,18 +28,18 @@ pub fn Room.new(bare: Field) -> Room {
   room
 }
 
-pub spec fn may_use(bare: Field, at: Int) -> Bool {
-  bare.plots.get(at) is some(plot)
+pub spec fn may_use(kept: Field, at: Int) -> Bool {
+  kept.plots.get(at) is some(plot)
     and plot.plant is none
     and plot.block is some(block)
-    and uses_ground(bare, block, plot.ground)
+    and uses_ground(kept, block, plot.ground)
 }
 
 // A standard that's left on the other ground closes its block, since a plant here would mix it.
-fn uses_ground(bare: Field, block: Block, ground: Ground) -> Bool {
+fn uses_ground(kept: Field, block: Block, ground: Ground) -> Bool {
   other = if ground == :wet { Ground.dry } else { Ground.wet }
-  is_usual_ground(bare, block, ground)
-    and (is_planted_on(bare, block, ground) or not is_planted_on(bare, block, other))
+  is_usual_ground(kept, block, ground)
+    and (is_planted_on(kept, block, ground) or not is_planted_on(kept, block, other))
 }
 
 // Only established plants have a say in this.

@@ -1,8 +1,8 @@
-import ./clearing { cleared }
+import ./clearing { Clearing }
 import ./samples { trial_of, with_standards }
 
 fn room_in(lines: [Str]) -> (List<Int>, List<Int>) {
-  room = Room(cleared(trial_of(lines)).field)
+  room = Room(Clearing(trial_of(lines)).cleared.field)
   (room.open, room.passed_over)
 }
 
@@ -18,7 +18,8 @@ test "a block uses the ground, or both grounds, that its established plants stan
 
 // V1 is the standard.
 fn room_round_standard(row: Str) -> (List<Int>, List<Int>) {
-  room = Room(cleared(with_standards(trial_of([row]), [1]), leaves_standards: true).field)
+  trial = with_standards(trial_of([row]), [1])
+  room = Room(Clearing(trial, staying: :established_and_standards).cleared.field)
   (room.open, room.passed_over)
 }
 
