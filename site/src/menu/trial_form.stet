@@ -5,35 +5,35 @@ import ../rules/field { Field, Side }
 import ../rules/trial { Name, Refusal, Trial }
 import ../state/saved
 
-data Outline { name: Name, rows: Side, columns: Side }
+data NameAndSize { name: Name, rows: Side, columns: Side }
 
 pub fn replacement_warning() -> Text {
   "This takes the place of {saved.trial.name}. To keep that, save it to a file first."
 }
 
 pub view NewTrial(on.close) {
-  fn start(outline: Outline) {
-    field = Field(outline.rows, outline.columns)
-    saved.replace_trial(Trial { name: outline.name, varieties: [], field })
+  fn start(typed: NameAndSize) {
+    field = Field(typed.rows, typed.columns)
+    saved.replace_trial(Trial { name: typed.name, varieties: [], field })
     on.close()
   }
 
-  <OutlineForm
+  <NameAndSizeForm
     title="Start a new trial"
     accept="Start"
-    initial={Outline { name: "My trial", rows: 10, columns: 14 }}
+    initial={NameAndSize { name: "My trial", rows: 10, columns: 14 }}
     on.submit={start(value)}
     on.close={on.close()}
   >
     {replacement_warning()}
-  </OutlineForm>
+  </NameAndSizeForm>
 }
 
 pub view EditTrial(on.close) {
   var refusal = ""
 
-  fn save(outline: Outline) {
-    saved.change(trial => trial.reshape(outline.name, outline.rows, outline.columns)) catch reason {
+  fn save(typed: NameAndSize) {
+    saved.change(trial => trial.reshape(typed.name, typed.rows, typed.columns)) catch reason {
       @refusal = reason.message()
       return
     }
@@ -42,10 +42,10 @@ pub view EditTrial(on.close) {
   }
 
   field = saved.trial.field
-  current = Outline { name: saved.trial.name, rows: field.rows, columns: field.columns }
+  current = NameAndSize { name: saved.trial.name, rows: field.rows, columns: field.columns }
 
   // The form starts over if another tab changes these, or saving it would change them back.
-  <OutlineForm
+  <NameAndSizeForm
     key={current}
     title="Name and size"
     accept="Save"
@@ -55,15 +55,15 @@ pub view EditTrial(on.close) {
     on.close={on.close()}
   >
     "Plots are added or cut off at the right and the bottom."
-  </OutlineForm>
+  </NameAndSizeForm>
 }
 
-view OutlineForm(
+view NameAndSizeForm(
   title: Str,
   accept: Str,
-  initial: Outline,
+  initial: NameAndSize,
   refusal: Str = "",
-  on.submit: Outline,
+  on.submit: NameAndSize,
   on.close,
   children: view(),
 ) {
@@ -73,7 +73,7 @@ view OutlineForm(
   live name = Name.of(unicode.trim(@typed_name))
 
   fn submit() {
-    on.submit(Outline {
+    on.submit(NameAndSize {
       name: @name else return,
       rows: @rows else return,
       columns: @columns else return,

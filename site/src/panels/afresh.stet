@@ -9,7 +9,7 @@ import ../rules/fresh { Draw, max_draw }
 import ../rules/obstacles { Obstacle, obstacle_to }
 import ../rules/plot { block_name }
 import ../rules/preview { Preview }
-import ../rules/shortlist { full_search_plots, reach_without_worker }
+import ../rules/reach { full_search_plots, reach_without_worker }
 import ../rules/trial { Trial }
 import ../state/saved
 import ./wording { layout_warnings }

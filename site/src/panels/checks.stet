@@ -4,7 +4,7 @@ import worker
 import ../map/marks { Outline, Tie }
 import ../rules/field { Swap }
 import ../rules/findings { Finding, Problem, find_problems }
-import ../rules/shortlist { Reach, reach_without_worker }
+import ../rules/reach { Reach, reach_without_worker }
 import ../rules/survey { Survey }
 import ../rules/swaps { Suggestion, after_swaps, suggest }
 import ../rules/trial { Trial }

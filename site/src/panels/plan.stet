@@ -4,7 +4,7 @@ import worker
 import widgets/dialog
 import ../rules/figures { Figures }
 import ../rules/linking { pair_count }
-import ../rules/shortlist { Reach, reach_without_worker }
+import ../rules/reach { Reach, reach_without_worker }
 import ../rules/swaps { Suggestion, after_swaps, dug, plan_swaps }
 import ../rules/trial { Trial }
 import ../state/saved

@@ -2,7 +2,7 @@
 import ../rules/figures { Figures }
 import ../rules/findings { Finding }
 import ../rules/plot { Block, Entry, block_name }
-import ../rules/shortlist { full_search_plots }
+import ../rules/reach { full_search_plots }
 import ../rules/trial { Trial }
 
 const names_in_explanation = 8

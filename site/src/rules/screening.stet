@@ -1,5 +1,5 @@
-// Rules out most bad swaps in a small part of the time that a survey takes. As in the shortlist, a
-// swap may be let through in error, but never ruled out in error.
+// Rules out most bad swaps in a small part of the time that a survey takes. As in candidates.stet,
+// a swap may be let through in error, but never ruled out in error.
 import ./field { Field, Swap }
 import ./findings { Problem }
 import ./plot { Entry, max_blocks, max_varieties }
@@ -8,7 +8,7 @@ import ./survey { Survey, Tally }
 // With `must_free_both`, it isn't enough to free one of two constant neighbors from the other.
 pub fn is_ruled_out(before: Survey, problem: Problem, swap: Swap, must_free_both: Bool) -> Bool {
   field = before.field
-  after = Preview { field, swap }
+  after = SwappedField { field, swap }
   nearby = [swap.from, swap.to] + field.neighbors(swap.from) + field.neighbors(swap.to)
   if problem is :same_neighbor(a, b) {
     ties = [(a, b), (b, a)].filter(it => before.tally(it.0).constant_neighbors.has(it.1))
@@ -40,15 +40,15 @@ pub fn is_ruled_out(before: Survey, problem: Problem, swap: Swap, must_free_both
 }
 
 // The field as it would be after a swap, without the cost of copying it.
-type Preview { field: read Field, swap: Swap }
+type SwappedField { field: read Field, swap: Swap }
 
 // Where the plant in a plot goes to, which is also where the plot's new plant comes from.
-fn Preview.partner(self, at: Int) -> Int {
+fn SwappedField.partner(self, at: Int) -> Int {
   if at == @swap.from { @swap.to } else if at == @swap.to { @swap.from } else { at }
 }
 
 // A number for each entry, which it shares with those that it would be linked to.
-fn Preview.group_numbers(self, tallies: Map<Entry, Tally>) -> List<Int> {
+fn SwappedField.group_numbers(self, tallies: Map<Entry, Tally>) -> List<Int> {
   // Each entry leads to another in its group, and the last of them leads to itself.
   var leads_to = List.filled_by(max_varieties + 1, entry => entry)
   var first_in_block = List<Entry?>.filled(max_blocks, none)
@@ -72,11 +72,11 @@ fn last_from(leads_to: [Int], start: Int) -> Int {
 }
 
 // Whether a plant of this entry, in one of these plots, would be away from the neighbor.
-fn Preview.frees(self, entry: Entry, neighbor: Entry, plots: [Int]) -> Bool {
+fn SwappedField.frees(self, entry: Entry, neighbor: Entry, plots: [Int]) -> Bool {
   plots.any(at => @field.plots[at].entry() == entry and not @entries_beside(at).has(neighbor))
 }
 
-fn Preview.has_new_constant_neighbor(self, was: Tally) -> Bool {
+fn SwappedField.has_new_constant_neighbor(self, was: Tally) -> Bool {
   was.plots.size >= 2 and @entries_beside(was.plots[0]).any(other => {
     other != was.entry
       and not was.constant_neighbors.has(other)
@@ -85,6 +85,6 @@ fn Preview.has_new_constant_neighbor(self, was: Tally) -> Bool {
 }
 
 // The varieties that would be beside the plant that's now in this plot.
-fn Preview.entries_beside(self, at: Int) -> List<Entry> {
+fn SwappedField.entries_beside(self, at: Int) -> List<Entry> {
   @field.neighbors(@partner(at)).filter_map(beside => @field.plots[@partner(beside)].entry())
 }

@@ -1,12 +1,13 @@
 // Suggests swaps. Each one eases a problem, and leaves no variety or block worse off.
+import ./candidates { likely_swaps }
 import ./chains { linked_pairs }
 import ./effects { Gain, does_harm, gains_between }
 import ./fairness { is_harmless }
 import ./field { Field, Swap, keeps_counts, keeps_established, keeps_ground }
 import ./findings { Finding, Problem, find_problems }
 import ./plot { Entry }
+import ./reach { Reach }
 import ./screening { is_ruled_out }
-import ./shortlist { Reach, likely_swaps }
 import ./survey { Survey }
 import ./trial { Trial }
 

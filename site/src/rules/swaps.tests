@@ -1,5 +1,6 @@
 import random
 import ./example { example_trial }
+import ./reach { reach_without_worker }
 import ./samples {
   clumped_trial, established_example, forty_pairs, large_trial, random_trial, side_by_side_trial,
   trial_of, trial_on, with_drawn_standards, with_standards,
@@ -291,7 +292,7 @@ test "past 200 usable plots, each swap that's offered is helpful, and is there o
   finding = findings[Int(seed) % findings.size]
   found = suggest(trial, survey, finding, 6, reach: each(Reach.all))
 
-  expect shortlist.reach_without_worker(trial.field) == :short
+  expect reach_without_worker(trial.field) == :short
   expect Set.of(found.map(it => in_order(it.swap))).size == found.size
   for suggestion in found {
     expect judge(trial, suggestion.swap) is some(outcome)

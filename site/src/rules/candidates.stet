@@ -1,28 +1,18 @@
 // Lists the swaps that might ease a problem, since it would take too long to survey every pair of
 // plots. A bad guess costs only time, because each one is judged in full before it's suggested. But
 // a swap may be ruled out here only if it's certain to do harm, or not to help.
-import ./field { Field, Swap }
+import ./field { Swap }
 import ./findings { Finding, Problem }
 import ./plot { Block, Entry, Ground, max_blocks }
+import ./reach { Reach }
 import ./survey { Hazard, Survey, Tally }
-
-// A short search tries only the likeliest swaps, so it may miss one that would help.
-pub type Reach = full | short
-
-pub const full_search_plots = 200
 
 // These limit a short search.
 const swaps_per_plant = 24
-const shortlist_size = 48
+const swaps_per_list = 48
 
 // Linking two groups is worth more than any one variety's gain.
 const link_worth = 10
-
-// With no worker, the page is frozen while it searches, and on a large field that's too long.
-pub fn reach_without_worker(field: Field) -> Reach {
-  usable = field.plots.count(plot => plot.ground != :unusable)
-  if usable <= full_search_plots { :full } else { :short }
-}
 
 pub fn likely_swaps(survey: Survey, finding: Finding, reach: Reach) -> List<Swap> {
   field = survey.field
@@ -118,7 +108,7 @@ fn Guesser.swaps_between(self, sources: [Int], targets: [Int]) -> List<Swap> {
   }
 
   guesses.sort()
-  if @reach == :short { guesses.truncate(shortlist_size) }
+  if @reach == :short { guesses.truncate(swaps_per_list) }
   guesses.map(guess => Swap { from: guess.from, to: guess.to })
 }
 
