@@ -5,10 +5,10 @@ import ../rules/trial { Trial }
 import ../state/gesture
 import ../state/saved
 import ../state/tools
-import ./aim { Aim }
 import ./geometry { map_height, map_width }
 import ./layers { Blocks, Plots, Rulers }
 import ./marks { Outline, Spotlight, Tie }
+import ./pointer { PointerPlace }
 
 // The children are marks to draw over the field.
 pub view FieldMap(children: view()) {
@@ -26,11 +26,11 @@ pub view FieldMap(children: view()) {
       aria-describedby="readout"
       tabindex="0"
       on.pointerdown={
-        aim = Aim(@field, event)
-        follow(:pointer(event.id), aim)
-        if event.button == 0 { gesture.press(:pointer(event.id), aim.sight) }
+        place = PointerPlace(@field, event)
+        follow(:pointer(event.id), place)
+        if event.button == 0 { gesture.press(:pointer(event.id), place.sight) }
       }
-      on.pointermove={follow(:pointer(event.id), Aim(@field, event))}
+      on.pointermove={follow(:pointer(event.id), PointerPlace(@field, event))}
       on.pointerup={gesture.release(:pointer(event.id))}
       on.pointercancel={gesture.reset()}
       on.pointerleave={if not event.touch { gesture.point_away(:pointer(event.id)) }}
@@ -64,9 +64,9 @@ pub view FieldMap(children: view()) {
   </p>
 }
 
-fn follow(hand: gesture.Hand, aim: Aim) {
-  gesture.point_at(hand, aim.cell, aim.sight)
-  if not aim.is_on_map { gesture.point_away(hand) }
+fn follow(hand: gesture.Hand, place: PointerPlace) {
+  gesture.point_at(hand, place.cell, place.sight)
+  if not place.is_on_map { gesture.point_away(hand) }
 }
 
 // Space stands in for the pointer's button, so holding it down while moving makes a drag.

@@ -1,77 +1,0 @@
-// Works out where a pointer is on the map, and which plots the browser is showing.
-import browser
-import ../rules/field { Field }
-import ../rules/stroke { Area, Cell, Sight }
-import ./geometry { cell_at }
-
-// A pointer that's held down is followed even where the map is hidden, and then isn't `is_on_map`.
-pub data Aim { cell: Cell, sight: Sight, is_on_map: Bool }
-
-// In pixels from the window's top left corner.
-data Box { left: F64, top: F64, right: F64, bottom: F64 }
-
-// Less of a plot than this, in pixels, can't be seen.
-const hair = 0.5
-
-pub fn Aim.new(field: Field, pointer: PointerEvent) -> Aim {
-  (x, y) = (pointer.client_x, pointer.client_y)
-  (map, frame) = (box_of(document.element("#map")), frame_of_map())
-  notices = document.query_selector_all(".toast").map(it => box_of(it))
-  shown = Area {
-    first: map.cell_under(field, frame.left + hair, frame.top + hair),
-    last: map.cell_under(field, frame.right - hair, frame.bottom - hair),
-  }
-
-  // Over the hidden part of a plot that's partly in sight, the pointer has already left that plot.
-  var cell = map.cell_under(field, x, y)
-  if y < frame.top { cell.row = min(cell.row, shown.first.row - 1) }
-  if y > frame.bottom { cell.row = max(cell.row, shown.last.row + 1) }
-  if x < frame.left { cell.column = min(cell.column, shown.first.column - 1) }
-  if x > frame.right { cell.column = max(cell.column, shown.last.column + 1) }
-
-  // A notice covers the plots of which nothing shows round it.
-  covered = notices.map(notice => {
-    before = map.cell_under(field, notice.left - hair, notice.top - hair)
-    after = map.cell_under(field, notice.right + hair, notice.bottom + hair)
-    Area {
-      first: Cell {
-        row: before.row + if notice.top > frame.top { 1 } else { 0 },
-        column: before.column + if notice.left > frame.left { 1 } else { 0 },
-      },
-      last: Cell {
-        row: after.row - if notice.bottom < frame.bottom { 1 } else { 0 },
-        column: after.column - if notice.right < frame.right { 1 } else { 0 },
-      },
-    }
-  })
-
-  is_on_map = frame.has(x, y) and not notices.any(it => it.has(x, y))
-  Aim { cell, sight: Sight { shown, covered }, is_on_map }
-}
-
-// The part of the meadow that's in the window, without its scroll bars.
-fn frame_of_map() -> Box {
-  meadow = document.element("div.meadow")
-  box = box_of(meadow)
-  bar_width = F64(meadow.offset_width - meadow.client_width)
-  bar_height = F64(meadow.offset_height - meadow.client_height)
-  viewport = window.visual_viewport else panic("a page that's showing has a viewport")
-  Box {
-    left: max(box.left, viewport.offset_left),
-    top: max(box.top, viewport.offset_top),
-    right: min(box.right - bar_width, viewport.offset_left + viewport.width),
-    bottom: min(box.bottom - bar_height, viewport.offset_top + viewport.height),
-  }
-}
-
-fn box_of(element: browser.Element) -> Box {
-  rect = element.get_bounding_client_rect()
-  Box { left: rect.left, top: rect.top, right: rect.right, bottom: rect.bottom }
-}
-
-fn Box.has(self, x: F64, y: F64) -> Bool { @left <= x <= @right and @top <= y <= @bottom }
-
-// This box is the whole map's.
-fn Box.cell_under(self, field: Field, x: F64, y: F64) -> Cell {
-  cell_at(field, (x - @left) / (@right - @left), (y - @top) / (@bottom - @top))
-}
