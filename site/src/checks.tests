@@ -62,7 +62,7 @@ test "the map outlines the open problem, until painting mends it" {
 
 test "varieties that are off the map or outside the blocks can't be compared" {
   var trial = trial_of(["A1 A1 A2 . A2 . 3"])
-  trial.add_varieties("Spare", 2)
+  trial.add_variety("Spare", 2)
   trial.edit_variety(1, "V1", 1)
   tab = open_trial(trial)
   expect tab.texts(css(".verdict p")) == ["Shared blocks link 1 of 6 pairs of varieties."]
@@ -80,7 +80,7 @@ test "an empty trial isn't called sound" {
 
 test "spare plants are scattered as far as there's room, and the rest are counted" {
   var trial = trial_of(["A1 A B ."])
-  trial.add_varieties("Spare", 3)
+  trial.add_variety("Spare", 3)
   tab = open_trial(trial)
   tab.click("Scatter 2 over the blocks")
   expect saved_field(tab) == sketch(["A1 A2 B2 ."])

@@ -3,6 +3,7 @@ import icons { Icon }
 import storage
 import widgets/toasts
 import ../form_dialog { FormDialog }
+import ../rules/pasted_list { add_list }
 import ../rules/trial { Stock, Variety }
 import ../state/saved
 
@@ -22,7 +23,7 @@ view AddVarieties(on.close) {
 
   fn add() {
     (list, usual_plants) = (copy @typed_names.value, @plants else return)
-    saved.change(trial => trial.add_varieties(list, usual_plants)) catch reason {
+    saved.change(trial => add_list(edit trial, list, usual_plants)) catch reason {
       @refusal = reason.message()
       return
     }

@@ -31,7 +31,7 @@ test "a standard is missing from the blocks that have plants but lack it, with a
 
 test "a standard is missing even if it's only outside the blocks, but not if it's off the map" {
   var trial = trial_of(["1 . A2"])
-  trial.add_varieties("Cascade", 3)
+  trial.add_variety("Cascade", 3)
   expect findings_in(with_standards(trial, [1, 3])).map(it => it.problem)
     == [:unplanted([3]), :unblocked, :missing_standard(1)]
 }
@@ -73,6 +73,6 @@ test "corners don't make neighbors, and one plot apart is enough" {
 test "a variety with no plots, or more plots than plants, is reported" {
   var trial = trial_of(["A1 A1"])
   trial.edit_variety(1, "V1", 1)
-  trial.add_varieties("Wren", 3)
+  trial.add_variety("Wren", 3)
   expect findings_in(trial).map(it => it.problem) == [:unplanted([2]), :overplanted(1)]
 }

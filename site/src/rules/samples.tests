@@ -30,6 +30,11 @@ pub fn stocked_on(field: Field, plants: [Int]) -> Trial {
 
 pub fn stocked(lines: [Str], plants: [Int]) -> Trial { stocked_on(sketch(lines), plants) }
 
+// Each variety, as its number, its name and its number of plants.
+pub fn listed(trial: Trial) -> List<Text> {
+  trial.varieties.map(it => "{it.entry} {it.name} ×{it.plants}")
+}
+
 pub fn with_standards(trial: Trial, standards: [Entry]) -> Trial {
   var marked = trial
   for entry in standards { marked.mark_standard(entry, true) }
@@ -93,7 +98,7 @@ pub fn rows_with_a_standard() -> Trial {
   var field = Field(5, 9)
   for at in 0..45 { field.paint(at, :block(at / 9)) }
   var trial = stocked_on(field, List.filled(40, 1))
-  trial.add_varieties("Cascade", 5)
+  trial.add_variety("Cascade", 5)
   with_standards(trial, [41])
 }
 

@@ -95,7 +95,7 @@ test "a standard's problem is also eased by emptying a block that lacks it" {
 
 test "a standard that isn't on the map holds no swap back" {
   var trial = trial_of(["A1! A2 A2", "A B A", "A A A"])
-  trial.add_varieties("Cascade", 3)
+  trial.add_variety("Cascade", 3)
   expect plan_swaps(with_standards(trial, [3])).map(it => it.swap.to) == [4]
 }
 

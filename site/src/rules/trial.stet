@@ -124,52 +124,12 @@ pub fn Trial.shared_name(self) -> Name? {
 }
 
 // The variety gets the lowest number that's free.
-fn Trial.add_variety(edit self, name: Str, plants: Stock) {
+pub fn Trial.add_variety(edit self, name: Str, plants: Stock) {
   var at = 0
   while at < @varieties.size and @varieties[at].entry == at + 1 { at += 1 }
   entry = Entry.of(at + 1) else fail Refusal.too_many
   variety = Variety { entry, name: @free_name(name, entry), plants }
   @varieties.insert(at, variety)
-}
-
-// Gives a line's name, and its number of plants, which may be blank. A line with a tab is a row of
-// a spreadsheet, so a comma in it is part of a cell.
-fn split_line(line: Str) -> (Str, Str) {
-  if line.cut('\t') is (name, some(rest)) {
-    (count, extra) = rest.cut('\t')
-    if name.is_blank() or not (extra else "").is_blank() { fail Refusal.bad_columns }
-    return (name, unicode.trim(count))
-  }
-
-  (name, some(last)) = line.cut_last(',') else return (line, "")
-  count = unicode.trim(last)
-  if count.is_empty() or count.to_int() is not none { (name, count) } else { (line, "") }
-}
-
-// With no tab, these marks in a name may well be a CSV file's, and there's no telling what they
-// mean.
-fn looks_like_csv(line: Str) -> Bool {
-  not line.has('\t') and split_line(line).0.bytes.any(it => it is ',' | ';' | '"')
-}
-
-fn read_stock(count: Str) -> Stock? { Stock.of(try count.to_int()) }
-
-// Adds a variety for each line, or none at all if one is refused. A line may end with its own
-// number of plants, after a comma or a tab, so that two columns can be pasted from a spreadsheet.
-pub fn Trial.add_varieties(edit self, list: Str, usual_plants: Stock) {
-  if list.lines().first_where(line => looks_like_csv(line)) is some(line) {
-    fail Refusal.bad_line(unicode.trim(line))
-  }
-
-  var extended = self
-  for line in list.lines() {
-    if line.is_blank() { continue }
-    (name, count) = split_line(line)
-    plants = if count.is_empty() { usual_plants } else { read_stock(count) }
-    extended.add_variety(name, plants else fail Refusal.bad_stock(name))
-  }
-
-  self = extended
 }
 
 // allow(slow-guard): One pass over the trial is cheap for an edit that's made by hand.
