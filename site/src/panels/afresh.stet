@@ -1,6 +1,5 @@
 // Offers a fresh layout of the whole trial, and shows it before anything is changed.
 import icons { Icon }
-import worker
 import widgets/dialog
 import widgets/toasts
 import ../map/still { StillMap }
@@ -9,9 +8,10 @@ import ../rules/fresh { Draw, max_draw }
 import ../rules/obstacles { Obstacle, obstacle_to }
 import ../rules/plot { block_name }
 import ../rules/preview { Preview }
-import ../rules/reach { full_search_plots, reach_without_worker }
+import ../rules/reach { full_search_plots }
 import ../rules/trial { Trial }
 import ../state/saved
+import ./background { in_background }
 import ./wording { layout_warnings }
 
 var is_open = false
@@ -137,15 +137,16 @@ view AfreshDialog(on.close) {
   </div>
 }
 
-// A worker keeps the page alive, but it can't be loaded offline.
-fn progress_of(clearing: Clearing, draw: Draw) -> Progress {
-  found = await worker.run(() => Preview(clearing, draw))
-  if found is some(preview) { return :ready(preview) }
-  if reach_without_worker(clearing.trial.field) == :short { return :too_large }
+// If the page is about to freeze, she can finish typing the number first.
+const typing_pause = 400ms
 
-  // The page is about to freeze, so let her finish typing the number first.
-  await sleep(400ms)
-  :ready(Preview(clearing, draw))
+// A short search would give the same draw another layout, so none is tried.
+fn progress_of(clearing: Clearing, draw: Draw) -> Progress {
+  await in_background(
+    clearing.trial.field,
+    reach => if reach == :full { Progress.ready(Preview(clearing, draw)) } else { :too_large },
+    pause: typing_pause,
+  )
 }
 
 fn explain(obstacle: Obstacle, trial: Trial) -> Text {

@@ -1,15 +1,15 @@
 // The list of problems. One is open at a time, and the map points it out.
 import icons { Icon }
-import worker
 import ../map/marks { Outline, Tie }
 import ../rules/field { Swap }
 import ../rules/findings { Finding, Problem, find_problems }
-import ../rules/reach { Reach, reach_without_worker }
+import ../rules/reach { Reach }
 import ../rules/survey { Survey }
 import ../rules/swaps { Suggestion, after_swaps, suggest }
 import ../rules/trial { Trial }
 import ../state/saved
 import ./afresh { AfreshButton, AfreshHint }
+import ./background { in_background }
 import ./plan { PlanButton }
 import ./spares { Spares }
 import ./suggestions { SwapSummary }
@@ -103,10 +103,7 @@ view Suggestions(finding: Finding) {
 
     trial = copy saved.trial
     asked = copy finding
-
-    // A worker keeps painting quick through a long search, but it can't be loaded offline.
-    @last_search = await worker.run(() => Search(trial, asked, :full))
-      else Search(trial, asked, reach_without_worker(trial.field))
+    @last_search = await in_background(trial.field, reach => Search(trial, asked, reach))
   }
 
   if @current_search is none {

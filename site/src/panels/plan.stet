@@ -1,14 +1,14 @@
 // A whole list of swaps, to read through before any of them is made.
 import icons { Icon }
-import worker
 import widgets/dialog
 import ../rules/figures { Figures }
 import ../rules/linking { pair_count }
-import ../rules/reach { Reach, reach_without_worker }
+import ../rules/reach { Reach }
 import ../rules/swaps { Suggestion, after_swaps, dug, plan_swaps }
 import ../rules/trial { Trial }
 import ../state/saved
 import ./afresh { AfreshHint }
+import ./background { in_background }
 import ./suggestions { SwapSummary }
 import ./wording { partial_search_note }
 
@@ -46,10 +46,7 @@ view PlanDialog(on.close) {
 
     @plan = none
     start = copy saved.trial
-
-    // A worker keeps the page alive through a long search, but it can't be loaded offline.
-    @plan =
-      await worker.run(() => Plan(start, :full)) else Plan(start, reach_without_worker(start.field))
+    @plan = await in_background(start.field, reach => Plan(start, reach))
   }
 
   fn accept(found: Plan) {
