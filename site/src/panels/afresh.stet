@@ -6,13 +6,13 @@ import ../map/still { StillMap }
 import ../rules/clearing { Clearing, Staying, movable_standards }
 import ../rules/fresh { Draw, max_draw }
 import ../rules/obstacles { Obstacle, obstacle_to }
-import ../rules/plot { block_name }
 import ../rules/preview { Preview }
-import ../rules/reach { full_search_plots }
-import ../rules/trial { Trial }
 import ../state/saved
 import ./background { in_background }
-import ./wording { layout_warnings }
+import ./layout_wording {
+  accepted_notice, bad_draw_note, explain_obstacle, layout_warnings, left_in_place_note,
+  left_out_note, passed_over_note, too_large_note,
+}
 
 var is_open = false
 
@@ -88,8 +88,7 @@ view AfreshDialog(on.close) {
 
     // If another tab got in first, this stays open and starts again.
     if saved.trial != shown.laid_out { return }
-    manner = if shown.staying == :established_and_standards { ", round its standards" } else { "" }
-    toasts.show("The trial is laid out by draw {shown.draw}{manner}.")
+    toasts.show(accepted_notice(shown))
     on.close()
   }
 
@@ -97,7 +96,7 @@ view AfreshDialog(on.close) {
     <dialog.Dialog aria-label="A fresh layout" on.close={on.close()}>
       <h2>"A fresh layout"</h2>
       if @obstacle is some(it) {
-        <p class="refusal">{explain(it, saved.trial)}</p>
+        <p class="refusal">{explain_obstacle(saved.trial, it)}</p>
       } else {
         // In a form, a number that's refused stays in its box, to be corrected.
         <form class="draw" on.submit={}>
@@ -112,16 +111,15 @@ view AfreshDialog(on.close) {
         </form>
         if @draw is none {
           <p class="refusal alert danger" role="alert">
-            "Enter a whole number from 1 to {max_draw}."
+            {bad_draw_note}
           </p>
         } else if @standards_obstacle is some(it) {
-          <p class="refusal" role="alert">{explain(it, saved.trial)}</p>
+          <p class="refusal" role="alert">{explain_obstacle(saved.trial, it)}</p>
         } else if @preview is some(shown) {
           <Outcome preview={shown}/>
         } else if @progress is :too_large {
           <p class="refusal">
-            "The page can't work in the background just now, so it can't lay out a field of over "
-            "{full_search_plots} usable plots. Reload it when you're online."
+            {too_large_note}
           </p>
         } else {
           <p aria-busy="true">"Laying out…"</p>
@@ -149,27 +147,6 @@ fn progress_of(clearing: Clearing, draw: Draw) -> Progress {
   )
 }
 
-fn explain(obstacle: Obstacle, trial: Trial) -> Text {
-  match obstacle {
-    :no_blocks => "A fresh layout plants only in blocks. Draw blocks with the Block tool first."
-    :nothing_to_place(:established_and_standards) =>
-      "There's nothing to place, since every plant is "
-        + "established, or is a standard that's left where it is."
-    :no_room(:established_and_standards) =>
-      "There's no plot to use, since each one in a block has a "
-        + "standard or an established plant, or would mix its block's wet and dry ground."
-    :nothing_to_place(:established) =>
-      "There's nothing to place, since you have no plant that isn't established."
-    :no_room(:established) =>
-      "Every plot in a block has an established plant, or would mix its block's wet and "
-        + "dry ground. Draw more blocks, or larger ones."
-    :mixed_by_standards(block) => "Leaving the standards would keep plants on both wet and dry "
-      + "ground in block {block_name(block)}. Move a standard, redraw the block, or untick the box."
-    :overplanted_standard(entry) => "{trial.name_of(entry)} has more plots than plants. "
-      + "Clear its extra plots, correct its number of plants, or untick the box."
-  }
-}
-
 view Outcome(preview: Preview) {
   Preview { now, after, .. } = preview
 
@@ -178,26 +155,9 @@ view Outcome(preview: Preview) {
     <Change label="Problems" now={now.problems} after={after.problems}/>
   </dl>
   for warning in layout_warnings(now, after) { <p class="alert warning">{warning}</p> }
-  if preview.staying == :established_and_standards {
-    plants = preview.left_in_place.with_noun(
-      "plant of a standard is left where it is",
-      "plants of standards are left where they are",
-    )
-
-    <p class="left-in-place">"{plants}."</p>
-  }
-  if not preview.left_out.is_empty() {
-    total = preview.left_out.sum(it => it.plants)
-    names = preview.left_out.map(it => "{preview.start.name_of(it.entry)} ({it.plants})")
-    <p class="left-out">
-      "{total.with_noun("plant is", "plants are")} left out for lack of room: {names.join(", ")}."
-    </p>
-  }
-  if preview.passed_over > 0 {
-    <p class="passed-over">
-      "{preview.passed_over.with_noun("plot is", "plots are")} passed over to keep blocks unmixed."
-    </p>
-  }
+  if preview.left_in_place > 0 { <p class="left-in-place">{left_in_place_note(preview)}</p> }
+  if not preview.left_out.is_empty() { <p class="left-out">{left_out_note(preview)}</p> }
+  if preview.passed_over > 0 { <p class="passed-over">{passed_over_note(preview)}</p> }
   <StillMap trial={preview.laid_out} label="The map for draw {preview.draw}"/>
 }
 

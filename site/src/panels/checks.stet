@@ -11,10 +11,11 @@ import ../state/saved
 import ./afresh { AfreshButton, AfreshHint }
 import ./background { in_background }
 import ./plan { PlanButton }
+import ./problem_wording { explanation, headline }
 import ./spares { Spares }
 import ./suggestions { SwapSummary }
+import ./swap_wording { no_swap_note, partial_search_note }
 import ./verdict { Verdict }
-import ./wording { explanation, headline, partial_search_note }
 
 data Search { trial: Trial, finding: Finding, reach: Reach, found: List<Suggestion> }
 
@@ -111,15 +112,11 @@ view Suggestions(finding: Finding) {
     return
   }
 
-  is_in_full = @current_search?.reach == :full
-
+  reach = @current_search?.reach else return
   if @suggestions.is_empty() {
-    <p class="no-swap">
-      "No harmless swap was found. "
-      if is_in_full { "Try adding plants, or redrawing the blocks." } else { {partial_search_note} }
-    </p>
+    <p class="no-swap">{no_swap_note(reach)}</p>
     <AfreshHint/>
-  } else if not is_in_full {
+  } else if reach == :short {
     <p class="partial">{partial_search_note}</p>
   }
   for i, suggestion in @suggestions key suggestion.swap {

@@ -2,7 +2,6 @@
 import icons { Icon }
 import widgets/dialog
 import ../rules/figures { Figures }
-import ../rules/linking { pair_count }
 import ../rules/reach { Reach }
 import ../rules/swaps { Suggestion, after_swaps, dug, plan_swaps }
 import ../rules/trial { Trial }
@@ -10,7 +9,7 @@ import ../state/saved
 import ./afresh { AfreshHint }
 import ./background { in_background }
 import ./suggestions { SwapSummary }
-import ./wording { partial_search_note }
+import ./swap_wording { partial_search_note, plan_ending, plan_opening }
 
 pub view PlanButton() {
   var is_open = false
@@ -60,7 +59,7 @@ view PlanDialog(on.close) {
       none => <p aria-busy="true">"Looking for swaps…"</p>
       some(found) => {
         <Steps plan={found}/>
-        <Outcome plan={found}/>
+        <p class="outcome">{plan_ending(found.start, found.outcome)}</p>
         if found.outcome.problems > 0 { <AfreshHint on.follow={on.close()}/> }
       }
     }
@@ -77,25 +76,11 @@ view PlanDialog(on.close) {
 
 view Steps(plan: Plan) {
   if plan.reach == :short { <p>{partial_search_note}</p> }
-  if plan.steps.is_empty() {
-    <p>"No swap was found that helps without mixing a block or leaving a variety worse off."</p>
-    return
-  }
-
-  <p>"Every variety keeps its number of plots, and no established plant moves."</p>
+  <p>{plan_opening(plan.steps.size)}</p>
+  if plan.steps.is_empty() { return }
   <ol tabindex="0" aria-label="Swaps, in order">
     for done, step in plan.steps key done {
       <li><SwapSummary trial={plan.after(done)} suggestion={step}/></li>
     }
   </ol>
-}
-
-view Outcome(plan: Plan) {
-  Figures { linked_pairs, problems } = plan.outcome
-  all_pairs = pair_count(plan.start.varieties.size)
-
-  <p class="outcome">
-    "That leaves {linked_pairs.with_commas()} of {all_pairs.with_noun("pair", "pairs")} linked, "
-    "and {problems.with_noun("problem", "problems")}."
-  </p>
 }

@@ -1,15 +1,10 @@
 // How each problem is put to the breeder.
-import ../rules/figures { Figures }
 import ../rules/findings { Finding }
 import ../rules/plot { Block, Entry, block_name }
-import ../rules/reach { full_search_plots }
 import ../rules/trial { Trial }
 
 const names_in_explanation = 8
 const names_in_headline = 3
-
-pub const partial_search_note =
-  "The search didn't try every swap, since this field has over {full_search_plots} usable plots."
 
 // Gives "Avocet, Bittern and Chough". A long list ends with how many more there are.
 pub fn listing(trial: Trial, entries: [Entry], most_names: Size = names_in_explanation) -> Text {
@@ -90,22 +85,4 @@ fn explain_mixed_block(trial: Trial, finding: Finding) -> Text {
   wet = finding.plots.count(at => trial.field.plots[at].ground == :wet)
   "Wet ground has {wet} of its {finding.plots.size} plants, yet a block is treated as one soil. "
     + "Redraw it with the Block tool."
-}
-
-// What a fresh layout would lose, against the map as it is now.
-pub fn layout_warnings(now: Figures, after: Figures) -> List<Text> {
-  if after.linked_pairs > now.linked_pairs and after.problems > now.problems {
-    return ["This links more pairs than your map, but has more problems."]
-  }
-
-  var warnings = List<Text>()
-  if after.linked_pairs < now.linked_pairs {
-    warnings.push("This is worse than your map: it links fewer pairs.")
-  }
-
-  if after.problems > now.problems {
-    warnings.push("This is worse than your map: it has more problems.")
-  }
-
-  warnings
 }
