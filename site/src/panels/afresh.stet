@@ -2,17 +2,14 @@
 import icons { Icon }
 import widgets/dialog
 import widgets/toasts
-import ../map/still { StillMap }
-import ../rules/clearing { Clearing, Staying, movable_standards }
+import ../rules/clearing { Clearing }
 import ../rules/fresh { Draw, max_draw }
-import ../rules/obstacles { Obstacle, obstacle_to }
+import ../rules/obstacles { obstacle_to }
 import ../rules/preview { Preview }
 import ../state/saved
-import ./background { in_background }
-import ./layout_wording {
-  accepted_notice, bad_draw_note, explain_obstacle, layout_warnings, left_in_place_note,
-  left_out_note, passed_over_note, too_large_note,
-}
+import ./afresh_stage { Stage, offers_box, prospect_of, search_for_layout, stage_of }
+import ./layout_preview { LayoutPreview }
+import ./layout_wording { accepted_notice, bad_draw_note, explain_obstacle, too_large_note }
 
 var is_open = false
 
@@ -42,45 +39,20 @@ pub view AfreshHint(on.follow) {
 
 fn random_draw() -> Draw { 1 + Random.below(max_draw) }
 
-type Progress = working | too_large | ready(Preview)
-
 view AfreshDialog(on.close) {
   var draw: Draw? = random_draw()
   var is_ticked = false
-  var progress = Progress.working
+  var searched = Stage.working
 
-  // Another tab may take the standards away while the box is ticked.
-  live is_offered = movable_standards(saved.trial) > 0
-  live staying: Staying = if @is_offered and @is_ticked {
-    :established_and_standards
-  } else {
-    :established
-  }
+  live prospect = prospect_of(saved.trial, @is_ticked)
+  live stage = stage_of(@prospect, @draw, @searched)
 
-  live clearing = Clearing(saved.trial, staying: @staying)
-  live standards_obstacle: Obstacle? = if @staying == :established {
-    none
-  } else {
-    obstacle_to(@clearing)
-  }
+  task search {
+    restart on @prospect, @draw
 
-  // Nothing can be accepted unless it was made from this trial, just as the form now asks.
-  live preview: Preview? = if @progress is :ready(it)
-      and it.start == saved.trial
-      and it.draw == @draw
-      and it.staying == @staying {
-    it
-  } else {
-    none
-  }
-
-  task work {
-    run while @obstacle is none and @standards_obstacle is none
-    restart on @clearing, @draw
-
-    @progress = :working
-    number = @draw else return
-    @progress = await progress_of(copy @clearing, number)
+    @searched = :working
+    :possible(clearing) = copy @prospect else return
+    @searched = await search_for_layout(clearing, @draw else return)
   }
 
   fn accept(shown: Preview) {
@@ -95,39 +67,11 @@ view AfreshDialog(on.close) {
   <div class="afresh">
     <dialog.Dialog aria-label="A fresh layout" on.close={on.close()}>
       <h2>"A fresh layout"</h2>
-      if @obstacle is some(it) {
-        <p class="refusal">{explain_obstacle(saved.trial, it)}</p>
-      } else {
-        // In a form, a number that's refused stays in its box, to be corrected.
-        <form class="draw" on.submit={}>
-          <label>"Draw number" <input inputmode="numeric" value={edit @draw}/></label>
-          <button type="button" on.click={@draw = random_draw()}>"Draw again"</button>
-          if @is_offered {
-            <label class="leave">
-              <input type="checkbox" checked={edit @is_ticked}/>
-              "Leave standards where they are"
-            </label>
-          }
-        </form>
-        if @draw is none {
-          <p class="refusal alert danger" role="alert">
-            {bad_draw_note}
-          </p>
-        } else if @standards_obstacle is some(it) {
-          <p class="refusal" role="alert">{explain_obstacle(saved.trial, it)}</p>
-        } else if @preview is some(shown) {
-          <Outcome preview={shown}/>
-        } else if @progress is :too_large {
-          <p class="refusal">
-            {too_large_note}
-          </p>
-        } else {
-          <p aria-busy="true">"Laying out…"</p>
-        }
-      }
+      if @stage is not :impossible(_) { <DrawForm draw={edit @draw} is_ticked={edit @is_ticked}/> }
+      <Answer stage={@stage}/>
       <footer>
         <button on.click={on.close()}>"Close"</button>
-        if @preview is some(shown) {
+        if @stage is :ready(shown) {
           <button class="primary" on.click={accept(shown)}>"Accept this layout"</button>
         }
       </footer>
@@ -135,39 +79,27 @@ view AfreshDialog(on.close) {
   </div>
 }
 
-// If the page is about to freeze, she can finish typing the number first.
-const typing_pause = 400ms
-
-// A short search would give the same draw another layout, so none is tried.
-fn progress_of(clearing: Clearing, draw: Draw) -> Progress {
-  await in_background(
-    clearing.trial.field,
-    reach => if reach == :full { Progress.ready(Preview(clearing, draw)) } else { :too_large },
-    pause: typing_pause,
-  )
+// In a form, a number that's refused stays in its box, to be corrected.
+view DrawForm(edit draw: Draw?, edit is_ticked: Bool) {
+  <form class="draw" on.submit={}>
+    <label>"Draw number" <input inputmode="numeric" value={edit @draw}/></label>
+    <button type="button" on.click={@draw = random_draw()}>"Draw again"</button>
+    if offers_box(saved.trial) {
+      <label class="leave">
+        <input type="checkbox" checked={edit @is_ticked}/>
+        "Leave standards where they are"
+      </label>
+    }
+  </form>
 }
 
-view Outcome(preview: Preview) {
-  Preview { now, after, .. } = preview
-
-  <dl class="stats figures">
-    <Change label="Linked pairs" now={now.linked_pairs} after={after.linked_pairs}/>
-    <Change label="Problems" now={now.problems} after={after.problems}/>
-  </dl>
-  for warning in layout_warnings(now, after) { <p class="alert warning">{warning}</p> }
-  if preview.left_in_place > 0 { <p class="left-in-place">{left_in_place_note(preview)}</p> }
-  if not preview.left_out.is_empty() { <p class="left-out">{left_out_note(preview)}</p> }
-  if preview.passed_over > 0 { <p class="passed-over">{passed_over_note(preview)}</p> }
-  <StillMap trial={preview.laid_out} label="The map for draw {preview.draw}"/>
-}
-
-view Change(label: Str, now: Int, after: Int) {
-  <div>
-    <dt>{label}</dt>
-    <dd>
-      <span>{now.with_commas()}<small>" now,"</small></span>
-      " "
-      <span>{after.with_commas()}<small>" after"</small></span>
-    </dd>
-  </div>
+view Answer(stage: Stage) {
+  match stage {
+    :impossible(it) => <p class="refusal">{explain_obstacle(saved.trial, it)}</p>
+    :bad_draw => <p class="refusal alert danger" role="alert">{bad_draw_note}</p>
+    :standards_refused(it) => <p class="refusal" role="alert">{explain_obstacle(saved.trial, it)}</p>
+    :working => <p aria-busy="true">"Laying out…"</p>
+    :too_large => <p class="refusal">{too_large_note}</p>
+    :ready(preview) => <LayoutPreview preview={preview}/>
+  }
 }

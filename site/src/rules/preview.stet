@@ -53,3 +53,7 @@ pub fn Preview.new(clearing: Clearing, draw: Draw) -> Preview {
     passed_over: Room(clearing.cleared.field).passed_over.size,
   }
 }
+
+pub fn Preview.is_of(self, clearing: Clearing, draw: Draw) -> Bool {
+  @start == clearing.trial and @staying == clearing.staying and @draw == draw
+}
