@@ -67,7 +67,9 @@ view AfreshDialog(on.close) {
   <div class="afresh">
     <dialog.Dialog aria-label="A fresh layout" on.close={on.close()}>
       <h2>"A fresh layout"</h2>
-      if @stage is not :impossible(_) { <DrawForm draw={edit @draw} is_ticked={edit @is_ticked}/> }
+      if @stage is not :impossible(_) {
+        <DrawForm draw={edit @draw} is_ticked={edit @is_ticked}/>
+      }
       <Answer stage={@stage}/>
       <footer>
         <button on.click={on.close()}>"Close"</button>
@@ -97,7 +99,9 @@ view Answer(stage: Stage) {
   match stage {
     :impossible(it) => <p class="refusal">{explain_obstacle(saved.trial, it)}</p>
     :bad_draw => <p class="refusal alert danger" role="alert">{bad_draw_note}</p>
-    :standards_refused(it) => <p class="refusal" role="alert">{explain_obstacle(saved.trial, it)}</p>
+    :standards_refused(it) => <p class="refusal" role="alert">
+      {explain_obstacle(saved.trial, it)}
+    </p>
     :working => <p aria-busy="true">"Laying out…"</p>
     :too_large => <p class="refusal">{too_large_note}</p>
     :ready(preview) => <LayoutPreview preview={preview}/>

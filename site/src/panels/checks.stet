@@ -113,6 +113,7 @@ view Suggestions(finding: Finding) {
   }
 
   reach = @current_search?.reach else return
+
   if @suggestions.is_empty() {
     <p class="no-swap">{no_swap_note(reach)}</p>
     <AfreshHint/>
