@@ -1,15 +1,10 @@
-import test_tabs { BrowserTab, css }
-import ./driving { open_field, open_trial, wait_for_layout, wait_for_swaps }
+import test_tabs { css }
+import ./driving { open_field, open_plan, open_trial, wait_for_layout, wait_for_swaps }
 import ./rules/samples { forty_pairs, stocked }
 
 with test_tabs
 
 const hint = "Try a fresh layout"
-
-fn open_plan(tab: BrowserTab) {
-  tab.click("Suggest swaps for all")
-  wait_for_swaps(tab)
-}
 
 test "a plan gives the figures that Checks gives once it's made" {
   set_time_limit(120s)

@@ -1,6 +1,5 @@
-import json
 import test_tabs { BrowserTab, css, open_tab }
-import ./driving { open_field, open_trial, saved_field, saved_trial, wait_for_layout }
+import ./driving { open_field, open_trial, saved_field, saved_trial, store_trial, wait_for_layout }
 import ./rules/clearing { Clearing }
 import ./rules/example { example_trial }
 import ./rules/fresh { lay_out }
@@ -170,7 +169,7 @@ test "a draw gives the same layout after a reload, and once the map is cleared" 
   tab.click("Close")
 
   for at in 0..80 { trial.field.paint(at, :variety(none)) }
-  tab.store(:unsent, "trial", json.encode(trial))
+  store_trial(tab, trial)
   open_preview(tab)
   type_draw(tab, "7")
   expect shown_map(tab) == seventh
@@ -212,10 +211,10 @@ test "it starts again, with the same draw, if another tab changes the trial" {
   tab.click("Lay out afresh")
   draw = tab.value("Draw number")
   if each(true, false) { wait_for_layout(tab) }
-  tab.store(:unsent, "trial", json.encode(trial_of(["7 8"])))
+  store_trial(tab, trial_of(["7 8"]))
   expect tab.has_text(css("dialog"), "Draw blocks") and not tab.is_visible(accept)
 
-  tab.store(:unsent, "trial", json.encode(trial_of(["A 7"])))
+  store_trial(tab, trial_of(["A 7"]))
   wait_for_layout(tab)
   expect shown_map(tab) == ["7", ""] and tab.value("Draw number") == draw
   tab.click(accept)
@@ -244,7 +243,7 @@ test "the count of plants left in place has no established one, and none that's 
   expect tab.texts(css(".left-in-place")) == ["2 plants of standards are left where they are."]
   tab.click("Close")
 
-  tab.store(:unsent, "trial", json.encode(row_with_standard("A1! A2 B1 B", [2, 2])))
+  store_trial(tab, row_with_standard("A1! A2 B1 B", [2, 2]))
   open_preview(tab)
   click_box(tab)
   expect tab.texts(css(".left-in-place")) == ["1 plant of a standard is left where it is."]
@@ -385,7 +384,7 @@ test "round standards, a draw gives the same layout once the seedlings are clear
     trial.field.paint(at, :variety(none))
   }
 
-  tab.store(:unsent, "trial", json.encode(trial))
+  store_trial(tab, trial)
   tab.reload()
   open_preview(tab)
   expect not tab.is_checked(leave)
@@ -400,11 +399,11 @@ test "a ticked box follows another tab's standards, and counts for nothing once 
   tab = preview_of(row_with_standard("A1 A A", [1, 1]))
   tab.click(leave)
   if each(true, false) { wait_for_layout(tab) }
-  tab.store(:unsent, "trial", json.encode(row_with_standard("A A A1", [1, 1])))
+  store_trial(tab, row_with_standard("A A A1", [1, 1]))
   wait_for_layout(tab)
   expect tab.is_checked(leave) and shown_plots_of(tab, 1) == [2]
 
-  tab.store(:unsent, "trial", json.encode(stocked(["A A A1"], [1, 1])))
+  store_trial(tab, stocked(["A A A1"], [1, 1]))
   wait_for_layout(tab)
   draw = tab.value("Draw number")
   expect not tab.is_visible(leave) and tab.count(css(".left-in-place")) == 0

@@ -1,6 +1,5 @@
-import json
 import test_tabs { BrowserTab, css }
-import ./driving { open_field }
+import ./driving { open_field, store_trial }
 import ./rules/samples { trial_of }
 
 with test_tabs
@@ -59,6 +58,6 @@ test "one variety has nothing to be compared with" {
 test "another pair is shown if one of the chosen two is removed" {
   tab = open_compare(["A1 A2 A3"])
   tab.type("Second variety", "V2")
-  tab.store(:unsent, "trial", json.encode(trial_of(["A1 A A3"])))
+  store_trial(tab, trial_of(["A1 A A3"]))
   expect tab.texts(css(".links .name")) == ["V1", "V3"]
 }

@@ -5,9 +5,14 @@ import ./rules/field { Field }
 import ./rules/samples { trial_of }
 import ./rules/trial { Trial }
 
+// The page hears this as another tab's change.
+pub fn store_trial(tab: BrowserTab, trial: Trial) {
+  tab.store(:unsent, "trial", json.encode(trial))
+}
+
 pub fn open_trial(trial: Trial) -> BrowserTab {
   tab = open_tab("/")
-  tab.store(:unsent, "trial", json.encode(trial))
+  store_trial(tab, trial)
   tab
 }
 
@@ -25,6 +30,11 @@ pub fn open_file(tab: BrowserTab, text: Str) {
 
 pub fn wait_for_swaps(tab: BrowserTab) {
   expect becomes_true(30s, () => not tab.is_visible("Looking for swaps…"))
+}
+
+pub fn open_plan(tab: BrowserTab) {
+  tab.click("Suggest swaps for all")
+  wait_for_swaps(tab)
 }
 
 pub fn wait_for_layout(tab: BrowserTab) {

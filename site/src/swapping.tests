@@ -1,6 +1,7 @@
-import json
-import test_tabs { becomes_true, css, open_tab }
-import ./driving { open_field, open_trial, press_on_map, saved_field, wait_for_swaps }
+import test_tabs { css, open_tab }
+import ./driving {
+  open_field, open_plan, open_trial, press_on_map, saved_field, store_trial, wait_for_swaps,
+}
 import ./rules/example { example_trial }
 import ./rules/samples { established_example, forty_pairs, trial_of, trial_on }
 import ./rules/sketch { sketch }
@@ -54,8 +55,8 @@ test "it says so when established plants leave nothing to swap" {
   tab = open_field(["A1! A2! B3!"])
   wait_for_swaps(tab)
   expect tab.count(css(".no-swap")) == 1 and tab.count(css(".swap")) == 0
-  tab.click("Suggest swaps for all")
-  expect becomes_true(10s, () => tab.has_text(css("dialog"), "No swap was found"))
+  open_plan(tab)
+  expect tab.has_text(css("dialog"), "No swap was found")
 }
 
 test "a group that's all established is linked by a plant from outside it" {
@@ -78,8 +79,7 @@ test "a swap that frees one of two neighbors says which stays beside the other, 
   expect tab.texts(css(".swap b, .swap small, .gains"))
     == ["V2", "row 2, plot 3", "Empty plot", "row 2, plot 2", words]
 
-  tab.click("Suggest swaps for all")
-  wait_for_swaps(tab)
+  open_plan(tab)
   expect tab.texts(css("dialog .gains")) == [words]
   tab.click("Make 1 swap")
   expect tab.texts(css(".headline")) == ["V1 is always beside V2"]
@@ -98,8 +98,7 @@ test "no swap is offered that would mix a block's wet and dry ground, nor is it 
   wait_for_swaps(tab)
   expect tab.texts(css(".headline, .no-swap, .swap")) == ["V1 is crowded onto the edge", no_swap]
 
-  tab.click("Suggest swaps for all")
-  wait_for_swaps(tab)
+  open_plan(tab)
   expect tab.has_text(css("dialog"), "No swap was found") and tab.count(css(".swap")) == 0
 }
 
@@ -116,8 +115,7 @@ test "a block isn't mixed even if that's the only way to link a group" {
   expect tab.texts(css(".open .headline, .no-swap, .swap"))
     == ["V3 and V4 are cut off from the rest", no_swap]
 
-  tab.click("Suggest swaps for all")
-  wait_for_swaps(tab)
+  open_plan(tab)
   tab.click(css("dialog .primary"))
   expect tab.texts(css(".verdict p")) == ["Shared blocks link 2 of 6 pairs of varieties."]
   expect not tab.texts(css(".headline")).any(it => it.contains("mixes wet and dry ground"))
@@ -155,8 +153,8 @@ test "a problem isn't shown the swaps of the one that was open before it" {
 
 test "the whole plan is made at once, and undone at once" {
   tab = open_tab("/")
-  tab.click("Suggest swaps for all")
-  expect becomes_true(10s, () => tab.count(css("dialog .swap")) > 1)
+  open_plan(tab)
+  expect tab.count(css("dialog .swap")) > 1
   tab.click(css("dialog .primary"))
   expect tab.texts(css(".headline")) == ["Block G mixes wet and dry ground"]
   tab.click("Undo")
@@ -165,8 +163,8 @@ test "the whole plan is made at once, and undone at once" {
 
 test "a printed plan has its swaps and what they leave, but not the buttons of the screen" {
   tab = open_tab("/")
-  tab.click("Suggest swaps for all")
-  expect becomes_true(10s, () => tab.is_visible("Make 4 swaps")) and tab.is_visible("Close")
+  open_plan(tab)
+  expect tab.is_visible("Make 4 swaps") and tab.is_visible("Close")
   tab.set_printing(true)
   expect tab.count(css("dialog .swap")) == 4 and tab.is_visible(css(".outcome"))
   expect not tab.is_visible("Make 4 swaps") and not tab.is_visible("Close")
@@ -174,8 +172,8 @@ test "a printed plan has its swaps and what they leave, but not the buttons of t
 
 test "each step of a plan is described as the steps before it leave the field" {
   tab = open_field(["A A3 ~B4 C2 D1"])
-  tab.click("Suggest swaps for all")
-  expect becomes_true(10s, () => tab.count(css("dialog .swap")) == 2)
+  open_plan(tab)
+  expect tab.count(css("dialog .swap")) == 2
   expect tab.texts(css("dialog .swap b")) == ["V2", "Empty plot", "V4", "Empty plot"]
   expect tab.texts(css("dialog .swap small")).last() == "row 1, plot 4"
   expect tab.texts(css("dialog .gains")) == ["Links 1 more pair.", "Moves V4 off wet ground."]
@@ -184,8 +182,9 @@ test "each step of a plan is described as the steps before it leave the field" {
 test "a plan starts again if another tab changes the trial, and closing it changes nothing" {
   tab = open_field(two_groups)
   tab.click("Suggest swaps for all")
-  tab.store(:unsent, "trial", json.encode(trial_of(["~A7 A"])))
-  expect becomes_true(10s, () => tab.texts(css("dialog .swap b")) == ["V7", "Empty plot"])
+  store_trial(tab, trial_of(["~A7 A"]))
+  wait_for_swaps(tab)
+  expect tab.texts(css("dialog .swap b")) == ["V7", "Empty plot"]
   tab.click("Close")
   expect saved_field(tab) == sketch(["~A7 A"])
 }
@@ -205,8 +204,7 @@ test "on a field of any size, finding no swap is a reason to add plants" {
   wait_for_swaps(tab)
   expect tab.texts(css(".no-swap")) == [no_swap]
 
-  tab.click("Suggest swaps for all")
-  wait_for_swaps(tab)
+  open_plan(tab)
   expect tab.has_text(css("dialog"), "No swap was found")
   expect not tab.has_text(css("dialog"), not_every_swap)
 }
@@ -216,8 +214,7 @@ test "on a field of any size, swaps are found, and none is said to be left untri
   wait_for_swaps(tab)
   expect tab.count(css(".swap")) == 2 and not tab.has_text(css(".findings"), not_every_swap)
 
-  tab.click("Suggest swaps for all")
-  wait_for_swaps(tab)
+  open_plan(tab)
   expect tab.texts(css("dialog .gains")) == ["Links 2 more pairs."]
   expect not tab.has_text(css("dialog"), not_every_swap)
 }
@@ -225,8 +222,7 @@ test "on a field of any size, swaps are found, and none is said to be left untri
 test "bare rows that make a field 208 plots don't cut its plan short" {
   set_time_limit(120s)
   tab = open_trial(forty_pairs(each(10, 26)))
-  tab.click("Suggest swaps for all")
-  wait_for_swaps(tab)
+  open_plan(tab)
   expect not tab.has_text(css("dialog"), not_every_swap)
   tab.click(css("dialog .primary"))
   expect tab.texts(css(".verdict p")) == ["Shared blocks link 180 of 780 pairs of varieties."]

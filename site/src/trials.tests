@@ -1,6 +1,8 @@
 import json
 import test_tabs { css }
-import ./driving { choose, open_field, open_file, open_trial, saved_field, saved_trial }
+import ./driving {
+  choose, open_field, open_file, open_trial, saved_field, saved_trial, store_trial,
+}
 import ./rules/example { example_trial }
 import ./rules/samples { random_trial, trial_of }
 import ./rules/sketch { sketch }
@@ -48,7 +50,7 @@ test "a field can be resized, but not through an established plant" {
 test "renaming doesn't cut off the plots that another tab has just added" {
   tab = open_field(["1 2"])
   choose(tab, "Name and size…")
-  tab.store(:unsent, "trial", json.encode(trial_of(["1 2 3 4"])))
+  store_trial(tab, trial_of(["1 2 3 4"]))
   tab.type("Name", "Top Garden")
   tab.click("Save")
   expect tab.texts(css("h1, #map .cone")) == ["Top Garden", "1", "2", "3", "4"]
@@ -63,7 +65,7 @@ test "saving an untouched form changes nothing, whatever another tab did while i
   expect tab.is_visible("Save")
 
   newer = Trial { ..random_trial(u32(each(0..6))), name: each("Test", "Renamed") }
-  tab.store(:unsent, "trial", json.encode(newer))
+  store_trial(tab, newer)
 
   // A form may close instead of catching up.
   if tab.is_visible("Save") { tab.click("Save") }

@@ -1,6 +1,5 @@
-import json
 import test_tabs { BrowserTab, css }
-import ./driving { open_field, saved_field, saved_trial }
+import ./driving { open_field, saved_field, saved_trial, store_trial }
 import ./rules/samples { trial_of }
 import ./rules/sketch { sketch }
 
@@ -102,7 +101,7 @@ test "a variety can be removed, unless it has an established plant" {
 test "the form closes if another tab removes its variety" {
   tab = open_varieties(["1 2"])
   tab.click("Edit V1")
-  tab.store(:unsent, "trial", json.encode(trial_of([". 2"])))
+  store_trial(tab, trial_of([". 2"]))
   expect tab.count(css("dialog")) == 0
 }
 
@@ -114,7 +113,7 @@ test "a typed list is kept until it's added, however its dialog goes" {
     "Escape" => tab.press("escape")
     "Cancel" => tab.click("Cancel")
     "a reload" => tab.reload()
-    else => tab.store(:unsent, "trial", json.encode(trial_of(["1"])))
+    else => store_trial(tab, trial_of(["1"]))
   }
 
   tab.click("Varieties")

@@ -1,10 +1,5 @@
-import ./findings { Problem, find_problems }
-import ./survey { Survey }
+import ./samples { problems }
 import ./swaps { after_swaps, plan_swaps }
-
-fn problems(trial: Trial) -> List<Problem> {
-  find_problems(trial, Survey(trial)).map(it => it.problem)
-}
 
 test "the example has one of each mistake" {
   expect problems(example_trial()) == [

@@ -1,11 +1,9 @@
-import ./samples { trial_of, with_standards }
+import ./samples { problems, trial_of, with_standards }
 
 fn findings_in(trial: Trial) -> List<Finding> { find_problems(trial, Survey(trial)) }
 
-fn problems(lines: [Str]) -> List<Problem> { findings_in(trial_of(lines)).map(it => it.problem) }
-
 test "a field with no plants has no problems, even if none of it is usable" {
-  expect problems([each(". ~A A", "# #")]).is_empty()
+  expect problems(trial_of([each(". ~A A", "# #")])).is_empty()
 }
 
 test "each group but the largest is cut off" {
@@ -20,8 +18,8 @@ test "plants outside the blocks are one problem, and not a group each" {
 }
 
 test "a block is mixed only if it has plants on both kinds of ground" {
-  expect problems(["~A1 A A1"]) == [:mixed_block(0)]
-  expect problems(["A1 ~A A1"]).is_empty()
+  expect problems(trial_of(["~A1 A A1"])) == [:mixed_block(0)]
+  expect problems(trial_of(["A1 ~A A1"])).is_empty()
 }
 
 test "a standard is missing from the blocks that have plants but lack it, with all their plots" {
@@ -32,13 +30,13 @@ test "a standard is missing from the blocks that have plants but lack it, with a
 test "a standard is missing even if it's only outside the blocks, but not if it's off the map" {
   var trial = trial_of(["1 . A2"])
   trial.add_variety("Cascade", 3)
-  expect findings_in(with_standards(trial, [1, 3])).map(it => it.problem)
+  expect problems(with_standards(trial, [1, 3]))
     == [:unplanted([3]), :unblocked, :missing_standard(1)]
 }
 
 test "missing standards are listed after mixed blocks, and before crowding" {
   trial = with_standards(trial_of(["~A1 A2 . B2 . B3"]), [1, 2, 3])
-  expect findings_in(trial).map(it => it.problem)
+  expect problems(trial)
     == [:mixed_block(0), :missing_standard(1), :missing_standard(3), :crowded(1, :wet)]
 }
 
@@ -48,16 +46,16 @@ test "over half of a variety's plots on wet ground is a problem, but half isn't"
 }
 
 test "nobody is worse off where every plot is wet, and on an edge" {
-  expect problems(["~A1 ~A2 ~A3"]).is_empty()
+  expect problems(trial_of(["~A1 ~A2 ~A3"])).is_empty()
 }
 
 test "a variety is crowded onto edges, which unusable ground makes too" {
-  expect problems(["A1 . . . A2", ". A1 . A2 .", ". . . . ."]).is_empty()
-  expect problems(["A1 . . . A2", ". A1 . A2 #", ". . . . ."]) == [:crowded(2, :edge)]
+  expect problems(trial_of(["A1 . . . A2", ". A1 . A2 .", ". . . . ."])).is_empty()
+  expect problems(trial_of(["A1 . . . A2", ". A1 . A2 #", ". . . . ."])) == [:crowded(2, :edge)]
 }
 
 test "two varieties that are always together are reported once" {
-  expect problems(["A1 A2 . A2 A1"]) == [:same_neighbor(1, 2)]
+  expect problems(trial_of(["A1 A2 . A2 A1"])) == [:same_neighbor(1, 2)]
 }
 
 test "a variety can always be beside one that isn't always beside it" {
@@ -66,13 +64,13 @@ test "a variety can always be beside one that isn't always beside it" {
 }
 
 test "corners don't make neighbors, and one plot apart is enough" {
-  expect problems(["A1 A2 . A1 .", ". . . . A2"]).is_empty()
-  expect problems(["A1 A2 . A1 A2 . A1 . A2"]).is_empty()
+  expect problems(trial_of(["A1 A2 . A1 .", ". . . . A2"])).is_empty()
+  expect problems(trial_of(["A1 A2 . A1 A2 . A1 . A2"])).is_empty()
 }
 
 test "a variety with no plots, or more plots than plants, is reported" {
   var trial = trial_of(["A1 A1"])
   trial.edit_variety(1, "V1", 1)
   trial.add_variety("Wren", 3)
-  expect findings_in(trial).map(it => it.problem) == [:unplanted([2]), :overplanted(1)]
+  expect problems(trial) == [:unplanted([2]), :overplanted(1)]
 }

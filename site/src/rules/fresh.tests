@@ -1,10 +1,9 @@
 import codec
 import sha256
 import ./example { example_trial }
-import ./findings { Problem, find_problems }
 import ./fresh_model { can_be_laid_out, is_fairly_shared, stays, usable_plots }
 import ./samples {
-  clumped_trial, diagonal, forty_pairs, large_trial, largest_field, random_trial,
+  clumped_trial, diagonal, forty_pairs, large_trial, largest_field, problems, random_trial,
   rows_with_a_standard, rows_with_cascade_in, stocked, stocked_on, trial_of, with_drawn_standards,
   with_standards,
 }
@@ -21,10 +20,6 @@ fn round_standards(trial: Trial) -> Clearing {
 
 fn laid_round_standards(trial: Trial, draw: Draw) -> Trial {
   Trial { ..trial, field: lay_out(round_standards(trial), draw) }
-}
-
-fn problems(trial: Trial) -> List<Problem> {
-  find_problems(trial, Survey(trial)).map(it => it.problem)
 }
 
 fn block_counts(trial: Trial) -> List<Int> {

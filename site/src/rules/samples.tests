@@ -1,8 +1,11 @@
+// Helpers for the tests: trials to start from, and short accounts of a trial to compare.
 import random
 import ./example { example_trial }
 import ./field { Field, Side }
+import ./findings { Problem, find_problems }
 import ./plot { Entry }
 import ./sketch { sketch }
+import ./survey { Survey }
 import ./trial { Trial, Variety }
 
 // Lists the varieties that are in the field as V1, V2 and so on, with just enough plants of each.
@@ -33,6 +36,10 @@ pub fn stocked(lines: [Str], plants: [Int]) -> Trial { stocked_on(sketch(lines),
 // Each variety, as its number, its name and its number of plants.
 pub fn listed(trial: Trial) -> List<Text> {
   trial.varieties.map(it => "{it.entry} {it.name} ×{it.plants}")
+}
+
+pub fn problems(trial: Trial) -> List<Problem> {
+  find_problems(trial, Survey(trial)).map(it => it.problem)
 }
 
 pub fn with_standards(trial: Trial, standards: [Entry]) -> Trial {

@@ -2,8 +2,8 @@ import random
 import ./example { example_trial }
 import ./reach { reach_without_worker }
 import ./samples {
-  clumped_trial, established_example, forty_pairs, large_trial, random_trial, side_by_side_trial,
-  trial_of, trial_on, with_drawn_standards, with_standards,
+  clumped_trial, established_example, forty_pairs, large_trial, problems, random_trial,
+  side_by_side_trial, trial_of, trial_on, with_drawn_standards, with_standards,
 }
 import ./swap_model { dig, harmless_swaps, judge }
 
@@ -180,7 +180,7 @@ fn thinned(trial: Trial) -> Trial {
   trial_on(field)
 }
 
-test "no helpful swap is missed on a field of just 200 usable plots" {
+test "no helpful swap is missed on a thinly planted field, where most plants may move" {
   set_time_limit(120s)
   (seed, rows, columns) = each((1, 14, 15), (2, 10, 21), (3, 30, 7))
   trial = large_trial(u32(seed), rows, columns, 0.15)
@@ -276,7 +276,7 @@ test "each of 49 cut-off groups gets a suggestion, on a field of 400 plots" {
 }
 
 // The first harmless swap here comes after a hundred likelier ones. Bare ground adds no others.
-test "the search goes on past the likely swaps, on a field of just 200 usable plots" {
+test "the full search goes on past the hundred likeliest swaps" {
   trial = forty_pairs(25)
   survey = Survey(trial)
   finding = find_problems(trial, survey)[0]
@@ -324,7 +324,7 @@ test "the shorter search still mends the example, if it's in the corner of the l
   var trial = example_trial()
   trial.reshape("Large", 30, 30)
   trial.field = after_swaps(trial.field, plan_swaps(trial, reach: :short).map(it => it.swap))
-  expect find_problems(trial, Survey(trial)).map(it => it.problem) == [:mixed_block(6)]
+  expect problems(trial) == [:mixed_block(6)]
 }
 
 test "the shorter search reaches the one dry plot, at the far end of the largest field" {
