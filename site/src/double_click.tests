@@ -2,7 +2,8 @@
 import json
 import test_tabs { BrowserTab, css, open_tab, wait }
 import ./driving {
-  open_file, open_trial, point_at_plot, press_on_map, saved_field, wait_for_layout,
+  Spot, middle_of, open_file, open_planted, open_trial, point_at_plot, point_at_spot, press_on_map,
+  saved_field, tap_spot, wait_for_layout,
 }
 import ./rules/samples { planted_field, trial_on }
 
@@ -78,33 +79,16 @@ test "a double click on Open gives just what's in the file" {
   expect saved_field(tab) == planted_field(10, 14)
 }
 
-type Spot = (F64, F64)
-
-fn middle_of(tab: BrowserTab, target: Str) -> Spot {
-  box = tab.bounding_box(target)
-  (box.x + box.width / 2.0, box.y + box.height / 2.0)
-}
-
 fn press_at(tab: BrowserTab, spot: Spot, is_finger: Bool) {
-  top = css(if tab.count(css("dialog")) > 0 { "dialog" } else { "html" })
-  box = tab.bounding_box(top)
-  (x, y) = (spot.0 - box.x, spot.1 - box.y)
-  if is_finger {
-    tab.finger_down(top, x, y)
-    tab.finger_up()
-  } else {
-    tab.point_at(top, x, y)
-    click_here(tab)
-  }
+  if is_finger { return tap_spot(tab, spot) }
+  point_at_spot(tab, spot)
+  click_here(tab)
 }
 
 // In this window, the map is behind the menu, and behind most buttons of the dialogs.
-fn open_planted(browser: Str, tool: Str) -> BrowserTab {
-  tab = open_tab("/", browser: browser)
-  tab.resize(1000, 1200)
+fn open_in_tall_window(browser: Str, tool: Str) -> BrowserTab {
+  tab = open_planted(planted_field(8, 12), 1000, 1200, tool, browser: browser)
   tab.set_frame_rate(10)
-  tab.store(:unsent, "trial", json.encode(trial_on(planted_field(8, 12))))
-  tab.click(tool)
   tab
 }
 
@@ -126,14 +110,14 @@ const ways_to_close: List<Text> = [
 
 // All that the page shows and has saved, once that spot has been pressed so many times.
 fn outcome(way: Str, is_finger: Bool, presses: Int) -> (Text, Text?) {
-  tab = open_planted("{presses} {is_finger}", "Wet")
+  tab = open_in_tall_window("{presses} {is_finger}", "Wet")
   var steps = way.split_text("; ").list()
   last = steps.pop() else panic("every way has a last step")
   for step in steps { tab.click(step) }
   if last == "Accept this layout" { tab.type("Draw number", "7") }
   wait(1s)
 
-  (x, y) = middle_of(tab, if last.starts_with("#") { css(last) } else { last })
+  (x, y) = middle_of(tab.bounding_box(if last.starts_with("#") { css(last) } else { last }))
   for press in 0..presses {
     // A finger never lands twice in quite the same place.
     press_at(tab, (x + if is_finger { F64(press * 9) } else { 0.0 }, y), is_finger)
@@ -160,7 +144,7 @@ test "a double click that closes the menu picks no pair in Compare" {
   set_time_limit(120s)
   tab = open_example(1366, 768, "Look")
   tab.click("Compare")
-  (before, spot) = (tab.screen(), middle_of(tab, css("#matrix")))
+  (before, spot) = (tab.screen(), middle_of(tab.bounding_box(css("#matrix"))))
   tab.click("More")
   for _ in 0..2 { press_at(tab, (spot.0 - 100.0, spot.1), is_finger: false) }
   expect tab.screen() == before
@@ -171,7 +155,8 @@ test "a double click or tap that dismisses a notice leaves the plot behind it al
   tab = open_trial(trial_on(planted_field(20, 20)))
   tab.resize(360, 600)
   press_on_map(tab, "5 space 3 space")
-  (before, spot, is_finger) = (saved_field(tab), middle_of(tab, "Dismiss"), each(false, true))
+  (before, spot, is_finger) =
+    (saved_field(tab), middle_of(tab.bounding_box("Dismiss")), each(false, true))
   for _ in 0..2 {
     press_at(tab, spot, is_finger)
     wait(150ms)
@@ -185,10 +170,10 @@ test "a double click or tap that dismisses a notice leaves the plot behind it al
 
 test "a quick click on another plot paints, and so do quick clicks on the map itself" {
   set_time_limit(120s)
-  (tab, is_finger) = (open_planted("tab", "Establish"), each(false, true))
+  (tab, is_finger) = (open_in_tall_window("tab", "Establish"), each(false, true))
   tab.click("More")
   for (plot, established) in [(24, 0), (25, 1), (25, 0), (24, 1), (24, 0)] {
-    press_at(tab, middle_of(tab, css("#plot-{plot}")), is_finger)
+    press_at(tab, middle_of(tab.bounding_box(css("#plot-{plot}"))), is_finger)
     expect tab.count(css("#map .established")) == established
     wait(150ms)
   }
@@ -196,7 +181,7 @@ test "a quick click on another plot paints, and so do quick clicks on the map it
 
 test "quick clicks all count in a dialog that stays open" {
   set_time_limit(120s)
-  tab = open_planted("tab", "Establish")
+  tab = open_in_tall_window("tab", "Establish")
   tab.click("Varieties")
   tab.click("Edit V1")
   wait(1s)
@@ -208,7 +193,7 @@ test "quick clicks all count in a dialog that stays open" {
 test "painting the example doesn't move its map, in any window" {
   set_time_limit(120s)
   tab = open_example(each(390, 800, 1100), 800, "Clear")
-  (before, spot) = (tab.bounding_box(css("#map")), middle_of(tab, css("#plot-50")))
+  (before, spot) = (tab.bounding_box(css("#map")), middle_of(tab.bounding_box(css("#plot-50"))))
   for _ in 0..2 { press_at(tab, spot, is_finger: true) }
   expect tab.count(css("#map .cone")) == 119 and tab.bounding_box(css("#map")) == before
   expect not tab.is_visible(css(".welcome"))

@@ -1,8 +1,8 @@
 // Helpers for the page tests.
 import json
-import test_tabs { BrowserTab, becomes_true, css, open_tab }
+import test_tabs { BoundingBox, BrowserTab, becomes_true, css, open_tab }
 import ./rules/field { Field }
-import ./rules/samples { trial_of }
+import ./rules/samples { trial_of, trial_on }
 import ./rules/trial { Trial }
 
 // The page hears this as another tab's change.
@@ -17,6 +17,21 @@ pub fn open_trial(trial: Trial) -> BrowserTab {
 }
 
 pub fn open_field(lines: [Str]) -> BrowserTab { open_trial(trial_of(lines)) }
+
+// Tabs that name different browsers share no storage.
+pub fn open_planted(
+  field: Field,
+  width: Int,
+  height: Int,
+  tool: Str,
+  browser: Str = "tab",
+) -> BrowserTab {
+  tab = open_tab("/", browser: browser)
+  tab.resize(width, height)
+  store_trial(tab, trial_on(field))
+  tab.click(tool)
+  tab
+}
 
 pub fn choose(tab: BrowserTab, item: Str) {
   tab.click("More")
@@ -63,4 +78,27 @@ pub fn point_at_plot(tab: BrowserTab, row: Int, column: Int) {
 
 pub fn plot_position(row: Int, column: Int) -> (F64, F64) {
   (F64(26 + column * 40 + 37), F64(26 + row * 40 + 37))
+}
+
+// In pixels from the window's top left corner.
+pub type Spot = (F64, F64)
+
+pub fn middle_of(box: BoundingBox) -> Spot { (box.x + box.width / 2.0, box.y + box.height / 2.0) }
+
+pub fn point_at_spot(tab: BrowserTab, spot: Spot) {
+  (target, (x, y)) = from_top_element(tab, spot)
+  tab.point_at(target, x, y)
+}
+
+pub fn tap_spot(tab: BrowserTab, spot: Spot) {
+  (target, (x, y)) = from_top_element(tab, spot)
+  tab.finger_down(target, x, y)
+  tab.finger_up()
+}
+
+// A step is aimed from an element's corner, and that element can't be one that a dialog covers.
+fn from_top_element(tab: BrowserTab, spot: Spot) -> (Text, Spot) {
+  target = css(if tab.count(css("dialog")) > 0 { "dialog" } else { "html" })
+  box = tab.bounding_box(target)
+  (target, (spot.0 - box.x, spot.1 - box.y))
 }

@@ -1,25 +1,14 @@
 // A drag reaches only the plots that are in sight.
 import random
 import test_tabs { BoundingBox, BrowserTab, css }
-import ./driving { open_trial, point_at_plot, press_on_map, saved_field }
+import ./driving {
+  middle_of, open_planted, point_at_plot, point_at_spot, press_on_map, saved_field,
+}
 import ./rules/field { Field }
-import ./rules/samples { planted_field, trial_on }
+import ./rules/samples { planted_field }
 import ./state/tools { Tool }
 
 with test_tabs
-
-fn open_planted(field: Field, width: Int, height: Int, tool: Str) -> BrowserTab {
-  tab = open_trial(trial_on(field))
-  tab.resize(width, height)
-  tab.click(tool)
-  tab
-}
-
-// The position is in pixels from the window's corner.
-fn drag_to(tab: BrowserTab, x: F64, y: F64) {
-  page = tab.bounding_box(css("html"))
-  tab.point_at(css("html"), x - page.x, y - page.y)
-}
 
 fn changed_plots(tab: BrowserTab, before: Field) -> List<Int> {
   after = saved_field(tab)
@@ -32,7 +21,8 @@ test "a drag from row 20 down to the legend stops at the sliver of row 25, or mo
   tab = open_planted(field, 1366, 650, tool)
   point_at_plot(tab, 19, 4)
   tab.pointer_down()
-  drag_to(tab, tab.bounding_box(css("#plot-4")).x + 10.0, tab.bounding_box(css(".legend")).y + 10.0)
+  (column, legend) = (tab.bounding_box(css("#plot-4")), tab.bounding_box(css(".legend")))
+  point_at_spot(tab, (column.x + 10.0, legend.y + 10.0))
   tab.pointer_up()
 
   rows = changed_plots(tab, field).map(at => field.row_of(at) + 1)
@@ -45,13 +35,9 @@ test "a plant that's dropped on the panel beside the map stays put" {
   tab = open_planted(field, 1120, 700, "Move")
   point_at_plot(tab, 5, 20)
   tab.pointer_down()
-  drag_to(tab, tab.bounding_box(css(".panels")).x + 10.0, 200.0)
+  point_at_spot(tab, (tab.bounding_box(css(".panels")).x + 10.0, 200.0))
   tab.pointer_up()
   expect changed_plots(tab, field) == []
-}
-
-fn point_to_middle(tab: BrowserTab, box: BoundingBox) {
-  drag_to(tab, box.x + box.width / 2.0, box.y + box.height / 2.0)
 }
 
 fn is_inside(inner: BoundingBox, outer: BoundingBox) -> Bool {
@@ -90,13 +76,14 @@ test "with any tool, a drag that wanders over the window changes only plots that
   for _ in 0..4 {
     point_at_plot(tab, rng.between(8, 18), rng.between(8, 18))
     tab.pointer_down()
-    for _ in 0..2 { drag_to(tab, rng.float() * 1119.0, rng.float() * 559.0) }
+    for _ in 0..2 {
+      point_at_spot(tab, (rng.float() * 1119.0, rng.float() * 559.0))
+    }
+
     side = rng.choice([0, 1, 2, 3, 5, 6, 7, 8]) else 0
-    drag_to(
-      tab,
-      frame.x - 30.0 + F64(side % 3) * (frame.width / 2.0 + 30.0),
-      frame.y - 30.0 + F64(side / 3) * (frame.height / 2.0 + 30.0),
-    )
+    x = frame.x - 30.0 + F64(side % 3) * (frame.width / 2.0 + 30.0)
+    y = frame.y - 30.0 + F64(side / 3) * (frame.height / 2.0 + 30.0)
+    point_at_spot(tab, (x, y))
     tab.pointer_up()
   }
 
@@ -119,9 +106,9 @@ test "a stroke or a block that's dragged off any side reaches the last plots in 
   field = planted_field(30, 30)
   tab = open_scrolled(field, tool)
   start = tab.bounding_box(css("#plot-{13 * 30 + 14}"))
-  point_to_middle(tab, start)
+  point_at_spot(tab, middle_of(start))
   tab.pointer_down()
-  drag_to(tab, start.x + 10.0 + F64(across) * 350.0, start.y + 10.0 + F64(down) * 260.0)
+  point_at_spot(tab, (start.x + 10.0 + F64(across) * 350.0, start.y + 10.0 + F64(down) * 260.0))
   tab.pointer_up()
   expect changed_plots(tab, field) == plots_in_sight(tab).filter(at => {
     (rows, columns) = (at / 30 - 13, at % 30 - 14)
@@ -138,7 +125,7 @@ test "a plot that's partly in sight can be aimed at, but not through the part th
   y = frame.y + frame.height + if is_aimed { -1.5 } else { 3.0 }
   point_at_plot(tab, 23, 0)
   tab.pointer_down()
-  for x in [sliver.x + 10.0, sliver.x + 50.0] { drag_to(tab, x, y) }
+  for x in [sliver.x + 10.0, sliver.x + 50.0] { point_at_spot(tab, (x, y)) }
   tab.pointer_up()
   expect changed_plots(tab, field).map(at => at - 23 * 14) == match (tool, is_aimed) {
     ("Move", true) => [0, 16]
@@ -156,9 +143,9 @@ test "a drag doesn't reach the plots that a notice hides" {
   tab = open_planted(field, 360, 600, tool)
   press_on_map(tab, "space")
   (notice, boxes) = (tab.bounding_box(css(".toast")), tab.bounding_boxes(css("#map .ground")))
-  point_to_middle(tab, boxes[20])
+  point_at_spot(tab, middle_of(boxes[20]))
   tab.pointer_down()
-  point_to_middle(tab, notice)
+  point_at_spot(tab, middle_of(notice))
   tab.pointer_up()
 
   changed = changed_plots(tab, field)
