@@ -1,7 +1,10 @@
 #!/usr/bin/env node
 // Counts the pages that a preview and a plan take, while a long list of problems lies under them.
 import assert from "node:assert/strict"
-import { numbered, openPlan, openPreview, printPlan, printPreview, withTab } from "./paper.mjs"
+import { withTab } from "./helpers/browser.mjs"
+import { closeDialog, openPlan, openPreview } from "./helpers/dialogs.mjs"
+import { printPlan, printPreview } from "./helpers/prints.mjs"
+import { numbered } from "./helpers/trials.mjs"
 
 // Each variety's two plants are side by side, and each square of 2 by 2 is a block.
 const pairs = {
@@ -23,7 +26,7 @@ await withTab(async tab => {
   await tab.open(pairs)
   assert.deepEqual(await openPreview(tab, 7), ["20 now, 780 after", "71 now, 0 after"])
   assert.deepEqual(await printPreview(tab), [1, 1, 2, 2])
-  await tab.click(/^Close$/)
+  await closeDialog(tab)
 
   assert.deepEqual(await openPlan(tab), ["That leaves 180 of 780 pairs linked, and 31 problems."])
   assert.deepEqual(await printPlan(tab), [2, 2, 3, 3])

@@ -1,6 +1,6 @@
 #!/usr/bin/env node
-// Prints the maps and the labels of drawn trials.
-import { drawnTrial } from "./drawn_trials.mjs"
-import { checkPrints } from "./paper.mjs"
+// Prints the maps and the labels of random trials.
+import { printMapsAndLabels } from "./helpers/prints.mjs"
+import { randomTrial } from "./helpers/trials.mjs"
 
-await checkPrints(Array.from({ length: 10 }, drawnTrial))
+await printMapsAndLabels(Array.from({ length: 10 }, randomTrial))

@@ -3,7 +3,8 @@
 // the same layout with or without its worker. A page test has neither a real clock nor a way to
 // lose the worker.
 import assert from "node:assert/strict"
-import { openTab, serve, startBrowser } from "./browser.mjs"
+import { withTab } from "./helpers/browser.mjs"
+import { askForLayout } from "./helpers/dialogs.mjs"
 
 // An empty field of 30 by 30, in 48 blocks. Its last five rows are wet. Only `usable` plots can be
 // used, and the first `standards` varieties are standards.
@@ -35,25 +36,11 @@ function trialWithPattern(size) {
 }
 
 // Opens the dialog at draw 1, and then calls `use`.
-async function withDialog(browser, worker, trial, use) {
-  const server = await serve(worker)
-  try {
-    const tab = await openTab(browser, `http://127.0.0.1:${server.address().port}/`)
-    await tab.open(trial)
-    await tab.click(/Lay out afresh/)
-    await tab.texts("dialog input")
-    await tab.evaluate(`{
-      const input = document.querySelector("dialog input")
-      input.value = "1"
-      input.dispatchEvent(new Event("input", { bubbles: true }))
-    }`)
-
-    return await use(tab)
-  } finally {
-    server.close()
-    server.closeAllConnections()
-  }
-}
+const withDialog = (worker, trial, use) => withTab(async tab => {
+  await tab.open(trial)
+  await askForLayout(tab, 1)
+  return use(tab)
+}, { worker })
 
 const shown = tab => tab.texts("dialog dd, dialog .refusal, .still-map .plot")
 
@@ -63,53 +50,48 @@ async function shownRoundStandards(tab) {
   return { note, figures: await tab.texts("dialog dd"), map: await tab.texts(".still-map .plot") }
 }
 
-const browser = startBrowser()
-try {
-  await withDialog(browser, "served", emptyTrial({ varieties: 200 }), async tab => {
-    const started = Date.now()
-    assert.deepEqual((await shown(tab)).slice(0, 2), ["0 now, 19,900 after", "1 now, 0 after"])
-    assert.ok(Date.now() - started < 20_000, "The preview took over 20 seconds.")
-  })
+await withDialog("served", emptyTrial({ varieties: 200 }), async tab => {
+  const started = Date.now()
+  assert.deepEqual((await shown(tab)).slice(0, 2), ["0 now, 19,900 after", "1 now, 0 after"])
+  assert.ok(Date.now() - started < 20_000, "The preview took over 20 seconds.")
+})
 
-  const { trial, pattern } = trialWithPattern({ varieties: 200 })
-  await withDialog(browser, "served", trial, async tab => {
-    const started = Date.now()
-    const { note, figures, map } = await shownRoundStandards(tab)
-    assert.ok(Date.now() - started < 20_000, "The preview round standards took over 20 seconds.")
-    assert.equal(note, "48 plants of standards are left where they are.")
-    assert.deepEqual(figures, ["0 now, 19,900 after", "1 now, 0 after"])
-    assert.deepEqual(map.flatMap((entry, at) => entry === "1" ? [at] : []), pattern)
-  })
+const { trial, pattern } = trialWithPattern({ varieties: 200 })
+await withDialog("served", trial, async tab => {
+  const started = Date.now()
+  const { note, figures, map } = await shownRoundStandards(tab)
+  assert.ok(Date.now() - started < 20_000, "The preview round standards took over 20 seconds.")
+  assert.equal(note, "48 plants of standards are left where they are.")
+  assert.deepEqual(figures, ["0 now, 19,900 after", "1 now, 0 after"])
+  assert.deepEqual(map.flatMap((entry, at) => entry === "1" ? [at] : []), pattern)
+})
 
-  // These standards can't be in every block, so the search goes on for seconds.
-  await withDialog(browser, "served", emptyTrial({ varieties: 200, standards: 200 }), async tab => {
-    const seen = await tab.evaluate(`(async () => {
-      const pause = () => new Promise(resolve => setTimeout(resolve, 200))
-      await pause()
-      const words = document.querySelector("dialog p").textContent
-      document.querySelector("dialog footer button").click()
-      await pause()
-      return [words, document.querySelectorAll("dialog[open], #map .cone").length]
-    })()`)
+// These standards can't be in every block, so the search goes on for seconds.
+await withDialog("served", emptyTrial({ varieties: 200, standards: 200 }), async tab => {
+  const seen = await tab.evaluate(`(async () => {
+    const pause = () => new Promise(resolve => setTimeout(resolve, 200))
+    await pause()
+    const words = document.querySelector("dialog p").textContent
+    document.querySelector("dialog footer button").click()
+    await pause()
+    return [words, document.querySelectorAll("dialog[open], #map .cone").length]
+  })()`)
 
-    assert.deepEqual(seen, ["Laying out…", 0])
-  })
+  assert.deepEqual(seen, ["Laying out…", 0])
+})
 
-  const small = emptyTrial({ varieties: 40, usable: 200 })
-  const usual = await withDialog(browser, "served", small, shown)
-  assert.equal(usual[0], "0 now, 780 after")
-  assert.deepEqual(await withDialog(browser, "missing", small, shown), usual)
+const small = emptyTrial({ varieties: 40, usable: 200 })
+const usual = await withDialog("served", small, shown)
+assert.equal(usual[0], "0 now, 780 after")
+assert.deepEqual(await withDialog("missing", small, shown), usual)
 
-  const patterned = trialWithPattern({ varieties: 40, usable: 200 }).trial
-  assert.deepEqual(
-    await withDialog(browser, "missing", patterned, shownRoundStandards),
-    await withDialog(browser, "served", patterned, shownRoundStandards),
-  )
+const patterned = trialWithPattern({ varieties: 40, usable: 200 }).trial
+assert.deepEqual(
+  await withDialog("missing", patterned, shownRoundStandards),
+  await withDialog("served", patterned, shownRoundStandards),
+)
 
-  await withDialog(browser, "missing", emptyTrial({ varieties: 40, usable: 201 }), async tab => {
-    assert.match((await shown(tab)).join(), /^The page can't work in the background.*over 200 usable/)
-    assert.deepEqual(await tab.texts("dialog footer button"), ["Close"])
-  })
-} finally {
-  await browser.stop()
-}
+await withDialog("missing", emptyTrial({ varieties: 40, usable: 201 }), async tab => {
+  assert.match((await shown(tab)).join(), /^The page can't work in the background.*over 200 usable/)
+  assert.deepEqual(await tab.texts("dialog footer button"), ["Close"])
+})

@@ -1,8 +1,9 @@
 #!/usr/bin/env node
 // Prints the largest trial, with short names and with long ones.
-import { checkPrints, numbered, plantedTrial } from "./paper.mjs"
+import { printMapsAndLabels } from "./helpers/prints.mjs"
+import { numbered, plantedTrial } from "./helpers/trials.mjs"
 
-await checkPrints([
+await printMapsAndLabels([
   plantedTrial(30, 30, numbered("Wye 24-", 200)),
   plantedTrial(30, 30, numbered("Hallertauer seedling 24-", 200)),
 ])

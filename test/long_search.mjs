@@ -2,7 +2,7 @@
 // The built page has to go on working while it searches the largest field. A page test can't show
 // that, since its clock stands still until the worker is done.
 import assert from "node:assert/strict"
-import { openTab, serve, startBrowser } from "./browser.mjs"
+import { withTab } from "./helpers/browser.mjs"
 
 // Two varieties in stripes, which have over 200,000 swaps to try.
 const stripes = {
@@ -15,11 +15,7 @@ const stripes = {
   },
 }
 
-const server = await serve("served")
-const browser = startBrowser()
-try {
-  const tab = await openTab(browser, `http://127.0.0.1:${server.address().port}/`)
-
+await withTab(async tab => {
   // What shows a moment after a step. A search that froze the page would have ended by then.
   const soonAfter = (step, selector) => tab.evaluate(`(async () => {
     ${step}
@@ -38,21 +34,17 @@ try {
     "Looking for swaps…",
   ])
 
-  const openPlan = `Array.from(document.querySelectorAll("button"))
+  const clickForPlan = `Array.from(document.querySelectorAll("button"))
     .find(it => it.textContent === "Suggest swaps for all").click()`
-  assert.deepEqual(await soonAfter(openPlan, "dialog p"), ["Looking for swaps…"])
+  assert.deepEqual(await soonAfter(clickForPlan, "dialog p"), ["Looking for swaps…"])
   assert.deepEqual(await soonAfter(`document.querySelector("dialog button").click()`, "dialog[open]"), [])
 
   // Both searches do end, and neither says that it left swaps untried.
   assert.deepEqual(await tab.texts(".partial, .gains"), ["Parts V1 from V2.", "Parts V1 from V2."])
-  await tab.evaluate(openPlan)
+  await tab.evaluate(clickForPlan)
   assert.deepEqual(await tab.texts("dialog p:not([aria-busy])"), [
     "Every variety keeps its number of plots, and no established plant moves.",
     "Parts V1 from V2.",
     "That leaves 1 of 1 pair linked, and 0 problems.",
   ])
-} finally {
-  await browser.stop()
-  server.close()
-  server.closeAllConnections()
-}
+})

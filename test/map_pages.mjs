@@ -1,7 +1,10 @@
 #!/usr/bin/env node
 // Counts the pages that some usual maps take, and the example's labels.
 import assert from "node:assert/strict"
-import { numbered, openLabels, plantedTrial, printLabels, printMap, withTab } from "./paper.mjs"
+import { withTab } from "./helpers/browser.mjs"
+import { closeDialog, openLabels } from "./helpers/dialogs.mjs"
+import { printLabels, printMap } from "./helpers/prints.mjs"
+import { numbered, plantedTrial } from "./helpers/trials.mjs"
 
 const forty = numbered("Wye 24-", 40)
 
@@ -10,7 +13,7 @@ await withTab(async tab => {
   assert.deepEqual(await printMap(tab), [1, 1, 2, 2])
   assert.equal((await openLabels(tab)).length, 120)
   assert.deepEqual(await printLabels(tab), [4, 4, 4, 4])
-  await tab.click(/^Close$/)
+  await closeDialog(tab)
 
   for (const [trial, counts] of [
     [plantedTrial(10, 14, forty), [1, 1, 2, 2]],

@@ -1,6 +1,8 @@
 #!/usr/bin/env node
 // Prints maps of the most extreme shapes, under the tallest headings, with a key and with none.
-import { numbered, plantedTrial, printMap, withTab } from "./paper.mjs"
+import { withTab } from "./helpers/browser.mjs"
+import { printMap } from "./helpers/prints.mjs"
+import { numbered, plantedTrial } from "./helpers/trials.mjs"
 
 // The last takes three lines on any paper.
 const names = ["I", "W".repeat(40), `W ${"W".repeat(38)}`]

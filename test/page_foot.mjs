@@ -2,8 +2,11 @@
 // A margin or a padding takes a sheet to itself only if the print ends just above the foot of a page,
 // which few trials do. So this pushes each kind of print down until its end goes over the foot.
 import assert from "node:assert/strict"
-import { numbered, openLabels, openPlan, openPreview, papers, plantedTrial, withTab } from "./paper.mjs"
-import { printLabels, printMap, printPlan, printPreview } from "./paper.mjs"
+import { withTab } from "./helpers/browser.mjs"
+import { closeDialog, openLabels, openPlan, openPreview } from "./helpers/dialogs.mjs"
+import { papers } from "./helpers/papers.mjs"
+import { printLabels, printMap, printPlan, printPreview } from "./helpers/prints.mjs"
+import { numbered, plantedTrial } from "./helpers/trials.mjs"
 
 async function pushOverFoot(tab, selector, print) {
   async function pagesAt(pixels) {
@@ -24,10 +27,10 @@ async function pushOverFoot(tab, selector, print) {
 await withTab(async tab => {
   await openPlan(tab)
   await pushOverFoot(tab, "dialog ol", printPlan)
-  await tab.click(/^Close$/)
+  await closeDialog(tab)
   await openPreview(tab, 1)
   await pushOverFoot(tab, ".still-map", printPreview)
-  await tab.click(/^Close$/)
+  await closeDialog(tab)
 
   await tab.open(plantedTrial(1, 30, numbered("Wye 24-", 40), 12))
   await pushOverFoot(tab, ".printed-key", printMap)

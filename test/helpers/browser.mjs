@@ -1,4 +1,4 @@
-// Helpers for the scripts, which serve the built site and drive it in Chromium.
+// Serves the built site, and drives it in Chromium.
 import assert from "node:assert/strict"
 import { spawn, spawnSync } from "node:child_process"
 import { once } from "node:events"
@@ -19,8 +19,23 @@ if (!chromium) {
 
 const types = { ".html": "text/html", ".js": "text/javascript", ".css": "text/css" }
 
+// Calls `use` with a new tab that shows the example, and with its server, and gives what that gives.
 // `worker` is what becomes of a request for a worker's script: "served", "missing" or "dropped".
-export async function serve(worker) {
+export async function withTab(use, { worker = "served" } = {}) {
+  const server = await serve(worker)
+  const browser = startBrowser()
+  try {
+    const tab = await openTab(browser, `http://127.0.0.1:${server.address().port}/`)
+    await tab.texts("h1")
+    return await use(tab, server)
+  } finally {
+    await browser.stop()
+    server.close()
+    server.closeAllConnections()
+  }
+}
+
+async function serve(worker) {
   const server = http.createServer((request, response) => {
     if (request.headers["sec-fetch-dest"] === "worker") {
       server.workerRequests += 1
@@ -41,7 +56,7 @@ export async function serve(worker) {
 }
 
 // Starts Chromium, and talks to it by the DevTools protocol. A zero byte ends each message.
-export function startBrowser() {
+function startBrowser() {
   const profile = fs.mkdtempSync(path.join(os.tmpdir(), "hop-trial-"))
   const flags = ["--headless", "--remote-debugging-pipe", "--disable-background-networking"]
   if (process.getuid?.() === 0) flags.push("--no-sandbox") // It won't start as root otherwise.
@@ -75,7 +90,7 @@ export function startBrowser() {
   return { send, stop }
 }
 
-export async function openTab(browser, url) {
+async function openTab(browser, url) {
   const { targetId } = await browser.send("Target.createTarget", { url: "about:blank" })
   const { sessionId } = await browser.send("Target.attachToTarget", { targetId, flatten: true })
   await browser.send("Page.navigate", { url }, sessionId)
