@@ -1,5 +1,5 @@
 #!/usr/bin/env node
-// Prints trials whose keys run past the foot of the first sheet.
+// Prints the maps and the labels of trials whose keys run past the foot of the first sheet.
 import { printMapsAndLabels } from "./helpers/prints.mjs"
 import { numbered, plantedTrial } from "./helpers/trials.mjs"
 

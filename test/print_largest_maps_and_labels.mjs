@@ -1,5 +1,5 @@
 #!/usr/bin/env node
-// Prints the largest trial, with short names and with long ones.
+// Prints the map and the labels of the largest trial, with short names and with long ones.
 import { printMapsAndLabels } from "./helpers/prints.mjs"
 import { numbered, plantedTrial } from "./helpers/trials.mjs"
 
