@@ -1,4 +1,5 @@
 @import "stet/look";
+@import "./print.css";
 
 @palette { color: #47702c; gray: warm }
 
@@ -12,11 +13,3 @@
 
 /* A name may be long, with no space at which to break it. */
 dialog, .toast, .printed-key { overflow-wrap: anywhere }
-
-@media print {
-  /* A dialog only covers the page, which would still take up sheets. The header's aren't printed. */
-  :has(dialog:not(header *)) > :not(dialog, :has(dialog)) { display: none !important }
-
-  /* This could take a sheet to itself. */
-  dialog { padding-bottom: 0 }
-}

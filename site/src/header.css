@@ -14,8 +14,3 @@ h1 { font-size: 1.5rem; line-height: 1.2 }
 
 @media (max-width: 1099px) { .welcome { order: 1; width: 100% } }
 @media (min-width: 1100px) { .spent { display: none } }
-
-@media print {
-  .buttons, .welcome { display: none }
-  h1 { white-space: normal; overflow-wrap: anywhere }
-}

@@ -37,4 +37,3 @@ small.short { color: var(--foreground); font-weight: 700 }
 small.over { color: var(--trouble); font-weight: 700 }
 
 @media (min-width: 1100px) { .varieties { flex-direction: column } }
-@media print { .toolbox { display: none } }

@@ -1,7 +1,6 @@
 text { text-anchor: middle; dominant-baseline: central; font-weight: 700 }
 
 .rulers text { font-size: 10px; font-weight: 400; fill: #f2f7e6 }
-@media print { .rulers text { fill: black } }
 
 /* The field keeps its daylight colors in dark mode, as a photograph would. */
 .ground { stroke: #5b462922; stroke-width: 1 }

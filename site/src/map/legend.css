@@ -9,6 +9,4 @@
 }
 
 .legend li { display: flex; align-items: center; gap: 0.4rem; margin: 0 }
-.legend svg { width: 1.5rem; border-radius: 4px; background: var(--grass); print-color-adjust: exact }
-
-@media print { .legend svg { background: none } }
+.legend svg { width: 1.5rem; border-radius: 4px; background: var(--grass) }

@@ -3,7 +3,6 @@
   overflow: auto;
   border-radius: 14px;
   background: radial-gradient(at 30% 20%, #587c3f, var(--grass));
-  print-color-adjust: exact;
 }
 
 /* Only the width is set, so that the drawing fills the element and the pointer's position is exact. */
@@ -27,12 +26,6 @@
 .readout { margin: 0; overflow: hidden; text-overflow: ellipsis; white-space: nowrap }
 
 @media (max-width: 600px) { .readout { min-height: 2lh; font-size: 0.8rem; white-space: normal } }
-
-@media print {
-  .meadow { display: flex; flex-direction: column; background: none }
-  #map { width: min(100%, 200mm * var(--width) / var(--height)); min-height: 0 }
-  .readout { display: none }
-}
 
 @media screen and (min-width: 1100px) {
   .meadow { flex: 1; container-type: size }

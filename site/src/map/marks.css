@@ -14,5 +14,3 @@
 .route circle { fill: var(--tone); stroke: white; stroke-width: 2 }
 
 .veil { fill: #f6efdd; opacity: 0.68 }
-
-@media print { .outline, .tie, .veil { display: none } }

@@ -1,5 +1,5 @@
-.still-map { display: grid; border-radius: 10px; print-color-adjust: exact }
-svg { width: min(100%, 170mm * var(--width) / var(--height)); max-width: none; margin: auto }
+.still-map { display: grid; border-radius: 10px }
+svg { max-width: none; margin: auto }
 
 /* As on the main map, a large field scrolls before its numbers get too small to read. */
 @media screen {

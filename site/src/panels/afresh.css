@@ -11,5 +11,3 @@
 .draw input[inputmode] { width: 8rem }
 .draw button, .leave { align-self: end }
 .leave { padding-block: 0.375rem }
-
-@media print { footer, .draw button { display: none } }

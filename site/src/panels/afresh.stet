@@ -71,7 +71,7 @@ view AfreshDialog(on.close) {
         <DrawForm draw={edit @draw} is_ticked={edit @is_ticked}/>
       }
       <Answer stage={@stage}/>
-      <footer>
+      <footer class="controls">
         <button on.click={on.close()}>"Close"</button>
         if @stage is :ready(shown) {
           <button class="primary" on.click={accept(shown)}>"Accept this layout"</button>

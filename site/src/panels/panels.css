@@ -12,5 +12,3 @@
   overflow-wrap: anywhere;
   scrollbar-width: thin;
 }
-
-@media print { .panels:not(:has(:global(dialog))) { display: none } }

@@ -63,7 +63,7 @@ view PlanDialog(on.close) {
         if found.outcome.problems > 0 { <AfreshHint on.follow={on.close()}/> }
       }
     }
-    <footer>
+    <footer class="controls">
       <button on.click={on.close()}>"Close"</button>
       if @plan is some(found) and not found.steps.is_empty() {
         <button class="primary" on.click={accept(found)}>

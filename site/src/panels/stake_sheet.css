@@ -13,7 +13,6 @@ li {
   color: #1d2117;
   line-height: 1.3;
   overflow-wrap: anywhere;
-  break-inside: avoid;
 }
 
 .entry {
@@ -23,7 +22,6 @@ li {
   border-radius: 2mm;
   background: oklch(0.85 0.115 var(--hue));
   font-size: 16pt;
-  print-color-adjust: exact;
 }
 
 /* A name keeps its spaces, as it does in the label printer's file. */
@@ -34,4 +32,3 @@ small { color: #57534a; font-size: 7.5pt }
 .controls p { flex: 1 1 12rem; margin: 0 }
 
 @media screen { .preview :global(dialog) { width: min(210mm, 100vw - 2rem); max-width: none } }
-@media print { .controls { display: none } }
