@@ -411,6 +411,15 @@ test "a ticked box follows another tab's standards, and counts for nothing once 
   expect tab.is_visible("The trial is laid out by draw {draw}.")
 }
 
+test "a refusal goes if another tab removes the standard that it names" {
+  tab = ticked_preview_of(row_with_standard("A1 A1 A", [1, 1]))
+  expect tab.has_text(css("dialog .refusal"), "V1 has more plots than plants.")
+  store_trial(tab, trial_of(["A7 A"]))
+  wait_for_layout(tab)
+  expect tab.is_visible(accept) and tab.count(css("dialog .refusal")) == 0
+  expect shown_plots_of(tab, 7).size == 1
+}
+
 test "a printed preview shows the box, ticked or not" {
   tab = preview_of(row_with_standard("A1 A B", [2, 1]))
   is_ticked = each(true, false)
